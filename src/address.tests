@@ -1,0 +1,67 @@
+fn normal(written: Str) -> Text { parse(written)?.text() else "refused" }
+
+test normal {
+  "HTTP://Example.COM"                   => "http://example.com/"
+  "  https://example.com./a#top\n"       => "https://example.com/a"
+  "http://example.com:80/"               => "http://example.com/"
+  "https://example.com:443/"             => "https://example.com/"
+  "https://example.com:80/"              => "https://example.com:80/"
+  "https://ann:secret@example.com/"      => "https://example.com/"
+  "https://example.com/a/./b/../C"       => "https://example.com/a/C"
+  "https://example.com/%7eann/%2f%c3%a9" => "https://example.com/~ann/%2F%C3%A9"
+  "https://example.com/café au lait"     => "https://example.com/caf%C3%A9%20au%20lait"
+  "https://example.com/100%"             => "https://example.com/100%25"
+  "https://example.com/long\n/line"      => "https://example.com/long/line"
+  `https:\\example.com\a`                => "https://example.com/a"
+  "https://example.com?B=%7e&a=1/../"    => "https://example.com/?B=%7e&a=1/../"
+  "http://[::1]:8080"                    => "http://[::1]:8080/"
+  "feed://example.com/rss"               => "http://example.com/rss"
+  "feed:https://example.com/rss"         => "https://example.com/rss"
+  ""                                     => "refused"
+  "https://"                             => "refused"
+  "https://exa mple.com/"                => "refused"
+  "https://example.com:99999/"           => "refused"
+  "ftp://example.com/"                   => "refused"
+  "mailto:ann@example.com"               => "refused"
+  "javascript:go('http://example.com/')" => "refused"
+}
+
+fn is_one_site(a: Str, b: Str) -> Bool {
+  (parse(a) else panic("refused")).identity() == (parse(b) else panic("refused")).identity()
+}
+
+test is_one_site {
+  "http://example.com", "https://WWW.example.com/#top"       => true
+  "https://example.com/blog", "https://example.com/blog/"    => true
+  "https://example.com/~ann", "https://example.com/%7Eann"   => true
+  "https://example.com/Blog", "https://example.com/blog"     => false
+  "https://example.com/%42log", "https://example.com/blog"   => false
+  "https://example.com/a%2Fb", "https://example.com/a/b"     => false
+  "https://example.com/?u=ann", "https://example.com/?u=Ann" => false
+  "https://example.com/?a&b", "https://example.com/?b&a"     => false
+  "https://example.com/?a", "https://example.com/?a/"        => false
+  "https://example.com/?", "https://example.com/"            => false
+  "https://example.com:8443/", "https://example.com/"        => false
+  "https://blog.example.com/", "https://example.com/"        => false
+  "https://www.com/", "https://com/"                         => false
+}
+
+table Piece   | text: Str {
+  slash       | "/"
+  dot         | "."
+  percent     | "%"
+  escaped_dot | "%2e"
+  digits      | "41"
+  letter      | "a"
+  accent      | "é"
+  space       | " "
+  question    | "?"
+  hash        | "#"
+  bar         | "|"
+}
+
+test "an address in normal form stays as it is" (pieces: List<Piece>) {
+  once = normal("https://example.com/{pieces.map(piece => piece.text).join("")}")
+  expect once.starts_with("https://example.com/")
+  expect normal(once) == once
+}
