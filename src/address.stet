@@ -1,12 +1,22 @@
 // Web addresses: their normal form, and which of them name the same site.
 import unicode
 import url
+import ./punycode
 
 // An http or https address in normal form. It has no user name, password or fragment.
 pub data Address { is_secure: Bool, host: Text, port: u16?, path: Text, query: Text? }
 
 // What all the spellings of one site's address have in common.
 pub data Identity { host: Text, port: u16?, path: Text, query: Text? }
+
+const authority_end = ascii_set("/?")
+
+const host_end = ascii_set(":/?")
+
+const file_extensions: List<Text> = [
+  "asp", "aspx", "atom", "cgi", "htm", "html", "json", "opml", "php", "rdf", "rss", "shtml", "txt",
+  "xml",
+]
 
 const unreserved =
   ascii_set_where(c => c is 'a'..='z' | 'A'..='Z' | '0'..='9' | '-' | '.' | '_' | '~')
@@ -21,7 +31,16 @@ pub fn parse(written: Str) -> Address? {
     else => return none
   }
 
-  repaired = try url.repair("http://{rest}")
+  authority = rest.cut_in(authority_end).0
+  host_onward = if authority.cut_last('@') is (user, some(_)) {
+    rest.trim_prefix("{user}@")
+  } else {
+    rest
+  }
+
+  host = host_onward.cut_in(host_end).0
+  repaired =
+    try url.repair("http://{try punycode.host_to_ascii(host)}{host_onward.trim_prefix(host)}")
   parts = try url.parse(repaired)
   default_port: u16 = if is_secure { 443 } else { 80 }
   path = url.remove_dot_segments(with_normal_escapes(parts.path))
@@ -32,6 +51,35 @@ pub fn parse(written: Str) -> Address? {
     path: if path.is_empty() { "/" } else { path },
     query: parts.query,
   }
+}
+
+// Reads an address that's written in the list at `base`, where it may be relative. One that lacks
+// only its scheme, such as example.com/blog, is taken as its author meant it.
+pub fn resolve(base: Address, written: Str) -> Address? {
+  reference = cleaned(written)
+  if reference.is_empty() { return none }
+  if starts_with_host(reference) { return parse("http://{reference}") }
+  if reference.cut_in(authority_end).0.has(':') { return parse(reference) }
+  if reference.starts_with("//") { return parse("{base.scheme()}:{reference}") }
+
+  kept_path = match reference[0] {
+    '/' => ""
+    '?' => base.path
+    else => "{base.path.cut_last('/').0}/"
+  }
+
+  parse("{base.origin()}{kept_path}{reference}")
+}
+
+// Tells example.com/blog from about.html and ../blog.
+fn starts_with_host(reference: Str) -> Bool {
+  (host, port) = reference.cut_in(authority_end).0.cut(':')
+  (name, some(ending)) = host.cut_last('.') else return false
+  not name.is_empty()
+    and ending.size >= 2
+    and ending.chars.all(c => unicode.is_letter(c))
+    and not file_extensions.has(ending.lower_ascii())
+    and (port else "").bytes.all(c => c.is_digit())
 }
 
 // Drops the fragment, and mends what a browser would: surrounding spaces, line breaks and tabs, and
@@ -62,11 +110,18 @@ fn with_normal_escapes(path: Str) -> Text {
   normal
 }
 
-pub fn Address.text(self) -> Text {
-  scheme = if @is_secure { "https" } else { "http" }
+fn Address.scheme(self) -> Str {
+  if @is_secure { "https" } else { "http" }
+}
+
+fn Address.origin(self) -> Text {
   port = if @port is some(number) { ":{number}" } else { "" }
+  "{@scheme()}://{@host}{port}"
+}
+
+pub fn Address.text(self) -> Text {
   query = if @query is some(text) { "?{text}" } else { "" }
-  "{scheme}://{@host}{port}{@path}{query}"
+  "{@origin()}{@path}{query}"
 }
 
 // The scheme, a leading "www." and a trailing slash don't make another site.

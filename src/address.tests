@@ -14,6 +14,9 @@ test normal {
   "https://example.com/long\n/line"      => "https://example.com/long/line"
   `https:\\example.com\a`                => "https://example.com/a"
   "https://example.com?B=%7e&a=1/../"    => "https://example.com/?B=%7e&a=1/../"
+  "https://München.de:8443/ü"            => "https://xn--mnchen-3ya.de:8443/%C3%BC"
+  "https://пример.рф:8443"               => "https://xn--e1afmkfd.xn--p1ai:8443/"
+  "https://example.com/@ann"             => "https://example.com/@ann"
   "http://[::1]:8080"                    => "http://[::1]:8080/"
   "feed://example.com/rss"               => "http://example.com/rss"
   "feed:https://example.com/rss"         => "https://example.com/rss"
@@ -24,6 +27,27 @@ test normal {
   "ftp://example.com/"                   => "refused"
   "mailto:ann@example.com"               => "refused"
   "javascript:go('http://example.com/')" => "refused"
+}
+
+fn resolved(written: Str) -> Text {
+  base = parse("https://ann.example/lists/all.opml?v=2") else panic("refused")
+  resolve(base, written)?.text() else "refused"
+}
+
+test resolved {
+  "http://bob.example"           => "http://bob.example/"
+  "feed:https://bob.example/rss" => "https://bob.example/rss"
+  "//bob.example/a"              => "https://bob.example/a"
+  "bob.example"                  => "http://bob.example/"
+  "www.bob.example:8080/a?b"     => "http://www.bob.example:8080/a?b"
+  "more.opml"                    => "https://ann.example/lists/more.opml"
+  "My Friends.OPML"              => "https://ann.example/lists/My%20Friends.OPML"
+  "v1.2/more"                    => "https://ann.example/lists/v1.2/more"
+  "../café/"                     => "https://ann.example/caf%C3%A9/"
+  "/about"                       => "https://ann.example/about"
+  "?v=3"                         => "https://ann.example/lists/all.opml?v=3"
+  "#"                            => "refused"
+  "mailto:bob@bob.example"       => "refused"
 }
 
 fn is_one_site(a: Str, b: Str) -> Bool {
