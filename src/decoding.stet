@@ -1,0 +1,68 @@
+// Turns a saved copy's bytes and references into text, forgiving the usual mistakes.
+import html
+
+// What Windows-1252 has for the bytes from 0x80 to 0x9f. Its other bytes are their own code points.
+const windows_characters: List<Char> =
+  "€\u{81}‚ƒ„…†‡ˆ‰Š‹Œ\u{8d}Ž\u{8f}\u{90}‘’“”•–—˜™š›œ\u{9d}žŸ".char_list()
+
+const reference_name = ascii_set_where(c => c is 'a'..='z' | 'A'..='Z' | '0'..='9' | '#')
+
+// Reads UTF-16 if a byte-order mark says so, and otherwise UTF-8. Bytes that aren't UTF-8 are read
+// as Windows-1252, since old blogrolls often mix the two.
+pub fn to_text(bytes: [u8]) -> Text {
+  match bytes {
+    [0xff, 0xfe, ..] => from_utf16(bytes[2..], (unit) => unit.le16(0))
+    [0xfe, 0xff, ..] => from_utf16(bytes[2..], (unit) => unit.be16(0))
+    [0xef, 0xbb, 0xbf, ..] => from_mixed(bytes[3..])
+    else => from_mixed(bytes)
+  }
+}
+
+fn from_utf16(bytes: [u8], read_unit: fn([u8]) -> u16?) -> Text {
+  Text.from_utf16(bytes.chunks(2).map(unit => read_unit(unit) else 0xfffd))
+}
+
+fn from_mixed(bytes: [u8]) -> Text {
+  if bytes.utf8() is some(valid) { return valid }
+
+  var text = "", at = 0
+  while at < bytes.size {
+    (character, size) = bytes.decode_char(at) else (windows_character(bytes[at]), 1)
+    text.push_char(character)
+    at += size
+  }
+
+  text
+}
+
+fn windows_character(byte: u8) -> Char {
+  if byte is 0x80..=0x9f { windows_characters[byte - 0x80] } else { Char(byte) }
+}
+
+// Decodes the references of XML and HTML, even ones that were escaped twice, as in &amp;eacute;.
+// An ampersand that starts no reference stands for itself.
+pub fn unescape(value: Str) -> Text {
+  (start, some(escaped)) = value.cut('&') else return value
+  var text: Text = start
+  for piece in escaped.split('&') {
+    var meaning: Text = "&", rest = piece
+    while meaning == "&" and leading_reference(rest) is some((decoded, after)) {
+      meaning = decoded
+      rest = after
+    }
+
+    text.add(meaning)
+    text.add(rest)
+  }
+
+  text
+}
+
+// Returns the meaning of the reference that follows an ampersand, and the text after it. Unlike a
+// browser, this insists on the semicolon, or the query ?a=1&reg_id=2 would become ?a=1®_id=2.
+fn leading_reference(text: Str) -> (Text, Str)? {
+  (name, some(after)) = text.cut(';') else return none
+  if not name.bytes.all(c => reference_name.has(c)) { return none }
+  (meaning, size) = try html.parse_reference("{name};", true)
+  if size == name.size + 1 { (meaning, after) } else { none }
+}

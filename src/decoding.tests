@@ -1,0 +1,19 @@
+test unescape {
+  "&lt;a&gt; &quot;b&quot; &apos;c&apos; &amp; d" => `<a> "b" 'c' & d`
+  "&#233;&#xE9;&eacute;"                          => "ééé"
+  "Ann&#146;s"                                    => "Ann’s"
+  "Tom & Jerry && AT&T &"                         => "Tom & Jerry && AT&T &"
+  "Tom &amp;amp; Jerry&amp;#8217;s"               => "Tom & Jerry’s"
+  "?a=1&#038;amp;b=2"                             => "?a=1&b=2"
+  "?a=1&copy=2&reg_id=3&para"                     => "?a=1&copy=2&reg_id=3&para"
+  "&notice; &unknown; &#; &;"                     => "&notice; &unknown; &#; &;"
+  "&#0;&#xD800;&#99999999999999999999;"           => "\u{fffd}\u{fffd}\u{fffd}"
+}
+
+test "each encoding is read" {
+  expect to_text("café") == "café"
+  expect to_text("\u{feff}café") == "café"
+  expect to_text([0xff, 0xfe, 'a', 0, 0x3d, 0xd8, 0x00, 0xde]) == "a😀"
+  expect to_text([0xfe, 0xff, 0, 'a', 0, 0xe9, 0]) == "aé\u{fffd}"
+  expect to_text([0x80, 0x93, 0xe9, 0x94, 0xc3, 0xa9, 0x9f]) == "€“é”éŸ"
+}
