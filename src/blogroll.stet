@@ -1,0 +1,137 @@
+// Reads one saved OPML file into its folders, sites and includes.
+import ./address { Address }
+import ./decoding
+import ./names
+import ./problem { Problem }
+import ./tags { Attributes }
+
+// A position in a Blogroll's `folders`, or none for its top level.
+pub type Place = Size?
+
+pub data Folder { parent: Place, name: Text }
+
+// If only a feed was given, `page` is that feed's address too.
+pub data Link { title: Text, page: Address, feed: Address? }
+
+pub data Listing { place: Place, link: Link }
+pub data Include { place: Place, line: Int, address: Address }
+
+// Each list is in the file's order, so a folder comes after its parent.
+pub data Blogroll {
+  folders: List<Folder> = [],
+  listings: List<Listing> = [],
+  includes: List<Include> = [],
+  problems: List<Problem> = [],
+}
+
+// An outline whose end tag is still to come, and where its children go.
+data OpenOutline { line: Int, place: Place, is_comment: Bool }
+
+type Reader {
+  file: Str,
+  base: Address,
+  open: List<OpenOutline> = [],
+  blogroll: Blogroll = Blogroll {},
+}
+
+// `base` is the address that `file` was saved from. Whatever can't be read becomes a problem, and
+// the rest is kept.
+pub fn read(file: Str, base: Address, bytes: [u8]) -> Blogroll {
+  var reader = Reader { file, base }, has_started = false, has_ended = false
+  for found in tags.find_all(decoding.to_text(bytes)) {
+    match found.tag {
+      :opml_start => has_started = true
+      :opml_end => has_ended = true
+      :outline(attributes, ending) => reader.start_outline(found.line, attributes, ending)
+      :outline_end => if reader.open.pop() is none {
+        reader.report(found.line, "this </outline> closes nothing")
+      }
+    }
+  }
+
+  if not has_started {
+    reader.report(none, "this isn't OPML, as it has no <opml> tag")
+  } else if not has_ended {
+    reader.report(none, "the file ends before </opml>, so links may be missing")
+  } else if reader.open.last()?.line is some(line) {
+    reader.report(line, "an outline from here on is never closed, so folders may be wrong")
+  }
+
+  reader.blogroll
+}
+
+fn Reader.report(edit self, line: Int?, message: Str) {
+  @blogroll.problems.push(Problem { file: @file, line, message })
+}
+
+fn Reader.start_outline(edit self, line: Int, attributes: Attributes, ending: tags.Ending) {
+  if ending is :broken {
+    @report(line, "this tag never ends, so part of it may be lost")
+  }
+
+  parent = @open.last() else OpenOutline { line, place: none, is_comment: false }
+  is_comment =
+    parent.is_comment or (value_of(attributes, ["iscomment"]) else "").equals_no_case_ascii("true")
+  place = if is_comment { parent.place } else { @add_entry(line, parent.place, attributes) }
+  if ending is :open { @open.push(OpenOutline { line, place, is_comment }) }
+}
+
+// Returns the place for the entry's children. A site isn't a folder, so its children go beside it.
+fn Reader.add_entry(edit self, line: Int, place: Place, attributes: Attributes) -> Place {
+  title = names.tidy(value_of(attributes, ["text", "title"]) else "")
+  if is_include(attributes) {
+    inside = @add_folder(place, title)
+    written = value_of(attributes, ["url", "xmlurl", "htmlurl"]) else ""
+    if @resolve(line, written) is some(address) {
+      @blogroll.includes.push(Include { place: inside, line, address })
+    }
+
+    return inside
+  }
+
+  written_page = value_of(attributes, ["htmlurl", "url"])
+  written_feed = value_of(attributes, ["xmlurl"])
+  if written_page is none and written_feed is none { return @add_folder(place, title) }
+
+  page = if written_page is some(written) { @resolve(line, written) } else { none }
+  feed = if written_feed is some(written) { @resolve(line, written) } else { none }
+  if (page else feed) is some(site) {
+    @blogroll.listings.push(Listing { place, link: Link { title, page: site, feed } })
+  }
+
+  place
+}
+
+// An outline with no name adds no level.
+fn Reader.add_folder(edit self, parent: Place, name: Str) -> Place {
+  if name.is_empty() { return parent }
+  @blogroll.folders.push(Folder { parent, name })
+  @blogroll.folders.size - 1
+}
+
+fn Reader.resolve(edit self, line: Int, written: Str) -> Address? {
+  resolved = address.resolve(@base, written)
+  if resolved is none {
+    @report(line, "skipped \"{written}\", which isn't a web address")
+  }
+
+  resolved
+}
+
+// OPML 2.0 also makes an include of a link whose address ends in .opml.
+fn is_include(attributes: Attributes) -> Bool {
+  match (value_of(attributes, ["type"]) else "link").lower_ascii() {
+    "include" => true
+    "link" => (value_of(attributes, ["url"]) else "").lower_ascii().ends_with(".opml")
+    else => false
+  }
+}
+
+// Returns the first of these attributes that isn't missing or blank.
+fn value_of(attributes: Attributes, choices: [Str]) -> Str? {
+  for name in choices {
+    if attributes.get(name) is some(value) and not value.is_blank() { return value.trim() }
+  }
+
+  none
+}

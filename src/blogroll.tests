@@ -1,0 +1,102 @@
+fn path_of(blogroll: Blogroll, place: Place) -> Text {
+  folder = blogroll.folders[place else return ""]
+  "{path_of(blogroll, folder.parent)}{folder.name}/"
+}
+
+// Shows the sites, then the includes, and then the problems.
+fn contents(text: Str) -> List<Text> {
+  base = address.parse("https://ann.example/all.opml") else panic("refused")
+  blogroll = read("ann.opml", base, text)
+  sites = blogroll.listings.map(listing => {
+    feed = if listing.link.feed is some(known) { " + {known.text()}" } else { "" }
+    "{path_of(blogroll, listing.place)}{listing.link.title}: {listing.link.page.text()}{feed}"
+  })
+
+  sites
+    + blogroll.includes.map(each => "{path_of(blogroll, each.place)} < {each.address.text()}")
+    + blogroll.problems.map(problem => problem.text())
+}
+
+fn body(outlines: Str) -> List<Text> { contents("<opml><body>{outlines}</body></opml>") }
+
+test "sites are read with their folders, titles and feeds" {
+  expect body("""
+    <outline text="Tech">
+      <outline title=" Old  Web "><outline text="A" htmlUrl="http://a.example" xmlUrl="http://a.example/rss"/></outline>
+      <outline><outline text="" title="B" type="link" url="b.example"/></outline>
+    </outline>
+    <outline text="C" htmlUrl=" " xmlUrl="/rss"><outline text="D" url="http://d.example"/></outline>
+    """)
+    == [
+      "Tech/Old Web/A: http://a.example/ + http://a.example/rss",
+      "Tech/B: http://b.example/",
+      "C: https://ann.example/rss + https://ann.example/rss",
+      "D: http://d.example/",
+    ]
+}
+
+test "an include's text is the folder for what it includes" {
+  expect body("""
+    <outline text="Sky"><outline text="Stars" type="Include" url="stars"/></outline>
+    <outline type="link" url="http://bob.example/all.OPML"/>
+    """)
+    == ["Sky/Stars/ < https://ann.example/stars", " < http://bob.example/all.OPML"]
+}
+
+test "an outline that's commented out is skipped with its children" {
+  expect body("""
+    <outline isComment="true" url="a.example"><outline url="b.example"/></outline>
+    <outline isComment="false" text="C" url="c.example"/>
+    """)
+    == ["C: http://c.example/"]
+}
+
+test "a bad address is reported, and the entry's other address is used" {
+  expect body("""
+    <outline text="A" url="mailto:a@a.example"/>
+    <outline text="B" htmlUrl="http://" xmlUrl="http://b.example/rss"/>
+    <outline type="include"/>
+    """)
+    == [
+      "B: http://b.example/rss + http://b.example/rss",
+      `ann.opml:1: skipped "mailto:a@a.example", which isn't a web address`,
+      `ann.opml:2: skipped "http://", which isn't a web address`,
+      `ann.opml:3: skipped "", which isn't a web address`,
+    ]
+}
+
+test "damage is reported, and the links around it are kept" {
+  site = `<outline text="A" url="a.example"/>`
+  expect body("</outline>{site}")
+    == ["A: http://a.example/", "ann.opml:1: this </outline> closes nothing"]
+  expect body("<outline text=\"B/>{site}")
+    == ["A: http://a.example/", "ann.opml:1: this tag never ends, so part of it may be lost"]
+  expect body("\n<outline text='F'>{site}") == [
+    "F/A: http://a.example/",
+    "ann.opml:2: an outline from here on is never closed, so folders may be wrong",
+  ]
+  expect contents("<opml>{site}<!-- </opml>")
+    == ["A: http://a.example/", "ann.opml: the file ends before </opml>, so links may be missing"]
+  expect contents("<html>Not found</html>")
+    == ["ann.opml: this isn't OPML, as it has no <opml> tag"]
+}
+
+const sample = """
+  <?xml version="1.0"?><opml><!-- é --><body><outline text='Café &amp;amp; "tea"'>
+  <outline text="<a href="x">é</a>" htmlUrl="https://u@bücher.example:81/%7e/../é?a&b#c" xmlUrl=/é />
+  <outline type="include" url="é.opml"/></outline></body></opml>
+  """
+
+test "a file that's cut short or has a wrong byte never causes a panic" {
+  base = address.parse("https://ann.example/") else panic("refused")
+  expect read("ann.opml", base, sample).listings.size == 1
+  for at in 0..sample.size {
+    expect not read("ann.opml", base, sample.bytes[..at]).problems.is_empty()
+      or at == sample.size - 1
+    for byte in "\"'<>/=&%: é".bytes {
+      var damaged = copy sample.bytes
+      damaged[at] = byte
+      expect read("ann.opml", base, damaged).listings.size <= 2
+    }
+  }
+}
