@@ -1,0 +1,63 @@
+// The local index, which says where each list is saved and whose it is.
+import unicode
+import ./address { Address, Identity }
+import ./names
+import ./problem { Problem }
+import ./rows { Row }
+
+// A position in the index's `curators`.
+pub type CuratorId = Size
+
+// A position in the index's `lists`.
+pub type ListId = Size
+
+// A list that has no curator is only read if another includes it.
+pub data SavedList { address: Address, file: Text, curators: List<CuratorId> = [] }
+
+pub type Index {
+  pub readonly lists: List<SavedList> = [],
+  pub readonly curators: List<Text> = [],
+  list_ids: Map<Identity, ListId> = Map(),
+  curator_ids: Map<Text, CuratorId> = Map(),
+}
+
+// Each row is ADDRESS | FILE, or ADDRESS | FILE | CURATOR. Fails with the first mistake.
+pub fn read(file: Str, bytes: [u8]) -> Index {
+  var index = Index {}
+  for row in rows.read(bytes) {
+    index.add(row) catch mistake {
+      fail Problem { file, line: row.line, message: mistake.message }
+    }
+  }
+
+  if index.curators.is_empty() {
+    fail Problem { file, message: "no line names a curator, so there's no list to start from" }
+  }
+
+  index
+}
+
+pub fn Index.find(self, wanted: Address) -> ListId? { @list_ids.get(wanted.identity()) }
+
+data Mistake { message: Text }
+
+fn Index.add(edit self, row: Row) {
+  if row.fields.size is not 2..=3 or row.fields[1].is_empty() {
+    fail Mistake { message: "expected ADDRESS | FILE, or ADDRESS | FILE | CURATOR" }
+  }
+
+  (written, file) = (row.fields[0], row.fields[1].trim_prefix("./"))
+  saved_from = address.parse(written)
+    else fail Mistake { message: "\"{written}\" isn't an http or https address" }
+  list = @list_ids.get_or_insert(saved_from.identity(), @lists.size)
+  if list == @lists.size { @lists.push(SavedList { address: saved_from, file }) }
+  if @lists[list].file != file {
+    fail Mistake { message: "this address is already saved as {@lists[list].file}" }
+  }
+
+  name = names.tidy(row.fields.get(2) else "")
+  if name.is_empty() { return }
+  curator = @curator_ids.get_or_insert(unicode.name_key(name), @curators.size)
+  if curator == @curators.size { @curators.push(name) }
+  _ = @lists[list].curators.push_unique(curator)
+}

@@ -1,0 +1,23 @@
+// The format of the index and the alias list: a row on each line, with | between its fields.
+import unicode
+import ./decoding
+
+pub data Row { line: Int, fields: List<Text> } where fields.size > 0
+
+// Skips blank lines, and those that start with #.
+pub fn read(bytes: [u8]) -> List<Row> {
+  var rows = List<Row>()
+  for at, line in decoding.to_text(bytes).lines() {
+    content = unicode.trim(line)
+    if content.is_empty() or content.starts_with("#") { continue }
+    rows.push(Row {
+      line: at + 1,
+      fields: content.split('|').map(field => copy unicode.trim(field)),
+    })
+  }
+
+  rows
+}
+
+expect read("\u{feff}# note\r\n\r\n a | C# |\r\nb")
+  == [Row { line: 3, fields: ["a", "C#", ""] }, Row { line: 4, fields: ["b"] }]
