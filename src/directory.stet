@@ -1,0 +1,66 @@
+// The sites of all the lists, with their duplicates merged.
+import ./address { Identity }
+import ./ballot { Ballot }
+import ./blogroll { Link }
+import ./folders { FolderId }
+import ./index { CuratorId }
+
+pub data Site { link: Link, ballot: Ballot }
+
+pub type Directory { pub readonly sites: Map<Identity, Site> = Map() }
+  // A site is kept under its own address, so no two entries are the same site.
+  claim every identity, site in @sites { site.link.page.identity() == identity }
+
+pub fn Directory.new() -> Directory {
+  claim result.sites.is_empty()
+
+  Directory {}
+}
+
+pub spec fn Directory.credits(self, site: Identity, curator: CuratorId) -> Bool {
+  @sites.get(site) is some(entry) and entry.ballot.votes.has(curator)
+}
+
+pub spec fn Directory.vote(self, site: Identity, curator: CuratorId) -> FolderId? {
+  entry = try @sites.get(site)
+  try entry.ballot.votes.get(curator)
+}
+
+pub fn Directory.add(edit self, link: Link, curator: CuratorId, folder: FolderId?) {
+  // This curator is credited for this site. No other credit is added, and none is lost.
+  claim every site: Identity {
+    every other: CuratorId {
+      @credits(site, other)
+        == ((old self).credits(site, other) or (site == link.page.identity() and other == curator))
+    }
+  }
+
+  // The only vote that can change is this curator's on this site, and only if it wasn't cast yet.
+  claim every site: Identity {
+    every other: CuratorId {
+      if site == link.page.identity()
+          and other == curator
+          and (old self).vote(site, other) is none {
+        @vote(site, other) == folder
+      } else {
+        @vote(site, other) == (old self).vote(site, other)
+      }
+    }
+  }
+
+  edit site = @sites.get_or_insert(link.page.identity(), Site { link, ballot: Ballot.new() })
+  site.link = merged(site.link, link)
+  site.ballot.record(curator, folder)
+}
+
+// Keeps the first title, address and feed, except that https replaces http. The address is always
+// one that a curator gave, since a site needn't answer at its other spellings.
+fn merged(kept: Link, later: Link) -> Link {
+  claim result.page == kept.page or result.page == later.page
+
+  Link {
+    title: if kept.title.is_empty() { later.title } else { kept.title },
+    page: if later.page.is_secure and not kept.page.is_secure { later.page } else { kept.page },
+    feed: kept.feed else later.feed,
+  }
+}

@@ -1,0 +1,28 @@
+import ./address { Address }
+
+fn parsed(written: Str) -> Address { address.parse(written) else panic("refused") }
+
+fn link(title: Str, page: Str, feed: Str = "") -> Link {
+  Link { title, page: parsed(page), feed: address.parse(feed) }
+}
+
+test "the spellings of a site become one entry that credits each curator once" {
+  var directory = Directory.new()
+  directory.add(link("", "http://www.a.example"), 0, 5)
+  directory.add(link("First", "https://a.example/#top", "https://a.example/rss"), 0, 6)
+  directory.add(link("Second", "https://www.a.example/", "https://a.example/atom"), 1, none)
+
+  [site] = directory.sites.values() else panic("expected one site")
+  expect site.link == link("First", "https://a.example/", "https://a.example/rss")
+  expect site.ballot.votes.keys() == [0, 1]
+  expect site.ballot.winner() == 5
+}
+
+test "addresses that differ in path case or query are separate entries" {
+  var directory = Directory.new()
+  for path in ["blog", "Blog", "blog?a=1", "blog?a=2", "blog?A=1", "blog/"] {
+    directory.add(link("", "https://a.example/{path}"), 0, none)
+  }
+
+  expect directory.sites.size == 5
+}
