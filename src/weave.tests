@@ -1,0 +1,75 @@
+import io
+
+fn path_of(tree: Tree, folder: FolderId?) -> Text {
+  found = tree.folders[folder else return ""]
+  "{path_of(tree, found.parent)}{found.name}/"
+}
+
+// Each list is its name, its curator or "", and its outlines. Shows each site's place and credits.
+fn woven(lists: [(Str, Str, Text)]) -> List<Text> {
+  rows = lists.map(((name, curator, _)) => "http://x.example/{name} | {name} | {curator}")
+  saved = index.read("index", rows.join("\n"))
+  loaded = library.load(saved, file => {
+    (_, _, outlines) = lists.first_where(list => list.0 == file) else fail io.error("x", :missing)
+    "<opml>{outlines}</opml>".into_bytes()
+  })
+
+  result = weave(saved, loaded.copies, aliases.read("aliases", "Sky | Space"))
+  result.directory.sites.map((_, entry) => {
+    credits = entry.ballot.votes.keys().map(curator => copy saved.curators[curator])
+    "{path_of(result.tree, entry.ballot.winner())}{entry.link.page.host} by {credits.join(" ")}"
+  })
+}
+
+fn site(name: Str) -> Text { "<outline url='http://{name}/'/>" }
+fn folder(name: Str, inside: Str) -> Text { "<outline text='{name}'>{inside}</outline>" }
+fn include(name: Str) -> Text { "<outline type='include' url='{name}'/>" }
+
+test "votes for a folder's aliases are added up" {
+  expect woven([
+    ("a", "Ann", folder("Food", site("s") + site("s") + site("s"))),
+    ("b", "Bob", folder("Space", site("s"))),
+    ("c", "Cy", folder("sky", site("s"))),
+  ]) == ["Sky/s by Ann Bob Cy"]
+}
+
+test "an included list goes in the folder that includes it" {
+  expect woven([
+    ("a", "Ann", folder("Sky", include("b"))),
+    ("b", "", site("s") + folder("Moon", include("c"))),
+    ("c", "", folder("Maps", site("t"))),
+  ]) == ["Sky/s by Ann", "Sky/Moon/Maps/t by Ann"]
+}
+
+test "a curator's own filing comes before that of a list that they include" {
+  expect woven([
+    ("a", "Ann", include("b") + folder("Mine", site("s"))),
+    ("b", "", folder("Theirs", site("s"))),
+  ]) == ["Mine/s by Ann"]
+}
+
+test "a curator with several lists still has one vote" {
+  expect woven([
+    ("a1", "Ann", folder("Food", site("s"))),
+    ("a2", "Ann", folder("Food", site("s"))),
+    ("a3", "Ann", folder("Food", site("s"))),
+    ("b", "Bob", folder("Sky", site("s"))),
+    ("c", "Cy", folder("Sky", site("s"))),
+  ]) == ["Sky/s by Ann Bob Cy"]
+}
+
+test "including a curator's list doesn't take their credit, but a shared list credits both" {
+  expect woven([
+    ("a", "Ann", include("b") + include("c") + site("s")),
+    ("b", "Bob", include("a") + include("c") + site("t")),
+    ("c", "", include("c") + site("u")),
+  ]) == ["s by Ann", "u by Ann Bob", "t by Bob"]
+}
+
+test "a feed alone joins its site, but two pages that share a feed stay apart" {
+  expect woven([
+    ("a", "Ann", "<outline xmlUrl='http://feeds/1'/><outline xmlUrl='http://lone/rss'/>"),
+    ("b", "Bob", "<outline htmlUrl='http://s' xmlUrl='https://feeds/1'/>"),
+    ("c", "Cy", "<outline htmlUrl='http://t' xmlUrl='https://feeds/1'/>"),
+  ]) == ["s by Ann Bob", "lone by Ann", "t by Cy"]
+}
