@@ -29,6 +29,8 @@ fn mistake_in(text: Str) -> Text {
 }
 
 test mistake_in {
+  "http://a.example | ../a | Ann"                      => `i:1: "../a" isn't a path inside the index's folder`
+  "http://a.example | /a | Ann"                        => `i:1: "/a" isn't a path inside the index's folder`
   "http://a.example a.opml"                            => "i:1: expected ADDRESS | FILE, or ADDRESS | FILE | CURATOR"
   "http://a.example | | Ann"                           => "i:1: expected ADDRESS | FILE, or ADDRESS | FILE | CURATOR"
   "http://a.example | a | b | c"                       => "i:1: expected ADDRESS | FILE, or ADDRESS | FILE | CURATOR"

@@ -1,0 +1,4 @@
+https://pages.example/?user=kim&lang=en
+https://sky.example/Moon/
+https://sky.example/moon/
+https://solder.example/
