@@ -18,8 +18,13 @@ pub data SavedCopy {
 // `copies` has an item for each list in the index.
 pub data Library { copies: List<SavedCopy>, problems: List<Problem> }
 
-// Reads each list once, however many others include it. One that can't be read is a problem, and
-// doesn't stop the rest.
+// Tells a copy that isn't there to be read from a failure of the machine, such as a bad disk.
+pub fn is_out_of_reach(failure: io.Error) -> Bool {
+  failure.reason is :missing | :denied | :not_folder | :is_folder | :not_file | :link | :invalid
+}
+
+// Reads each list once, however many others include it. One that's out of reach is a problem, and
+// doesn't stop the rest. Any other failure does, so that it can't cost a good directory its links.
 pub fn load(index: Index, read_file: fn(Str) -> List<u8> fails io.Error) -> Library {
   var library = Library {
     copies: index.lists.map(saved => SavedCopy { has_curator: not saved.curators.is_empty() }),
@@ -36,6 +41,7 @@ pub fn load(index: Index, read_file: fn(Str) -> List<u8> fails io.Error) -> Libr
     done += 1
     saved = index.lists[list]
     bytes = read_file(saved.file) catch e {
+      if not is_out_of_reach(e) { fail e }
       library.problems.push(Problem { file: saved.file, message: "can't be read: {e.reason}" })
       continue
     }

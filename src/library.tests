@@ -42,3 +42,8 @@ test "a missing list is reported, and the others are still read" {
       ],
     )
 }
+
+test "a failing disk isn't taken for a missing list" {
+  lists = index.read("index", "http://x.example/a | a | Ann")
+  expect load(lists, _ => fail io.error("a", :other)) fails io.Error { reason: :other, .. }
+}

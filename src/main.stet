@@ -12,6 +12,8 @@ import ./problem { Problem }
 import ./weave
 
 const index_name = "index.txt"
+const outline_name = "directory.opml"
+const seeds_name = "seeds.txt"
 
 // Weaves saved OPML blogrolls into one outline with credits, and a list of seed addresses.
 data Options {
@@ -34,8 +36,16 @@ fn run(saved: Path, out: Path, alias_file: cli.File?) -> Bool {
     aliases.empty()
   }
 
-  loaded =
-    library.load(lists, file => io.read(saved.inside(file) else fail io.error(saved, :invalid)))
+  refuse_to_overwrite("{saved}/{index_name}", out)
+  if alias_file is some(file) { refuse_to_overwrite(file.path(), out) }
+  for list in lists.lists {
+    // A copy that's out of reach is reported when it's read, and mustn't stop the others.
+    refuse_to_overwrite(copy_path(saved, list.file), out) catch io.Error(e) {
+      if not library.is_out_of_reach(e) { fail e }
+    }
+  }
+
+  loaded = library.load(lists, file => io.read(copy_path(saved, file)))
   for problem in loaded.problems { print_message(problem.text()) }
 
   woven = weave.weave(lists, loaded.copies, known_aliases)
@@ -49,11 +59,26 @@ fn run(saved: Path, out: Path, alias_file: cli.File?) -> Bool {
   loaded.problems.is_empty()
 }
 
+fn copy_path(saved: Path, file: Str) -> Path {
+  saved.inside(file) else fail io.error(saved, :invalid)
+}
+
+fn refuse_to_overwrite(input: Path, out: Path) {
+  for name in [outline_name, seeds_name] {
+    if io.is_same_file(input, "{out}/{name}") {
+      fail Problem {
+        file: name,
+        message: "this is one of the inputs, so choose another OUT folder",
+      }
+    }
+  }
+}
+
 fn write(out: Path, outline: Str, seeds: Str) {
   io.make_folders(out)
   _lock = io.lock("{out}/")  // Without this, two runs at once could leave one file from each.
-  io.save("{out}/directory.opml", outline)
-  io.save("{out}/seeds.txt", seeds)
+  io.save("{out}/{outline_name}", outline)
+  io.save("{out}/{seeds_name}", seeds)
 }
 
 // Messages quote other people's files, so control characters are escaped.

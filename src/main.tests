@@ -1,5 +1,7 @@
 // These tests run the real main on a simulated machine.
-import server/scenarios { CommandResult, read_file, remove_file, run_command, write_file }
+import server/scenarios {
+  CommandResult, check_concurrent, read_file, remove_file, run_command, write_file,
+}
 
 const saved_index = """
   https://ann.example/all.opml | ann.opml | Ann
@@ -107,5 +109,47 @@ test "output that can't be written is exit code 3" with scenarios {
     write_file("out/directory.opml/in the way", "")
     stderr = "weave: can't write the output: out/directory.opml: it's a folder\n"
     expect run_command("saved out") == CommandResult { exit_code: 3, stderr }
+  })
+}
+
+test "an input is never overwritten" with scenarios {
+  with_tool(() => {
+    write_file("out/seeds.txt", "Sky | Space")
+    expect run_command("saved out --aliases ./out/seeds.txt")
+      == refusal("seeds.txt: this is one of the inputs, so choose another OUT folder")
+    expect read_file("out/seeds.txt") == "Sky | Space"
+
+    // This copy is in the index, though nothing includes it.
+    write_file("saved/index.txt", "{saved_index}\nhttps://cy.example/ | more/directory.opml")
+    write_file("saved/more/directory.opml", sky)
+    expect run_command("saved saved/more")
+      == refusal("directory.opml: this is one of the inputs, so choose another OUT folder")
+    expect read_file("saved/more/directory.opml") == sky
+
+    // Writing beside the inputs is fine, and so is replacing earlier output.
+    for _ in 0..2 { expect run_command("saved saved").exit_code == 0 }
+  })
+}
+
+test "two runs at once leave both files from one of them" with scenarios {
+  with_tool(() => {
+    write_file("other/index.txt", "https://cy.example/ | cy.opml | Cy")
+    write_file("other/cy.opml", sky)
+    check_concurrent("saved out", "other out")
+  })
+}
+
+test "whatever fails, each output is the old one or the new one" with scenarios {
+  with_tool(() => {
+    expect run_command("saved whole").exit_code == 0
+    write_file("out/directory.opml", "old")
+    write_file("out/seeds.txt", "old")
+
+    exit_code = simulate(() => run_command("saved out")).exit_code
+    for name in ["directory.opml", "seeds.txt"] {
+      written = read_file("out/{name}")
+      is_new = written == read_file("whole/{name}")
+      if exit_code == 0 { expect is_new } else { expect is_new or written == "old" }
+    }
   })
 }
