@@ -1,0 +1,96 @@
+#!/usr/bin/env python3
+"""Runs the built program on large and hostile lists, and reads its outline with a strict XML parser."""
+import os
+import subprocess
+import time
+import xml.etree.ElementTree as ElementTree
+from pathlib import Path
+
+
+def weave(name, lists, exit_code):
+    """Takes a (curator, outlines) pair for each list. Returns the sites' tags and the messages."""
+    saved = Path(name)
+    saved.mkdir()
+    rows = []
+    for number, (curator, outlines) in enumerate(lists):
+        rows.append(f"https://lists.example/{number} | {number}.opml | {curator}\n")
+        (saved / f"{number}.opml").write_bytes(f"<opml>{outlines}</opml>".encode("latin-1"))
+    (saved / "index.txt").write_text("".join(rows))
+
+    start = time.monotonic()
+    command = [os.environ["PROGRAM"], name, f"{name}/out"]
+    run = subprocess.run(command, capture_output=True, text=True, timeout=60)
+    print(f"{name}: {time.monotonic() - start:.1f} s")
+    assert run.returncode == exit_code, (name, run.returncode, run.stderr[-500:])
+
+    outline = ElementTree.parse(saved / "out/directory.opml")
+    sites = [tag for tag in outline.iter("outline") if tag.get("type")]
+    seeds = (saved / "out/seeds.txt").read_text().splitlines()
+    assert sorted(tag.get("url") for tag in sites) == seeds, name
+    assert len(set(seeds)) == len(seeds), name
+    return sites, run.stderr
+
+
+def site(number):
+    return f'<outline text="Site & {number}" url="https://site{number}.example/?a&b"/>\n'
+
+
+def include(number):
+    return f'<outline type="include" url="{number}"/>\n'
+
+
+def folder(name, inside):
+    return f'<outline text="{name}">{inside}</outline>\n'
+
+
+def many_curators():
+    lists = [
+        (f"Curator {c}", "".join(folder(n % 50, site((c * 100 + n) % 100_000)) for n in range(200)))
+        for c in range(1_000)
+    ]
+    sites, _ = weave("curators", lists, 0)
+    assert len(sites) == 100_000
+    assert all(tag.get("recommendedBy").count("Curator") == 2 for tag in sites)
+
+
+def long_circle():
+    # There are 2 ** 5,000 ways around this circle.
+    size = 5_000
+    lists = [("" if n else "Ann", site(n) + include((n + 1) % size) * 2) for n in range(size)]
+    sites, messages = weave("circle", lists, 1)
+    assert len(sites) == size
+    assert messages.count("circular include") == 2 * size
+
+
+def deep_folders():
+    depth = 50_000
+    outlines = "".join(f'<outline text="{n}">{site(n)}' for n in range(depth)) + "</outline>" * depth
+    sites, _ = weave("deep", [("Ann", outlines)], 0)
+    assert len(sites) == depth
+
+
+def hostile_text():
+    # A careless reader would take quadratic time over each of these.
+    runs = ['"', '" ', "<", "<a", "&", "&amp;", "amp;", "=", " a=", ' a="', "<outline ", "\u00e9"]
+    lists = [("Ann", f'<outline text="{run * 200_000}{site(n)}') for n, run in enumerate(runs)]
+    runs = ["../", "a/", "%", "%2e/", "@", "\u00e9."]
+    lists += [("Ann", f'<outline url="{run * 200_000}"/>') for run in runs]
+    sites, _ = weave("hostile", lists, 1)
+    assert sum(tag.get("url").startswith("https://site") for tag in sites) == 12
+
+
+def every_byte():
+    titles = [chr(code) for code in range(256)] + ["&#0;", "&#1;", "&#xFFFF;", "&#xD800;", "]]>"]
+    outlines = "".join(
+        f'<outline text="a{title}b" url="https://site{n}.example/"/>' for n, title in enumerate(titles)
+    )
+    sites, _ = weave("bytes", [("<Ann & 'Co'>", outlines)], 0)
+    assert len(sites) == len(titles)
+    assert all(tag.get("recommendedBy") == "<Ann & 'Co'>" for tag in sites)
+
+
+many_curators()
+long_circle()
+deep_folders()
+hostile_text()
+every_byte()
