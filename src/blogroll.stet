@@ -38,6 +38,10 @@ type Reader {
 // the rest is kept.
 pub fn read(file: Str, base: Address, bytes: [u8]) -> Blogroll {
   var reader = Reader { file, base }, has_started = false, has_ended = false
+  if decoding.unknown_encoding(bytes) is some(encoding) {
+    reader.report(none, "its {encoding} was read as Windows-1252, so convert it to UTF-8")
+  }
+
   for found in tags.find_all(decoding.to_text(bytes)) {
     match found.tag {
       :opml_start => has_started = true

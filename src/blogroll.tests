@@ -4,7 +4,7 @@ fn path_of(blogroll: Blogroll, place: Place) -> Text {
 }
 
 // Shows the sites, then the includes, and then the problems.
-fn contents(text: Str) -> List<Text> {
+fn contents(text: [u8]) -> List<Text> {
   base = address.parse("https://ann.example/all.opml") else panic("refused")
   blogroll = read("ann.opml", base, text)
   sites = blogroll.listings.map(listing => {
@@ -79,6 +79,21 @@ test "damage is reported, and the links around it are kept" {
     == ["A: http://a.example/", "ann.opml: the file ends before </opml>, so links may be missing"]
   expect contents("<html>Not found</html>")
     == ["ann.opml: this isn't OPML, as it has no <opml> tag"]
+}
+
+test "an encoding that can't be read is reported, if it matters" {
+  for (encoding, title, expected) in [
+    ("KOI8-R", u8(0xe1), 1),
+    ("KOI8-R", 'a', 0),
+    ("ISO-8859-1", 0xe1, 0),
+  ] {
+    found =
+      contents(concat(["<?xml version='1.0' encoding = '{encoding}'?><opml>", [title], "</opml>"]))
+    expect found == List.filled(
+      expected,
+      "ann.opml: its KOI8-R was read as Windows-1252, so convert it to UTF-8",
+    )
+  }
 }
 
 const sample = """

@@ -5,6 +5,9 @@ import html
 const windows_characters: List<Char> =
   "€\u{81}‚ƒ„…†‡ˆ‰Š‹Œ\u{8d}Ž\u{8f}\u{90}‘’“”•–—˜™š›œ\u{9d}žŸ".char_list()
 
+const known_encodings: List<Text> = ["utf-8", "us-ascii", "iso-8859-1", "latin1", "windows-1252"]
+const quotes = ascii_set(`"'`)
+const before_value = ascii_set(` ="'`)
 const reference_name = ascii_set_where(c => c is 'a'..='z' | 'A'..='Z' | '0'..='9' | '#')
 
 // Reads UTF-16 if a byte-order mark says so, and otherwise UTF-8. Bytes that aren't UTF-8 are read
@@ -16,6 +19,15 @@ pub fn to_text(bytes: [u8]) -> Text {
     [0xef, 0xbb, 0xbf, ..] => from_mixed(bytes[3..])
     else => from_mixed(bytes)
   }
+}
+
+// Returns the encoding that a file declares, if `to_text` may have misread the file for lack of it.
+pub fn unknown_encoding(bytes: [u8]) -> Text? {
+  if bytes.utf8() is not none { return none }
+  declaration = (try bytes.trim_start().strip_prefix("<?xml")).cut('>').0
+  value = (try declaration.cut_bytes("encoding").1).trim_start_chars(before_value)
+  name = value[..value.find_in(quotes) else value.size].utf8_lossy()
+  if known_encodings.has(name.lower_ascii()) { none } else { name }
 }
 
 fn from_utf16(bytes: [u8], read_unit: fn([u8]) -> u16?) -> Text {
