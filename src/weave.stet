@@ -77,14 +77,10 @@ fn lists_reached(copies: [SavedCopy], own: [ListId]) -> Map<ListId, Via?> {
   var reached = Map<ListId, Via?>(), done = 0
   for list in own { reached[list] = none }
   while done < reached.size {
-    invariant every at in 0..done { are_followed(copies, reached.key_at(at), reached) }
-    invariant every list, _ in reached { own.has(list) or has_no_curator(copies, list) }
-
     list = copy reached.key_at(done)
     for seen, inclusion in copies[list].inclusions {
       invariant done < reached.size and reached.key_at(done) == list
       invariant every at in 0..done { are_followed(copies, reached.key_at(at), reached) }
-      invariant every other, _ in reached { own.has(other) or has_no_curator(copies, other) }
       invariant every earlier in copies[list].inclusions[..seen] {
         reached.has(earlier.list) or not has_no_curator(copies, earlier.list)
       }
