@@ -22,3 +22,37 @@ SPEC.md leaves these open. Each says what the program does today.
 6. A circular include is reported, and costs me no link. Nor does another list's being missing or
    damaged.
 7. My saved copies, index and alias list are never overwritten.
+
+## Other rules
+Addresses
+- The case of the scheme and host, a default port, a user and password, a fragment, `.` and `..`,
+  and needless escapes in the path are normalized away. International hosts become Punycode.
+- A query is kept as written, apart from escaping characters that an address can't hold.
+- A merged site keeps the first title, feed and address given, except that https replaces http.
+- A site's address is its `htmlUrl`, or else its `url`, or else its feed's. A feed that's given
+  alone joins the first site that any list gives it for.
+- A relative address starts from its list's address in the index, and `example.com/a` means http.
+- Only http, https and `feed:` addresses are kept. Others are reported, as is filler such as `N/A`.
+
+Includes
+- An include has `type="include"`, or is a link whose `url` ends in `.opml`.
+- Its text is the folder for what it includes.
+- A curator's own lists count first, in the index's order, and then those that they include, nearest
+  first. A list that they include twice counts where it's first reached.
+- Every include that lies on a circle is reported, with its file and line.
+
+Folders and curators
+- Names match whatever their case and spacing. Aliases apply at every depth.
+- A name may be in only one alias group, so aliases don't chain.
+- Folders merge only if their parents do, and a vote is for one exact folder, not its parent too.
+- A folder that's named like its parent is that parent. One with no site below it is left out.
+- The children of a site's outline go beside it. An outline with `isComment="true"` is skipped.
+- A curator may have several lists, and a list several curators, by repeating its line in the index.
+
+Files
+- Lists are UTF-8, UTF-16 with a byte-order mark, or Windows-1252. A list that declares and needs
+  another encoding is read as Windows-1252, and reported.
+- A reference needs its semicolon. One that's escaped twice is fully decoded, so `&amp;lt;` is `<`.
+- Saved copies have to be inside the saved folder, even by way of a link.
+- The outline has folders first and then sites, each by name. Credits are in the index's order, and
+  seeds in alphabetical order.

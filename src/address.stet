@@ -44,9 +44,12 @@ pub fn parse(written: Str) -> Address? {
   parts = try url.parse(repaired)
   default_port: u16 = if is_secure { 443 } else { 80 }
   path = url.remove_dot_segments(with_normal_escapes(parts.path))
+  normal_host = try parts.normalized_host()
+  if normal_host is "http" | "https" { return none }  // The scheme was written twice.
+
   Address {
     is_secure,
-    host: try parts.normalized_host(),
+    host: normal_host,
     port: if parts.port == default_port { none } else { parts.port },
     path: if path.is_empty() { "/" } else { path },
     query: parts.query,
@@ -69,6 +72,14 @@ pub fn resolve(base: Address, written: Str) -> Address? {
   }
 
   parse("{base.origin()}{kept_path}{reference}")
+}
+
+// Like `resolve`, but refuses what people put in a site's place, such as "none" or a mail address,
+// which would otherwise make a seed that nobody recommended.
+pub fn resolve_site(base: Address, written: Str) -> Address? {
+  first_part = written.cut_in(authority_end).0
+  is_filler = not first_part.is_empty() and not written.has('.') and not written.has(':')
+  if is_filler or first_part.has('@') { none } else { resolve(base, written) }
 }
 
 // Tells example.com/blog from about.html and ../blog.

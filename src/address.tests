@@ -24,6 +24,7 @@ test normal {
   "https://"                             => "refused"
   "https://exa mple.com/"                => "refused"
   "https://example.com:99999/"           => "refused"
+  "http://https://example.com/"          => "refused"
   "ftp://example.com/"                   => "refused"
   "mailto:ann@example.com"               => "refused"
   "javascript:go('http://example.com/')" => "refused"
@@ -48,6 +49,14 @@ test resolved {
   "?v=3"                         => "https://ann.example/lists/all.opml?v=3"
   "#"                            => "refused"
   "mailto:bob@bob.example"       => "refused"
+}
+
+test "filler isn't taken for a site" {
+  base = parse("https://ann.example/all.opml") else panic("refused")
+  for written in ["none", "N/A", "bob@bob.example"] { expect resolve_site(base, written) is none }
+  for written in ["/blog", "about.html", "bob.example/@bob", "http://localhost"] {
+    expect resolve_site(base, written) is not none
+  }
 }
 
 fn is_one_site(a: Str, b: Str) -> Bool {

@@ -86,8 +86,10 @@ fn Reader.add_entry(edit self, line: Int, place: Place, attributes: Attributes) 
   if is_include(attributes) {
     inside = @add_folder(place, title)
     written = value_of(attributes, ["url", "xmlurl", "htmlurl"]) else ""
-    if @resolve(line, written) is some(address) {
-      @blogroll.includes.push(Include { place: inside, line, address })
+    if address.resolve(@base, written) is some(list) {
+      @blogroll.includes.push(Include { place: inside, line, address: list })
+    } else {
+      @report_skipped(line, written)
     }
 
     return inside
@@ -97,8 +99,8 @@ fn Reader.add_entry(edit self, line: Int, place: Place, attributes: Attributes) 
   written_feed = value_of(attributes, ["xmlurl"])
   if written_page is none and written_feed is none { return @add_folder(place, title) }
 
-  page = if written_page is some(written) { @resolve(line, written) } else { none }
-  feed = if written_feed is some(written) { @resolve(line, written) } else { none }
+  page = if written_page is some(written) { @resolve_site(line, written) } else { none }
+  feed = if written_feed is some(written) { @resolve_site(line, written) } else { none }
   if (page else feed) is some(site) {
     @blogroll.listings.push(Listing { place, link: Link { title, page: site, feed } })
   }
@@ -113,13 +115,14 @@ fn Reader.add_folder(edit self, parent: Place, name: Str) -> Place {
   @blogroll.folders.size - 1
 }
 
-fn Reader.resolve(edit self, line: Int, written: Str) -> Address? {
-  resolved = address.resolve(@base, written)
-  if resolved is none {
-    @report(line, "skipped \"{written}\", which isn't a web address")
-  }
-
+fn Reader.resolve_site(edit self, line: Int, written: Str) -> Address? {
+  resolved = address.resolve_site(@base, written)
+  if resolved is none { @report_skipped(line, written) }
   resolved
+}
+
+fn Reader.report_skipped(edit self, line: Int, written: Str) {
+  @report(line, "skipped \"{written}\", which isn't a web address")
 }
 
 // OPML 2.0 also makes an include of a link whose address ends in .opml.
