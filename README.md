@@ -40,7 +40,8 @@ rules, such as how ties are settled.
 ## What's proved, and what's tested
 Proved, of the parts that keep the directory in memory:
 - No two of its entries are the same site. Two parsed addresses are only the same site if their
-  queries are equal, and their paths are too, apart from a trailing slash.
+  queries are equal, and their paths are too, apart from a trailing slash. That the usual spellings
+  of one site do count as the same is only tested.
 - Adding a listing credits that curator for that site, and adds or removes no other credit.
 - A curator has one vote on a site, and listing it again doesn't change a vote that they've cast.
 - No folder has more votes for a site than the one that's chosen, and one is chosen if anyone voted.
