@@ -12,6 +12,9 @@ SPEC.md leaves these open. Each says what the program does today.
 - **Who wins a tie?** Of the tied folders, the one chosen by the curator who is first in the index.
 - **Are `http` and `https`, a leading `www.` and a trailing slash one site?** Yes. They can differ
   in principle, but in blogrolls they're the usual duplicates.
+- **Is an address that looks escaped twice a mistake, or another query?** `&amp;amp;` and a number
+  such as `&amp;#038;` are taken for mistakes, so `?a&amp;amp;b` and `?a&amp;b` are one site. Any
+  other name is meant as it stands, so `?a&amp;copy;` and `?a©` are two.
 
 ## Rules that must always hold
 1. Each site appears once in the outline and once in the seed list.
@@ -52,7 +55,8 @@ Folders and curators
 Files
 - Lists are UTF-8, UTF-16 with a byte-order mark, or Windows-1252. A list that declares and needs
   another encoding is read as Windows-1252, and reported.
-- A reference needs its semicolon. One that's escaped twice is fully decoded, so `&amp;lt;` is `<`.
+- A reference needs its semicolon. Outside an address, one that's escaped twice is fully decoded,
+  so `&amp;lt;` is `<`.
 - Saved copies have to be inside the saved folder, even by way of a link.
 - The outline has folders first and then sites, each by name. Credits are in the index's order, and
   seeds in alphabetical order.

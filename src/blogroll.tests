@@ -115,3 +115,57 @@ test "a file that's cut short or has a wrong byte never causes a panic" {
     }
   }
 }
+
+// Returns the page and the feed that are read from a well-formed list with this address for both.
+fn read_back(given: Str) -> (Address, Address?) {
+  escaped = given.replace("&", "&amp;").replace("<", "&lt;").replace(`"`, "&quot;")
+  base = address.parse("https://ann.example/") else panic("refused")
+  blogroll = read("a", base, "<opml><outline htmlUrl=\"{escaped}\" xmlUrl=\"{escaped}\"/></opml>")
+  expect blogroll.problems == [] and blogroll.listings.size == 1
+  (blogroll.listings[0].link.page, blogroll.listings[0].link.feed)
+}
+
+test "a query that looks like a reference isn't taken for one" {
+  expect body("""
+    <outline text="A" url="https://a.example/?a=1&amp;copy;=2"/>
+    <outline text="&amp;copy;" url="https://a.example/?a=1©=2"/>
+    <outline type="include" url="list?a=1&amp;copy;=2"/>
+    """)
+    == [
+      "A: https://a.example/?a=1&copy;=2",
+      "©: https://a.example/?a=1%C2%A9=2",
+      " < https://ann.example/list?a=1&copy;=2",
+    ]
+}
+
+// `normal` is what stands for `given` in a seed.
+table QueryPiece | given: Str | normal: Str {
+  ampersand      | "&"        | "&"
+  copyright_name | "copy;"    | "copy;"
+  less_name      | "&lt;"     | "&lt;"
+  copyright      | "©"        | "%C2%A9"
+  less           | "<"        | "%3C"
+  quote          | `"`        | "%22"
+  apostrophe     | "'"        | "'"
+  small          | "a"        | "a"
+  capital        | "A"        | "A"
+  escape         | "%61"      | "%61"
+  equals         | "="        | "="
+  plus           | "+"        | "+"
+  question       | "?"        | "?"
+  slash          | "/"        | "/"
+  up             | "/../"     | "/../"
+  other_site     | "http://B" | "http://B"
+}
+
+// address.stet proves that sites with different paths or queries stay apart from here on.
+test "a site has the path case and the query that its list gives" (
+  capitals: List<Bool>,
+  query: List<QueryPiece>,
+) {
+  path = "/" + capitals.map(is_capital => if is_capital { "A" } else { "a" }).join("")
+  (page, feed) = read_back("https://a.example{path}?{query.map(piece => piece.given).join("")}")
+  expect page.path == path
+  expect page.query == query.map(piece => piece.normal).join("")
+  expect feed == page
+}

@@ -53,7 +53,16 @@ fn windows_character(byte: u8) -> Char {
 
 // Decodes the references of XML and HTML, even ones that were escaped twice, as in &amp;eacute;.
 // An ampersand that starts no reference stands for itself.
-pub fn unescape(value: Str) -> Text {
+pub fn unescape(value: Str) -> Text { unescape_where(value, _ => true) }
+
+// Like `unescape`, but a query may really hold a name such as &copy;, and decoding that would make
+// it another site's. So only an ampersand or a character's number is taken to be escaped twice.
+pub fn unescape_address(value: Str) -> Text {
+  unescape_where(value, reference => reference.starts_with("amp;") or reference.starts_with("#"))
+}
+
+// `may_decode_again` is given the text that follows an ampersand which was itself escaped.
+fn unescape_where(value: Str, may_decode_again: fn(Str) -> Bool) -> Text {
   (start, some(escaped)) = value.cut('&') else return value
   var text: Text = start
   for piece in escaped.split('&') {
@@ -61,6 +70,7 @@ pub fn unescape(value: Str) -> Text {
     while meaning == "&" and leading_reference(rest) is some((decoded, after)) {
       meaning = decoded
       rest = after
+      if not may_decode_again(rest) { break }
     }
 
     text.add(meaning)

@@ -10,6 +10,16 @@ test unescape {
   "&#0;&#xD800;&#99999999999999999999;"           => "\u{fffd}\u{fffd}\u{fffd}"
 }
 
+test unescape_address {
+  "?a=1&b=2&amp;c=3"          => "?a=1&b=2&c=3"
+  "?a=1&amp;amp;b=2"          => "?a=1&b=2"
+  "?a=1&amp;#038;b&#038;amp;" => "?a=1&b&"
+  "/caf&eacute;/&amp;#233;"   => "/café/é"
+  "?a=1&amp;copy;=2"          => "?a=1&copy;=2"
+  "?a=1&amp;amp;copy;=2"      => "?a=1&copy;=2"
+  "?a=1&notice;"              => "?a=1&notice;"
+}
+
 test "each encoding is read" {
   expect to_text("café") == "café"
   expect to_text("\u{feff}café") == "café"

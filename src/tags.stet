@@ -15,6 +15,8 @@ pub type Ending = open | closed | broken
 
 pub data Located { line: Int, tag: Tag }
 
+const address_names: List<Text> = ["url", "htmlurl", "xmlurl"]
+
 const spaces = ascii_set(" \t\r\n")
 const name_end = ascii_set(" \t\r\n=<>/\"'")
 const unquoted_end = ascii_set(" \t\r\n>")
@@ -78,12 +80,17 @@ fn read_attributes(edit source: Str, edit attributes: Attributes) -> Ending {
     (name, after_name) = split_name(source)
     if after_name.trim_start().strip_prefix("=") is some(after_equals) {
       (value, rest) = split_value(after_equals.trim_start()) else return :broken
-      _ = attributes.get_or_insert(name.lower_ascii(), decoding.unescape(value))
+      key = name.lower_ascii()
+      _ = attributes.get_or_insert(key, decoded(key, value))
       source = rest
     } else {
       source = source[max(name.size, 1)..]  // This is a stray word, quote or slash.
     }
   }
+}
+
+fn decoded(name: Str, value: Str) -> Text {
+  if address_names.has(name) { decoding.unescape_address(value) } else { decoding.unescape(value) }
 }
 
 // If the tag ends at the start of `source`, returns how, and what follows it.
