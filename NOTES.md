@@ -57,6 +57,8 @@ Files
   another encoding is read as Windows-1252, and reported.
 - A reference needs its semicolon. Outside an address, one that's escaped twice is fully decoded,
   so `&amp;lt;` is `<`.
+- A damaged tag's link is kept if it's plain to see. If its address or type is in doubt, that
+  attribute is skipped and reported, and so is an address that's outside any outline tag.
 - Saved copies have to be inside the saved folder, even by way of a link.
 - The outline has folders first and then sites, each by name. Credits are in the index's order, and
   seeds in alphabetical order.

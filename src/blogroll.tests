@@ -169,3 +169,114 @@ test "a site has the path case and the query that its list gives" (
   expect page.query == query.map(piece => piece.normal).join("")
   expect feed == page
 }
+
+test "a damaged tag's own link is kept if it's plain to see" {
+  for (outline, title) in [
+    (`<outline text="if a<b then c=" url="https://a.example/"/>`, "if a<b then c="),
+    (`<outline text="a" url=https://a.example/"/>`, "a"),
+    (`<outline url=https://a.example/' text=a'/>`, "a"),
+    (`<outline url="https://a.example/ text="a"/>`, "a"),
+  ] {
+    expect body(outline) == ["{title}: https://a.example/"]
+  }
+
+  expect body(`<outline text='A' url='https://a.example/Ann's'/>`) == ["A: https://a.example/Ann's"]
+}
+
+test "a link that's in doubt is reported, and makes no seed" {
+  for outline in [
+    `<outline url="https://a.example/""/>`,
+    `<outline url="https://a.example/" new text="a"/>`,
+    `<outline url="https://a.example/' text="a"/>`,
+    `<outline url=https://a.example/my page"/>`,
+    `<outline url="https://a.example/my page?a=""/>`,
+    `<outline text="a" url "https://a.example/"/>`,
+    `<outline text="a"/>b" url="https://a.example/"/>`,
+    `<outlin url="https://a.example/"/>`,
+    `<outlineurl="https://a.example/"/>`,
+  ] {
+    expect body("\n{outline}")
+      == ["ann.opml:2: skipped this entry's url, as its tag is too damaged"]
+  }
+}
+
+table TitlePiece | text: Str {
+  quote          | `"`
+  apostrophe     | "'"
+  less           | "<"
+  greater        | ">"
+  slash          | "/"
+  equals         | "="
+  space          | " "
+  letter         | "a"
+  ampersand      | "&"
+  html_tag       | "<a"
+  html_attribute | " b="
+  tag_end        | "/>"
+}
+
+// The attributes that make a link, with | between them.
+table LinkKind | attributes: Str {
+  page         | `url="https://a.example/"`
+  query        | `url="https://a.example/A b?c&amp;d="`
+  feed         | `type="rss"|htmlUrl="https://a.example/"|xmlUrl="https://a.example/rss"`
+  include      | `type="include"|url="https://a.example/list"`
+}
+
+// Returns the tag with `title` as it is, before or after the attributes of the link.
+fn tag_for(kind: LinkKind, title: Str, is_title_first: Bool, quote: Str) -> Text {
+  link = kind.attributes.replace("|", " ").replace(`"`, quote)
+  text = "text={quote}{title}{quote}"
+  if is_title_first { "<outline {text} {link}/>" } else { "<outline {link} {text}/>" }
+}
+
+// Returns the addresses in a list with this one tag, or none if a problem is reported.
+fn unreported_links(tag: Str) -> (List<(Address, Address?)>, List<Address>)? {
+  base = address.parse("https://ann.example/") else panic("refused")
+  blogroll = read("a", base, "<opml><body>{tag}</body></opml>")
+  if not blogroll.problems.is_empty() { return none }
+  (
+    blogroll.listings.map(listing => (listing.link.page, listing.link.feed)),
+    blogroll.includes.map(each => each.address),
+  )
+}
+
+fn is_kept_or_reported(damaged: Str, kind: LinkKind) -> Bool {
+  meant = unreported_links(tag_for(kind, "a", true, `"`)) else panic("a sound tag was reported")
+  (unreported_links(damaged) else meant) == meant
+}
+
+test "whatever a title holds, its link is kept right or reported" (title: List<TitlePiece>) {
+  for kind in LinkKind.all {
+    for (is_title_first, quote) in [(true, `"`), (true, "'"), (false, `"`), (false, "'")] {
+      tag = tag_for(kind, title.map(piece => piece.text).join(""), is_title_first, quote)
+      expect is_kept_or_reported(tag, kind)
+    }
+  }
+}
+
+test "a title with no quote in it costs its link nothing" (
+  title: List<TitlePiece>,
+  kind: LinkKind,
+) {
+  text = title.filter(piece => piece != :quote).map(piece => piece.text).join("")
+  expect unreported_links(tag_for(kind, text, true, `"`))
+    == unreported_links(tag_for(kind, "a", true, `"`))
+}
+
+test "if a tag's punctuation slips, its link is kept right or reported" {
+  kind = each(LinkKind.all)
+  tag = tag_for(kind, each("", "a", "Ann's b", "a<b c=", `a "b" c`), each(true, false), `"`)
+
+  // A slip inside a link's value would only make it a sound tag for another address.
+  var damaged = List<Text>()
+  for at, byte in tag.bytes {
+    is_in_value = tag[..at].cut_last('"') is (before, some(_)) and before.ends_with("rl=")
+    if byte.is_letter() or (is_in_value and byte != '"') { continue }
+    for slip in ["", `""`, "'", if byte == ' ' { " new " } else { tag[at..at + 1].repeat(2) }] {
+      damaged.push("{tag[..at]}{slip}{tag[at + 1..]}")
+    }
+  }
+
+  expect damaged.filter(each => not is_kept_or_reported(each, kind)) == []
+}

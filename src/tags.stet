@@ -1,14 +1,19 @@
 // Finds the tags of an OPML file, even if it isn't well-formed XML.
 //
 // No tag is allowed to run past the start of the next outline tag, so a mistake in one entry can't
-// swallow the entries after it.
+// swallow the entries after it. One that leaves the entry's own link in doubt is reported.
 import scan
 import ./decoding
 
 // An outline's attributes, by their names in lower case, with their references decoded.
 pub type Attributes = Map<Text, Text>
 
-pub type Tag = outline(Attributes, Ending) | outline_end | opml_start | opml_end
+pub type Tag =
+  | outline(Attributes, Ending)
+  | outline_end
+  | opml_start
+  | opml_end
+  | lost_attribute(Text)  // the name of one that a link depends on, and that couldn't be read
 
 // How an outline's tag ends: with `>`, with `/>`, or not at all.
 pub type Ending = open | closed | broken
@@ -17,23 +22,40 @@ pub data Located { line: Int, tag: Tag }
 
 const address_names: List<Text> = ["url", "htmlurl", "xmlurl"]
 
+// A wrong guess at one of these would change or lose a link, and not just its title.
+const link_names: List<Text> = address_names + ["type"]
+
+const quotes = ascii_set(`"'`)
+
 const spaces = ascii_set(" \t\r\n")
 const name_end = ascii_set(" \t\r\n=<>/\"'")
+const name_part = ascii_set_where(c => c is 'a'..='z' | 'A'..='Z' | '0'..='9' | ':' | '-' | '_')
 const unquoted_end = ascii_set(" \t\r\n>")
+const markup = ascii_set(" \t\r\n<>\"")
 
 pub fn find_all(text: Str) -> List<Located> {
   lines = scan.LineIndex.new(text)
   var input = scan.new(text), found = List<Located>()
   loop {
-    _ = input.eat_until('<')
+    // An address between tags belongs to one that's misspelled, or that seemed to end too soon.
+    skipped_start = input.offset()
+    for (at, name) in names_given(input.eat_until('<'), address_names) {
+      found.push(Located { line: lines.line_at(skipped_start + at), tag: :lost_attribute(name) })
+    }
+
     start = input.offset()
     if not input.eat("<") { return found }
-    if read_tag(edit input) is some(tag) { found.push(Located { line: lines.line_at(start), tag }) }
+
+    var lost = Set<Text>()
+    tag = read_tag(edit input, edit lost) else continue
+    line = lines.line_at(start)
+    found.push(Located { line, tag })
+    for name in lost { found.push(Located { line, tag: :lost_attribute(name) }) }
   }
 }
 
 // Reads on from just after a `<`. Returns none for markup that has no bearing on the links.
-fn read_tag(edit input: scan.Scanner) -> Tag? {
+fn read_tag(edit input: scan.Scanner, edit lost: Set<Text>) -> Tag? {
   for (opening, closing) in [("!--", "-->"), ("![CDATA[", "]]>")] {
     if input.eat(opening) {
       _ = input.eat_until_text(closing)
@@ -42,19 +64,23 @@ fn read_tag(edit input: scan.Scanner) -> Tag? {
   }
 
   is_end = input.eat("/")
-  match input.eat_until_one_of(name_end).lower_ascii() {
+  name = input.eat_until_one_of(name_end).lower_ascii()
+  if name.strip_prefix("outline") is some(joined) and address_names.has(joined) {
+    return :lost_attribute(joined)  // The space was left out.
+  }
+
+  match name {
     "opml" => if is_end { :opml_end } else { :opml_start }
-    "outline" => if is_end { :outline_end } else { read_outline(edit input) }
+    "outline" => if is_end { :outline_end } else { read_outline(edit input, edit lost) }
     else => none
   }
 }
 
-fn read_outline(edit input: scan.Scanner) -> Tag {
-  var source = before_next_outline(input.rest), attributes = Attributes()
-  available = source.size
-  ending = read_attributes(edit source, edit attributes)
-  _ = input.eat(input.rest[..available - source.size])
-  :outline(attributes, ending)
+fn read_outline(edit input: scan.Scanner, edit lost: Set<Text>) -> Tag {
+  source = before_next_outline(input.rest)
+  (tag, size) = read_sound(source) else read_damaged(source, edit lost)
+  _ = input.eat(source[..size])
+  tag
 }
 
 fn before_next_outline(text: Str) -> Str {
@@ -68,8 +94,63 @@ fn before_next_outline(text: Str) -> Str {
   }
 }
 
+// Returns the tag and its size, if its quotes and names are as XML has them. It then takes no
+// guess, whatever its values hold.
+fn read_sound(source: Str) -> (Tag, Size)? {
+  var rest = source, attributes = Attributes()
+  loop {
+    trimmed = rest.trim_start()
+    if tag_ending(trimmed) is some((ending, after)) and ending is not :broken {
+      return (:outline(attributes, ending), source.size - after.size)
+    }
+
+    (name, after_name) = split_name(trimmed)
+    key = name.lower_ascii()
+    if trimmed.size == rest.size or key.is_empty() or attributes.has(key) { return none }
+
+    quoted = (try after_name.trim_start().strip_prefix("=")).trim_start()
+    quote = try quoted.get(0)
+    if quote is not '"' | '\'' { return none }
+    (value, after_value) = quoted[1..].cut(quote)
+    rest = try after_value
+    attributes[key] = decoded(key, value)
+  }
+}
+
+// Returns a guess at the tag, and its size. Adds to `lost` what the guess may have cost the link.
+fn read_damaged(source: Str, edit lost: Set<Text>) -> (Tag, Size) {
+  var rest = source, attributes = Attributes()
+  ending = read_attributes(edit rest, edit attributes, edit lost)
+  size = source.size - rest.size
+
+  // One value may have swallowed another. A tag that never ends is reported for that.
+  if ending is not :broken {
+    for (_, name) in names_given(source[..size], link_names) {
+      if not attributes.has(name) { lost.add(name) }
+    }
+  }
+
+  (:outline(attributes, ending), size)
+}
+
+// Returns where `text` seems to give a value to one of `names`, and to which.
+fn names_given(text: Str, names: [Text]) -> List<(Size, Text)> {
+  var given = List<(Size, Text)>(), rest = text.trim_start()
+  while not rest.is_empty() {
+    (word, after) = split_name(rest)
+    if names.first_where(name => name.equals_no_case_ascii(word)) is some(name)
+        and after.trim_start().get(0) is some('=' | '"' | '\'') {
+      given.push((text.size - rest.size, name))
+    }
+
+    rest = rest[max(word.size, 1)..]
+  }
+
+  given
+}
+
 // Moves `source` past what it reads. Of two attributes with one name, the first counts.
-fn read_attributes(edit source: Str, edit attributes: Attributes) -> Ending {
+fn read_attributes(edit source: Str, edit attributes: Attributes, edit lost: Set<Text>) -> Ending {
   loop {
     source = source.trim_start()
     if tag_ending(source) is some((ending, rest)) {
@@ -79,14 +160,37 @@ fn read_attributes(edit source: Str, edit attributes: Attributes) -> Ending {
 
     (name, after_name) = split_name(source)
     if after_name.trim_start().strip_prefix("=") is some(after_equals) {
-      (value, rest) = split_value(after_equals.trim_start()) else return :broken
+      written = after_equals.trim_start()
+      (value, rest) = split_value(written) else return :broken
       key = name.lower_ascii()
-      _ = attributes.get_or_insert(key, decoded(key, value))
+      meaning = decoded(key, value)
+      is_doubtful =
+        not is_whole(written, value, rest) or (attributes.get(key) else meaning) != meaning
+      if is_doubtful and link_names.has(key) {
+        lost.add(key)
+      } else {
+        _ = attributes.get_or_insert(key, meaning)
+      }
+
       source = rest
     } else {
       source = source[max(name.size, 1)..]  // This is a stray word, quote or slash.
     }
   }
+}
+
+// Whether the `value` that was split from `written` is surely all of the value, and no more. Unless
+// it's simply in quotes, it has to be one word, with nothing stray after it.
+fn is_whole(written: Str, value: Str, rest: Str) -> Bool {
+  quote = written[0]
+  if quotes.has(quote) and written.size - rest.size == value.size + 2 and not value.has(quote) {
+    return true
+  }
+
+  word = value.trim()
+  word.find_in(markup) is none
+    and word.split('\'').all(part => not part.is_empty())
+    and can_follow_value(rest)
 }
 
 fn decoded(name: Str, value: Str) -> Text {
@@ -115,11 +219,11 @@ fn split_value(source: Str) -> (Str, Str)? {
   word = source.cut_in(unquoted_end).0
   if word.size == source.size { return none }
   value = if source[word.size] == '>' { word.trim_suffix("/") } else { word }
-  (value, source[value.size..])
+  (value.trim_suffix(`"`).trim_suffix("'"), source[value.size..])  // It may lack its first quote.
 }
 
 // A quote only ends a value if the rest of the tag can follow it, so quotes that should have been
-// escaped are kept. In well-formed XML, that's always the first quote.
+// escaped are kept.
 fn split_quoted(source: Str, quote: u8) -> (Str, Str)? {
   var is_in_html_tag = false, is_in_html_value = false
   for at, byte in source.bytes {
@@ -151,12 +255,13 @@ fn can_follow_value(rest: Str) -> Bool {
   (name, after_name) = split_name(trimmed)
   value = after_name.trim_start().strip_prefix("=") else return false
   is_quoted = value.trim_start().get(0) is some('"' | '\'')
-  not name.is_empty() and (is_quoted or trimmed.size < rest.size)
+  is_name = not name.is_empty() and name.bytes.all(byte => name_part.has(byte))
+  is_name and (is_quoted or trimmed.size < rest.size)
 }
 
 // If `value` ends like the start of another attribute, as `Ann url=` does, returns where that is.
 fn last_attribute_start(value: Str) -> Size? {
   before_equals = try value.strip_suffix("=")
-  start = try before_equals.bytes.find_last_where(byte => name_end.has(byte))
+  start = try before_equals.bytes.find_last_where(byte => not name_part.has(byte))
   if spaces.has(value[start]) and start + 1 < before_equals.size { start } else { none }
 }
