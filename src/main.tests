@@ -2,6 +2,8 @@
 import server/scenarios {
   CommandResult, check_concurrent, read_file, remove_file, run_command, write_file,
 }
+import random
+import ./model { World }
 
 const saved_index = """
   https://ann.example/all.opml | ann.opml | Ann
@@ -154,145 +156,29 @@ test "whatever fails, each output is the old one or the new one" with scenarios 
   })
 }
 
-// What follows is a slow, plain model of the rules. It calls none of the program's code.
-
-// Every list is in the index, in this order.
-table ListName | curator: Str {
-  ann          | "Ann"
-  bob          | "Bob"
-  cy           | "Cy"
-  club         | ""
-  guild        | ""
-}
-
-// `merged` is the folder that the alias list and the rules on case make of `written`.
-table FolderName | written: Str | merged: Str {
-  top            | ""           | ""
-  tech           | "Tech"       | "Technology/"
-  computers      | "COMPUTERS"  | "Technology/"
-  food           | "Food"       | "Food/"
-  sky            | "Sky"        | "Sky/"
-}
-
-table Spelling | written: Str                         | site: Str {
-  plain        | "https://s.example/a"                | "https://s.example/a"
-  messy        | "HTTPS://S.example:443/x/../%61#top" | "https://s.example/a"
-  capital      | "https://s.example/A"                | "https://s.example/A"
-  query        | "https://s.example/a?b&c"            | "https://s.example/a?b&c"
-  escaped      | "https://s.example/a?b&amp;c"        | "https://s.example/a?b&c"
-}
-
-type Target = site(Spelling) | include(ListName)
-data Entry { list: ListName, folder: FolderName, target: Target }
-
-fn model_path(outer: Str, folder: FolderName) -> Text {
-  if outer.ends_with(folder.merged) { outer } else { "{outer}{folder.merged}" }
-}
-
-// Returns the site and the folder of each of a curator's listings, in the order that they count.
-fn model_listings(entries: [Entry], own: ListName) -> List<(Text, Text)> {
-  var lists: List<(ListName, Text)> = [(own, "")], listings = List<(Text, Text)>()
-  for turn in 0..ListName.all.size {
-    (list, outer) = copy lists.get(turn) else break
-    for entry in entries.filter(entry => entry.list == list) {
-      path = model_path(outer, entry.folder)
-      match entry.target {
-        :site(spelling) => listings.push((spelling.site, path))
-        :include(next) => if next.curator == "" and lists.all(each => each.0 != next) {
-          lists.push((next, path))
-        }
-      }
-    }
-  }
-
-  listings
-}
-
-// Returns a line for each site, with its folder and credits.
-fn model_directory(entries: [Entry]) -> List<Text> {
-  var lines = List<Text>()
-  for site in Set.of(Spelling.all.map(spelling => spelling.site)) {
-    var credits = List<Str>(), votes = List<Text>()
-    for own in [ListName.ann, :bob, :cy] {
-      paths = model_listings(entries, own).filter(each => each.0 == site).map(each => copy each.1)
-      if not paths.is_empty() { credits.push(own.curator) }
-      if paths.first_where(path => path != "") is some(path) { votes.push(path) }
-    }
-
-    winner = votes.first_where(vote => {
-      votes.all(other => votes.count(each => each == other) <= votes.count(each => each == vote))
-    })
-
-    if not credits.is_empty() { lines.push("{winner else ""} {site} {credits.join(" | ")}") }
-  }
-
-  lines.sorted()
-}
-
-fn model_leads_to(entries: [Entry], from: ListName, to: ListName) -> Bool {
-  var seen = Set.of([from])
-  for _ in ListName.all {
-    for entry in entries {
-      if seen.has(entry.list) and entry.target is :include(next) { seen.add(next) }
-    }
-  }
-
-  seen.has(to)
-}
-
-fn model_circle_count(entries: [Entry]) -> Int {
-  entries.count(entry => {
-    entry.target is :include(next)
-      and model_leads_to(entries, next, entry.list)
-      and [ListName.ann, :bob, :cy].any(own => model_leads_to(entries, own, entry.list))
-  })
-}
-
-fn save_lists(entries: [Entry]) {
-  rows = ListName.all.map(list => "https://x.example/{list.name} | {list.name} | {list.curator}")
-  write_file("saved/index.txt", rows.join("\n"))
-  for list in ListName.all {
-    outlines = entries.filter(entry => entry.list == list).map(entry => {
-      inner = match entry.target {
-        :site(spelling) => "<outline url='{spelling.written}'/>"
-        :include(next) => "<outline type='include' url='{next.name}'/>"
-      }
-
-      "<outline text='{entry.folder.written}'>{inner}</outline>"
-    })
-
-    write_file("saved/{list.name}", "<opml>{outlines.join("\n")}</opml>")
-  }
-}
-
-// Reads the written outline back into the model's lines.
-fn written_directory(outline: Str) -> List<Text> {
-  var path = List<Text>(), lines = List<Text>()
-  for line in outline.lines() {
-    match line.trim().split('"').list() {
-      ["<outline text=", name, ">"] => path.push("{name}/")
-      ["</outline>"] => _ = path.pop()
-      [_, _, _, "link", _, site, _, credits, "/>"] =>
-        lines.push("{path.join("")} {site.replace("&amp;", "&")} {credits}")
-      else => {}
-    }
-  }
-
-  lines.sorted()
-}
-
-test "the whole command agrees with a plain model" (entries: List<Entry>) with scenarios {
-  with_tool(() => {
-    save_lists(entries)
+fn expect_as_modeled(world: World) {
+  scenarios.run(main, autostart: false, () => {
+    for (path, text) in world.files() { write_file(path, text) }
     result = run_command("saved out --aliases aliases.txt")
 
-    expected = model_directory(entries)
-    expect written_directory(read_file("out/directory.opml") else panic("no outline")) == expected
-    expect read_file("out/seeds.txt")
-      == expected.map(line => "{line.split(' ').list()[1]}\n").sorted().join("")
+    sites = world.sites()
+    outline = read_file("out/directory.opml") else panic("no outline")
+    expect model.read_outline(outline).sorted() == sites.sorted()
+    expect read_file("out/seeds.txt") == sites.map(site => "{site.address}\n").sorted().join("")
 
-    circles = model_circle_count(entries)
-    expect result.stderr.count("circular include") == circles
-    expect result.exit_code == if circles == 0 { 0 } else { 1 }
+    problems = world.problems()
+    lines = result.stderr.lines()
+    expect lines[..lines.size - 1].map(line => copy line).sorted() == problems.sorted()
+    expect result.exit_code == if problems.is_empty() { 0 } else { 1 }
   })
+}
+
+test "the whole command agrees with a plain model" (world: World) with scenarios {
+  expect_as_modeled(world)
+}
+
+// Drawn worlds are mostly too small for one curator to outvote another.
+test "the whole command agrees with the model where many listings overlap" with scenarios {
+  var rng = random.new(each(0..100))
+  expect_as_modeled(model.busy_world(edit rng))
 }
