@@ -1,5 +1,5 @@
-// The lemmas behind weave.stet's claims.
-part of weave
+// The lemmas behind reach.stet's claims.
+part of reach
 
 proof fn reaches_exactly(copies: [SavedCopy], own: [ListId], reached: Map<ListId, Via?>) {
   require every list in own { reached.has(list) }

@@ -1,0 +1,128 @@
+// Which lists each curator is credited for.
+part proofs/reach
+
+import ./blogroll { Place }
+import ./index { Index, ListId }
+import ./library { SavedCopy }
+
+// The include through which a curator's list was first reached.
+pub data Via { list: ListId, place: Place }
+
+// Returns each curator's own lists.
+pub fn own_lists(index: Index) -> List<List<ListId>> {
+  var own = List.filled(index.curators.size, List<ListId>())
+  for list, saved in index.lists {
+    for curator in saved.curators { own[curator].push(list) }
+  }
+
+  own
+}
+
+// Returns the lists that a curator is credited for: their own, and then those that they include,
+// nearest first. A list that has a curator speaks only for that curator.
+pub fn lists_reached(copies: [SavedCopy], own: [ListId]) -> Map<ListId, Via?> {
+  // Circle or no circle, no included list is left out.
+  claim every list in own { result.has(list) }
+  claim every list, _ in result { are_followed(copies, list, result) }
+
+  // Nobody is credited for another curator's list.
+  claim every list, _ in result { own.has(list) or has_no_curator(copies, list) }
+
+  // Nor for a list that they never include.
+  claim every list: ListId { result.has(list) == is_reachable(copies, own, list) }
+
+  // Each list is their own, or comes after a list that really includes it.
+  claim are_explained(copies, own, result.entry_list())
+
+  var reached = Map<ListId, Via?>(), done = 0
+  for at, list in own {
+    invariant every earlier in own[..at] { reached.has(earlier) }
+    invariant are_explained(copies, own, reached.entry_list())
+
+    if not reached.has(list) { reached[list] = none }
+  }
+
+  while done < reached.size {
+    invariant every each in own { reached.has(each) }
+    invariant are_explained(copies, own, reached.entry_list())
+
+    list = copy reached.key_at(done)
+    for seen, inclusion in copies[list].inclusions {
+      invariant are_explained(copies, own, reached.entry_list())
+      invariant every each in own { reached.has(each) }
+      invariant done < reached.size and reached.key_at(done) == list
+      invariant every at in 0..done { are_followed(copies, reached.key_at(at), reached) }
+      invariant every earlier in copies[list].inclusions[..seen] {
+        reached.has(earlier.list) or not has_no_curator(copies, earlier.list)
+      }
+
+      if not copies[inclusion.list].has_curator and not reached.has(inclusion.list) {
+        spec before = reached.entry_list()
+        prove before[done].key == list
+        prove not own.has(inclusion.list)
+        prove copies[list].inclusions.any(
+          each => each.list == inclusion.list and each.place == inclusion.place
+        )
+        reached[inclusion.list] = Via { list, place: inclusion.place }
+        prove reached.entry_list()[..reached.size - 1] == before
+        prove reached.entry_list().last() == MapEntry<ListId, Via?> {
+          key: inclusion.list,
+          value: Via { list, place: inclusion.place },
+        }
+      }
+    }
+
+    done += 1
+  }
+
+  proof reaches_exactly(copies, own, reached)
+  reached
+}
+
+// Whether `list` is one of `own`, or some chain of includes leads from them to it.
+pub spec fn is_reachable(copies: [SavedCopy], own: [ListId], list: ListId) -> Bool {
+  any steps: Size { is_within(copies, own, list, steps) }
+}
+
+// A chain only goes into lists that have no curator.
+spec fn is_within(copies: [SavedCopy], own: [ListId], list: ListId, steps: Size) -> Bool {
+  decreases steps
+
+  own.has(list)
+    or (steps > 0 and has_no_curator(copies, list) and any from in 0..copies.size {
+      copies[from].inclusions.any(inclusion => inclusion.list == list)
+        and is_within(copies, own, from, steps - 1)
+    })
+}
+
+pub spec fn are_explained(
+  copies: [SavedCopy],
+  own: [ListId],
+  reached: [MapEntry<ListId, Via?>],
+) -> Bool {
+  last = reached.last() else return true
+  before = reached[..reached.size - 1]
+  are_explained(copies, own, before)
+    and if last.value is some(via) {
+      not own.has(last.key)
+        and has_no_curator(copies, last.key)
+        and before.any(earlier => earlier.key == via.list)
+        and via.list < copies.size
+        and copies[via.list].inclusions.any(
+          each => each.list == last.key and each.place == via.place
+        )
+    } else {
+      own.has(last.key)
+    }
+}
+
+spec fn has_no_curator(copies: [SavedCopy], list: ListId) -> Bool {
+  list < copies.size and not copies[list].has_curator
+}
+
+// Whether all that `list` includes is reached, apart from lists that have a curator.
+spec fn are_followed(copies: [SavedCopy], list: ListId, reached: Map<ListId, Via?>) -> Bool {
+  list < copies.size and every inclusion in copies[list].inclusions {
+    reached.has(inclusion.list) or not has_no_curator(copies, inclusion.list)
+  }
+}
