@@ -2,7 +2,7 @@
 part proofs/reach
 
 import ./blogroll { Place }
-import ./index { Index, ListId }
+import ./index { CuratorId, Index, ListId }
 import ./library { SavedCopy }
 
 // The include through which a curator's list was first reached.
@@ -10,12 +10,39 @@ pub data Via { list: ListId, place: Place }
 
 // Returns each curator's own lists.
 pub fn own_lists(index: Index) -> List<List<ListId>> {
+  claim result.size == index.curators.size
+  claim every curator, lists in result {
+    every list: ListId { lists.has(list) == is_own(index, curator, list) }
+  }
+
   var own = List.filled(index.curators.size, List<ListId>())
   for list, saved in index.lists {
-    for curator in saved.curators { own[curator].push(list) }
+    invariant own.size == index.curators.size
+    invariant every each, lists in own {
+      every other: ListId {
+        lists.has(other) == (other < list and is_own(index, each, other))
+      }
+    }
+
+    for at, curator in saved.curators {
+      invariant own.size == index.curators.size
+      invariant every each, lists in own {
+        every other: ListId {
+          lists.has(other)
+            == ((other < list and is_own(index, each, other))
+              or (other == list and saved.curators[..at].has(each)))
+        }
+      }
+
+      own[curator].push(list)
+    }
   }
 
   own
+}
+
+spec fn is_own(index: Index, curator: CuratorId, list: ListId) -> Bool {
+  index.lists.get(list) is some(saved) and saved.curators.has(curator)
 }
 
 // Returns the lists that a curator is credited for: their own, and then those that they include,

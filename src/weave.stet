@@ -1,7 +1,7 @@
 // Files every curator's links in one directory.
 import ./address { Address, Identity }
 import ./aliases { Aliases }
-import ./blogroll { Link, Place }
+import ./blogroll { Link, Listing, Place }
 import ./directory { Directory }
 import ./folders { FolderId, Tree }
 import ./index { Index, ListId }
@@ -56,9 +56,19 @@ fn is_feed_only(link: Link) -> Bool { link.feed?.identity() == link.page.identit
 
 // Returns the first page that's given beside each feed.
 fn pages_by_feed(copies: [SavedCopy]) -> Map<Identity, Address> {
+  claim every feed: Identity { result.get(feed) == first_page(copies, feed) }
+
   var pages = Map<Identity, Address>()
-  for saved_copy in copies {
-    for listing in saved_copy.blogroll.listings {
+  for list, saved_copy in copies {
+    invariant every feed: Identity { pages.get(feed) == first_page(copies[..list], feed) }
+
+    for at, listing in saved_copy.blogroll.listings {
+      invariant every feed: Identity {
+        pages.get(feed)
+          == (first_page(copies[..list], feed)
+            else first_page_in(saved_copy.blogroll.listings[..at], feed))
+      }
+
       if listing.link.feed is some(feed) and not is_feed_only(listing.link) {
         _ = pages.get_or_insert(feed.identity(), listing.link.page)
       }
@@ -66,6 +76,17 @@ fn pages_by_feed(copies: [SavedCopy]) -> Map<Identity, Address> {
   }
 
   pages
+}
+
+spec fn first_page(copies: [SavedCopy], feed: Identity) -> Address? {
+  last = try copies.last()
+  first_page(copies[..copies.size - 1], feed) else first_page_in(last.blogroll.listings, feed)
+}
+
+spec fn first_page_in(listings: [Listing], feed: Identity) -> Address? {
+  last = (try listings.last()).link
+  is_beside = last.feed?.identity() == feed and last.page.identity() != feed
+  first_page_in(listings[..listings.size - 1], feed) else if is_beside { last.page } else { none }
 }
 
 // A curator who gives only a feed means the site that others give that feed for.
