@@ -38,9 +38,7 @@ pub spec fn path_of(folders: [Folder], id: FolderId?) -> [Text] {
   }
 }
 
-// The path that a list means by `written` inside `outer`.
-pub spec fn path_inside(outer: [Text], written: Str, aliases: Aliases) -> [Text] {
-  (_, key) = name_and_key(written, aliases) else return outer
+pub spec fn path_inside(outer: [Text], key: Text) -> [Text] {
   if outer.last() == key { outer } else { outer + [key] }
 }
 
@@ -50,7 +48,12 @@ pub spec fn path_inside(outer: [Text], written: Str, aliases: Aliases) -> [Text]
 pub fn Tree.enter(edit self, parent: FolderId?, written: Str, aliases: Aliases) -> FolderId? {
   require (parent else -1) < @folders.size
   claim has_folder(@folders, result)
-  claim path_of(@folders, result) == path_inside(path_of(old @folders, parent), written, aliases)
+  claim if name_and_key(written, aliases) is some((_, key)) {
+    path_of(@folders, result) == path_inside(path_of(old @folders, parent), key)
+  } else {
+    result == parent
+  }
+
   claim (old @folders).is_prefix_of(@folders)
 
   (name, key) = name_and_key(written, aliases) else return parent
@@ -63,7 +66,8 @@ pub fn Tree.enter(edit self, parent: FolderId?, written: Str, aliases: Aliases) 
   folder
 }
 
-fn name_and_key(written: Str, aliases: Aliases) -> (Text, Text)? {
+// Returns none for a name that the aliases say is no folder.
+pub fn name_and_key(written: Str, aliases: Aliases) -> (Text, Text)? {
   name = try aliases.preferred(written)
   key = unicode.name_key(name)
   (name, key)

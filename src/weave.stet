@@ -1,14 +1,38 @@
 // Files every curator's links in one directory.
+part proofs/weave
+
 import ./address { Address, Identity }
 import ./aliases { Aliases }
 import ./blogroll { Link, Listing, Place }
 import ./directory { Directory }
-import ./folders { FolderId, Tree }
-import ./index { Index, ListId }
+import ./filings { Filing, Pages, filings_from, filings_in, first_path, has_site, path_at, top_of }
+import ./folders { FolderId, Tree, has_folder, path_of }
+import ./index { CuratorId, Index, ListId }
 import ./library { SavedCopy }
-import ./reach
+import ./reach { Via }
 
 pub data Woven { directory: Directory, tree: Tree }
+
+// Whether the curator is credited for just the sites of `filings`, and votes for the first folder
+// of each.
+pub spec fn Woven.records(self, curator: CuratorId, filings: [Filing]) -> Bool {
+  every site: Identity {
+    @directory.credits(site, curator) == filings.any(filing => filing.site == site)
+      and has_folder(@tree.folders, @directory.vote(site, curator))
+      and path_of(@tree.folders, @directory.vote(site, curator)) == first_path(filings, site)
+  }
+}
+
+// Whether this differs from `before` only by new folders, and by one curator's credits and votes.
+spec fn Woven.extends(self, before: Woven, curator: CuratorId) -> Bool {
+  before.tree.folders.is_prefix_of(@tree.folders) and every site: Identity {
+    every other: CuratorId {
+      other == curator
+        or (@directory.credits(site, other) == before.directory.credits(site, other)
+          and @directory.vote(site, other) == before.directory.vote(site, other))
+    }
+  }
+}
 
 // The directory's folders that stand for one list's top level, and for each of its own folders.
 data Placement { top: FolderId?, folders: List<FolderId?> = [] }
@@ -17,39 +41,204 @@ fn Placement.of_place(self, place: Place) -> FolderId? {
   if place is some(folder) { @folders[folder] } else { @top }
 }
 
+// Whether each place so far has the folder that `written` means by it.
+spec fn Placement.is_right(
+  self,
+  tree: Tree,
+  written: [blogroll.Folder],
+  top: [Text],
+  aliases: Aliases,
+) -> Bool {
+  has_folder(tree.folders, @top)
+    and path_of(tree.folders, @top) == top
+    and every at, id in @folders {
+      has_folder(tree.folders, id)
+        and path_of(tree.folders, id) == path_at(at, written, top, aliases)
+    }
+}
+
 pub fn weave(index: Index, copies: [SavedCopy], aliases: Aliases) -> Woven {
+  // A site's credits name everyone who lists it, or includes a list that does, and nobody else.
+  claim every curator, own in reach.own_lists(index) {
+    every site: Identity {
+      result.directory.credits(site, curator) == any list in 0..copies.size {
+        reach.is_reachable(copies, own, list)
+          and has_site(copies[list].blogroll, site, pages_by_feed(copies))
+      }
+    }
+  } by {
+    credits_follow_includes(
+      result,
+      curator,
+      own,
+      reach.lists_reached(copies, own),
+      copies,
+      pages_by_feed(copies),
+      aliases,
+    )
+  }
+
+  // Each curator's vote is for the first folder that those lists file the site in.
+  claim every curator, own in reach.own_lists(index) {
+    result.records(
+      curator,
+      filings_from(
+        reach.lists_reached(copies, own).entry_list(),
+        copies,
+        pages_by_feed(copies),
+        aliases,
+      ),
+    )
+  }
+
+  // Nobody else has any.
+  claim every curator: CuratorId { curator < index.curators.size or result.records(curator, []) }
+
   pages = pages_by_feed(copies)
+  owns = reach.own_lists(index)
   var woven = Woven { directory: Directory.new(), tree: Tree.new() }
-  for curator, own in reach.own_lists(index) {
-    var placements = Map<ListId, Placement>()
-    for list, via in reach.lists_reached(copies, own) {
-      contents = copies[list].blogroll
-      top = if via is some(include) {
-        placements[include.list].of_place(include.place)
-      } else {
-        none
-      }
+  for curator, own in owns {
+    invariant every done in 0..curator {
+      woven.records(
+        done,
+        filings_from(reach.lists_reached(copies, owns[done]).entry_list(), copies, pages, aliases),
+      )
+    }
 
-      var placement = Placement { top }
-      for folder in contents.folders {
-        placement.folders.push(
-          woven.tree.enter(placement.of_place(folder.parent), folder.name, aliases)
-        )
-      }
+    invariant every later: CuratorId { later < curator or woven.records(later, []) }
 
-      for listing in contents.listings {
-        woven.directory.add(
-          with_page(listing.link, pages),
-          curator,
-          placement.of_place(listing.place),
-        )
-      }
-
-      placements[list] = placement
+    spec before = woven
+    woven.add_curator(
+      curator,
+      reach.lists_reached(copies, own).entry_list(),
+      copies,
+      pages,
+      aliases,
+    )
+    prove every done in 0..curator {
+      woven.records(
+        done,
+        filings_from(reach.lists_reached(copies, owns[done]).entry_list(), copies, pages, aliases),
+      )
+    } by {
+      record_is_kept(
+        before,
+        woven,
+        done,
+        filings_from(reach.lists_reached(copies, owns[done]).entry_list(), copies, pages, aliases),
+      )
     }
   }
 
   woven
+}
+
+fn Woven.add_curator(
+  edit self,
+  curator: CuratorId,
+  reached: [MapEntry<ListId, Via?>],
+  copies: [SavedCopy],
+  pages: Pages,
+  aliases: Aliases,
+) {
+  proved require @records(curator, [])
+  claim @records(curator, filings_from(reached, copies, pages, aliases))
+  claim @extends(old self, curator)
+
+  var placements = Map<ListId, Placement>()
+  for at, entry in reached {
+    invariant @records(curator, filings_from(reached[..at], copies, pages, aliases))
+    invariant @extends(old self, curator)
+    invariant every list, placement in placements {
+      list < copies.size
+        and placement.is_right(
+          @tree,
+          copies[list].blogroll.folders,
+          top_of(list, reached[..at], copies, aliases),
+          aliases,
+        )
+    }
+
+    contents = copies[entry.key].blogroll
+    top = if entry.value is some(via) { placements[via.list].of_place(via.place) } else { none }
+
+    spec before = self
+    spec so_far = filings_from(reached[..at], copies, pages, aliases)
+    prove reached[..at + 1][..at] == reached[..at]
+    prove has_folder(@tree.folders, top)
+      and path_of(@tree.folders, top) == top_of(entry.key, reached[..at + 1], copies, aliases)
+    placement = place_folders(edit @tree, contents.folders, top, aliases)
+    proof record_is_kept(before, self, curator, so_far)
+    prove every list, kept in placements {
+      kept.is_right(
+        @tree,
+        copies[list].blogroll.folders,
+        top_of(list, reached[..at], copies, aliases),
+        aliases,
+      )
+    } by {
+      placement_is_kept(
+        kept,
+        before.tree,
+        @tree,
+        copies[list].blogroll.folders,
+        top_of(list, reached[..at], copies, aliases),
+        aliases,
+      )
+    }
+
+    spec placed = self
+    spec filings = filings_in(contents, path_of(@tree.folders, top), pages, aliases)
+    for seen, listing in contents.listings {
+      invariant @records(curator, so_far + filings[..seen])
+      invariant @extends(old self, curator) and identical(@tree, placed.tree)
+
+      spec earlier = self
+      link = with_page(listing.link, pages)
+      folder = placement.of_place(listing.place)
+      prove filings[seen].site == link.page.identity()
+      prove has_folder(@tree.folders, folder)
+        and filings[seen].path == path_of(@tree.folders, folder)
+      @directory.add(link, curator, folder)
+      proof one_more_is_recorded(
+        earlier,
+        self,
+        curator,
+        so_far + filings[..seen],
+        filings[seen],
+        folder,
+      )
+      prove so_far + filings[..seen + 1] == so_far + filings[..seen] + [filings[seen]]
+    }
+
+    placements[entry.key] = placement
+  }
+}
+
+fn place_folders(
+  edit tree: Tree,
+  written: [blogroll.Folder],
+  top: FolderId?,
+  aliases: Aliases,
+) -> Placement {
+  proved require has_folder(tree.folders, top)
+  claim result.is_right(tree, written, path_of((old tree).folders, top), aliases)
+  claim (old tree).folders.is_prefix_of(tree.folders)
+
+  spec top_path = path_of(tree.folders, top)
+  var placement = Placement { top }
+  for at, folder in written {
+    invariant placement.folders.size == at and placement.is_right(tree, written, top_path, aliases)
+    invariant (old tree).folders.is_prefix_of(tree.folders)
+
+    spec before = tree
+    id = tree.enter(placement.of_place(folder.parent), folder.name, aliases)
+    proof placement_is_kept(placement, before, tree, written, top_path, aliases)
+    prove path_of(tree.folders, id) == path_at(at, written, top_path, aliases)
+    placement.folders.push(id)
+  }
+
+  placement
 }
 
 fn is_feed_only(link: Link) -> Bool { link.feed?.identity() == link.page.identity() }

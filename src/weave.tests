@@ -1,8 +1,8 @@
 import io
 
-fn path_of(tree: Tree, folder: FolderId?) -> Text {
+fn shown_path(tree: Tree, folder: FolderId?) -> Text {
   found = tree.folders[folder else return ""]
-  "{path_of(tree, found.parent)}{found.name}/"
+  "{shown_path(tree, found.parent)}{found.name}/"
 }
 
 // Each list is its name, its curator or "", and its outlines. Shows each site's place and credits.
@@ -17,7 +17,7 @@ fn woven(lists: [(Str, Str, Text)]) -> List<Text> {
   result = weave(saved, loaded.copies, aliases.read("aliases", "Sky | Space"))
   result.directory.sites.map((_, entry) => {
     credits = entry.ballot.votes.keys().map(curator => copy saved.curators[curator])
-    "{path_of(result.tree, entry.ballot.winner())}{entry.link.page.host} by {credits.join(" ")}"
+    "{shown_path(result.tree, entry.ballot.winner())}{entry.link.page.host} by {credits.join(" ")}"
   })
 }
 

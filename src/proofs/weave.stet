@@ -1,0 +1,127 @@
+// The lemmas behind weave.stet's claims.
+part of weave
+
+proof fn record_is_kept(before: Woven, after: Woven, curator: CuratorId, filings: [Filing]) {
+  require before.records(curator, filings), before.tree.folders.is_prefix_of(after.tree.folders)
+  require every site: Identity {
+    after.directory.credits(site, curator) == before.directory.credits(site, curator)
+      and after.directory.vote(site, curator) == before.directory.vote(site, curator)
+  }
+
+  claim after.records(curator, filings)
+
+  prove every site: Identity {
+    path_of(after.tree.folders, before.directory.vote(site, curator)) == first_path(filings, site)
+  } by {
+    folders.path_is_kept(
+      before.tree.folders,
+      after.tree.folders,
+      before.directory.vote(site, curator),
+    )
+  }
+}
+
+proof fn placement_is_kept(
+  placement: Placement,
+  before: Tree,
+  after: Tree,
+  written: [blogroll.Folder],
+  top: [Text],
+  aliases: Aliases,
+) {
+  require placement.is_right(before, written, top, aliases),
+    before.folders.is_prefix_of(after.folders)
+  claim placement.is_right(after, written, top, aliases)
+
+  folders.path_is_kept(before.folders, after.folders, placement.top)
+  prove every id in placement.folders {
+    path_of(after.folders, id) == path_of(before.folders, id)
+  } by {
+    folders.path_is_kept(before.folders, after.folders, id)
+  }
+}
+
+proof fn one_more_is_recorded(
+  before: Woven,
+  after: Woven,
+  curator: CuratorId,
+  so_far: [Filing],
+  filing: Filing,
+  folder: FolderId?,
+) {
+  require before.records(curator, so_far), identical(after.tree, before.tree)
+  require has_folder(after.tree.folders, folder), filing.path == path_of(after.tree.folders, folder)
+  require every site: Identity {
+    had = before.directory.vote(site, curator)
+    after.directory.credits(site, curator)
+        == (before.directory.credits(site, curator) or site == filing.site)
+      and after.directory.vote(site, curator)
+        == if site == filing.site and had is none { folder } else { had }
+  }
+
+  claim after.records(curator, so_far + [filing])
+}
+
+proof fn credits_follow_includes(
+  woven: Woven,
+  curator: CuratorId,
+  own: [ListId],
+  reached: Map<ListId, Via?>,
+  copies: [SavedCopy],
+  pages: Pages,
+  aliases: Aliases,
+) {
+  require every list: ListId { reached.has(list) == reach.is_reachable(copies, own, list) }
+  require woven.records(curator, filings_from(reached.entry_list(), copies, pages, aliases))
+  claim every site: Identity {
+    woven.directory.credits(site, curator) == any list in 0..copies.size {
+      reach.is_reachable(copies, own, list) and has_site(copies[list].blogroll, site, pages)
+    }
+  } by {
+    sites_of_filings(reached.entry_list(), copies, pages, aliases, site)
+  }
+}
+
+proof fn sites_of_filings(
+  reached: [MapEntry<ListId, Via?>],
+  copies: [SavedCopy],
+  pages: Pages,
+  aliases: Aliases,
+  site: Identity,
+) {
+  claim filings_from(reached, copies, pages, aliases).any(filing => filing.site == site)
+    == reached.any(entry => {
+      entry.key < copies.size and has_site(copies[entry.key].blogroll, site, pages)
+    })
+
+  decreases reached.size
+
+  if reached.last() is some(last) {
+    sites_of_filings(reached[..reached.size - 1], copies, pages, aliases, site)
+    if last.key < copies.size {
+      sites_of_list(
+        copies[last.key].blogroll,
+        top_of(last.key, reached, copies, aliases),
+        pages,
+        aliases,
+        site,
+      )
+    }
+  }
+}
+
+proof fn sites_of_list(
+  list: blogroll.Blogroll,
+  top: [Text],
+  pages: Pages,
+  aliases: Aliases,
+  site: Identity,
+) {
+  claim filings_in(list, top, pages, aliases).any(filing => filing.site == site)
+    == has_site(list, site, pages)
+
+  prove every at in 0..list.listings.size {
+    filings_in(list, top, pages, aliases)[at].site
+      == filings.site_meant(list.listings[at].link, pages)
+  }
+}
