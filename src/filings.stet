@@ -1,4 +1,4 @@
-// What the lists say, in terms for weave.stet's claims. None of this is built.
+// What the lists say, in the terms of weave.stet's claims.
 import ./address { Address, Identity }
 import ./aliases { Aliases }
 import ./blogroll { Blogroll, Folder, Link, Place }
@@ -12,6 +12,12 @@ pub spec data Filing { site: Identity, path: List<Text> }
 
 // The page that each feed belongs to.
 pub type Pages = Map<Identity, Address>
+
+// What every curator's listings are read from.
+pub data Sources { copies: [SavedCopy], aliases: read Aliases, pages: Pages }
+
+// A list that a curator reaches, and how.
+pub type Reached = MapEntry<ListId, Via?>
 
 // A feed that's given alone means its page, if it has one.
 pub spec fn site_meant(link: Link, pages: Pages) -> Identity {
@@ -41,39 +47,29 @@ pub spec fn path_at(place: Place, folders: [Folder], top: [Text], aliases: Alias
 }
 
 // The path that a list's top level goes in, which is that of the include that reached it.
-pub spec fn top_of(
-  list: ListId,
-  reached: [MapEntry<ListId, Via?>],
-  copies: [SavedCopy],
-  aliases: Aliases,
-) -> [Text] {
+pub spec fn top_of(list: ListId, reached: [Reached], sources: Sources) -> [Text] {
   last = reached.last() else return []
   before = reached[..reached.size - 1]
-  if last.key != list { return top_of(list, before, copies, aliases) }
+  if last.key != list { return top_of(list, before, sources) }
 
   via = last.value else return []
-  outer = copies.get(via.list) else return []
-  path_at(via.place, outer.blogroll.folders, top_of(via.list, before, copies, aliases), aliases)
+  outer = sources.copies.get(via.list) else return []
+  path_at(via.place, outer.blogroll.folders, top_of(via.list, before, sources), sources.aliases)
 }
 
-pub spec fn filings_in(list: Blogroll, top: [Text], pages: Pages, aliases: Aliases) -> [Filing] {
+pub spec fn filings_in(list: Blogroll, top: [Text], sources: Sources) -> [Filing] {
   list.listings.map(listing => Filing {
-    site: site_meant(listing.link, pages),
-    path: path_at(listing.place, list.folders, top, aliases),
+    site: site_meant(listing.link, sources.pages),
+    path: path_at(listing.place, list.folders, top, sources.aliases),
   })
 }
 
 // All of a curator's listings, in the order that they count.
-pub spec fn filings_from(
-  reached: [MapEntry<ListId, Via?>],
-  copies: [SavedCopy],
-  pages: Pages,
-  aliases: Aliases,
-) -> [Filing] {
+pub spec fn filings_from(reached: [Reached], sources: Sources) -> [Filing] {
   last = reached.last() else return []
-  before = filings_from(reached[..reached.size - 1], copies, pages, aliases)
-  saved = copies.get(last.key) else return before
-  before + filings_in(saved.blogroll, top_of(last.key, reached, copies, aliases), pages, aliases)
+  before = filings_from(reached[..reached.size - 1], sources)
+  saved = sources.copies.get(last.key) else return before
+  before + filings_in(saved.blogroll, top_of(last.key, reached, sources), sources)
 }
 
 // The first folder that a site is filed in, or the empty path if there's none.

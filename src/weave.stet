@@ -5,11 +5,13 @@ import ./address { Address, Identity }
 import ./aliases { Aliases }
 import ./blogroll { Link, Listing, Place }
 import ./directory { Directory }
-import ./filings { Filing, Pages, filings_from, filings_in, first_path, has_site, path_at, top_of }
+import ./filings {
+  Filing, Pages, Reached, Sources, filings_from, filings_in, first_path, has_site, path_at, top_of,
+}
 import ./folders { FolderId, Tree, has_folder, path_of }
 import ./index { CuratorId, Index, ListId }
 import ./library { SavedCopy }
-import ./reach { Via }
+import ./reach { Via, is_reachable, lists_reached, own_lists }
 
 pub data Woven { directory: Directory, tree: Tree }
 
@@ -58,74 +60,46 @@ spec fn Placement.is_right(
 }
 
 pub fn weave(index: Index, copies: [SavedCopy], aliases: Aliases) -> Woven {
+  spec given = Sources { copies, aliases, pages: pages_by_feed(copies) }
+
   // A site's credits name everyone who lists it, or includes a list that does, and nobody else.
-  claim every curator, own in reach.own_lists(index) {
+  claim every curator, own in own_lists(index) {
     every site: Identity {
       result.directory.credits(site, curator) == any list in 0..copies.size {
-        reach.is_reachable(copies, own, list)
-          and has_site(copies[list].blogroll, site, pages_by_feed(copies))
+        is_reachable(copies, own, list) and has_site(copies[list].blogroll, site, given.pages)
       }
     }
   } by {
-    credits_follow_includes(
-      result,
-      curator,
-      own,
-      reach.lists_reached(copies, own),
-      copies,
-      pages_by_feed(copies),
-      aliases,
-    )
+    credits_follow_includes(result, curator, own, lists_reached(copies, own), given)
   }
 
-  // Each curator's vote is for the first folder that those lists file the site in.
-  claim every curator, own in reach.own_lists(index) {
-    result.records(
-      curator,
-      filings_from(
-        reach.lists_reached(copies, own).entry_list(),
-        copies,
-        pages_by_feed(copies),
-        aliases,
-      ),
-    )
-  }
-
-  // Nobody else has any.
   claim every curator: CuratorId { curator < index.curators.size or result.records(curator, []) }
 
-  pages = pages_by_feed(copies)
-  owns = reach.own_lists(index)
+  // Each curator's vote is for the first folder that those lists file the site in.
+  claim every curator, own in own_lists(index) {
+    result.records(curator, filings_from(lists_reached(copies, own).entry_list(), given))
+  }
+
+  sources = Sources { copies, aliases, pages: pages_by_feed(copies) }
+  owns = own_lists(index)
   var woven = Woven { directory: Directory.new(), tree: Tree.new() }
   for curator, own in owns {
     invariant every done in 0..curator {
-      woven.records(
-        done,
-        filings_from(reach.lists_reached(copies, owns[done]).entry_list(), copies, pages, aliases),
-      )
+      woven.records(done, filings_from(lists_reached(copies, owns[done]).entry_list(), sources))
     }
 
     invariant every later: CuratorId { later < curator or woven.records(later, []) }
 
     spec before = woven
-    woven.add_curator(
-      curator,
-      reach.lists_reached(copies, own).entry_list(),
-      copies,
-      pages,
-      aliases,
-    )
+    woven.add_curator(curator, lists_reached(copies, own).entry_list(), sources)
     prove every done in 0..curator {
-      woven.records(
-        done,
-        filings_from(reach.lists_reached(copies, owns[done]).entry_list(), copies, pages, aliases),
-      )
+      woven.records(done, filings_from(lists_reached(copies, owns[done]).entry_list(), sources))
     } by {
       record_is_kept(
         before,
         woven,
         done,
-        filings_from(reach.lists_reached(copies, owns[done]).entry_list(), copies, pages, aliases),
+        filings_from(lists_reached(copies, owns[done]).entry_list(), sources),
       )
     }
   }
@@ -133,81 +107,43 @@ pub fn weave(index: Index, copies: [SavedCopy], aliases: Aliases) -> Woven {
   woven
 }
 
-fn Woven.add_curator(
-  edit self,
-  curator: CuratorId,
-  reached: [MapEntry<ListId, Via?>],
-  copies: [SavedCopy],
-  pages: Pages,
-  aliases: Aliases,
-) {
+fn Woven.add_curator(edit self, curator: CuratorId, reached: [Reached], sources: Sources) {
   proved require @records(curator, [])
-  claim @records(curator, filings_from(reached, copies, pages, aliases))
+  claim @records(curator, filings_from(reached, sources))
   claim @extends(old self, curator)
 
   var placements = Map<ListId, Placement>()
   for at, entry in reached {
-    invariant @records(curator, filings_from(reached[..at], copies, pages, aliases))
+    invariant @records(curator, filings_from(reached[..at], sources))
     invariant @extends(old self, curator)
-    invariant every list, placement in placements {
-      list < copies.size
-        and placement.is_right(
-          @tree,
-          copies[list].blogroll.folders,
-          top_of(list, reached[..at], copies, aliases),
-          aliases,
-        )
-    }
+    invariant are_right(placements, @tree, reached[..at], sources)
 
-    contents = copies[entry.key].blogroll
+    contents = sources.copies[entry.key].blogroll
     top = if entry.value is some(via) { placements[via.list].of_place(via.place) } else { none }
+    spec top_path = top_of(entry.key, reached[..at + 1], sources)
+    prove reached[..at + 1][..at] == reached[..at]
+    prove has_folder(@tree.folders, top) and path_of(@tree.folders, top) == top_path
 
     spec before = self
-    spec so_far = filings_from(reached[..at], copies, pages, aliases)
-    prove reached[..at + 1][..at] == reached[..at]
-    prove has_folder(@tree.folders, top)
-      and path_of(@tree.folders, top) == top_of(entry.key, reached[..at + 1], copies, aliases)
-    placement = place_folders(edit @tree, contents.folders, top, aliases)
+    spec so_far = filings_from(reached[..at], sources)
+    placement = place_folders(edit @tree, contents.folders, top, sources.aliases)
     proof record_is_kept(before, self, curator, so_far)
-    prove every list, kept in placements {
-      kept.is_right(
-        @tree,
-        copies[list].blogroll.folders,
-        top_of(list, reached[..at], copies, aliases),
-        aliases,
-      )
-    } by {
-      placement_is_kept(
-        kept,
-        before.tree,
-        @tree,
-        copies[list].blogroll.folders,
-        top_of(list, reached[..at], copies, aliases),
-        aliases,
-      )
-    }
+    proof placements_are_kept(placements, before.tree, @tree, reached[..at], sources)
 
-    spec placed = self
-    spec filings = filings_in(contents, path_of(@tree.folders, top), pages, aliases)
+    spec tree = @tree
+    spec filings = filings_in(contents, top_path, sources)
     for seen, listing in contents.listings {
       invariant @records(curator, so_far + filings[..seen])
-      invariant @extends(old self, curator) and identical(@tree, placed.tree)
+      invariant @extends(old self, curator) and identical(@tree, tree)
 
       spec earlier = self
-      link = with_page(listing.link, pages)
+      link = with_page(listing.link, sources.pages)
       folder = placement.of_place(listing.place)
       prove filings[seen].site == link.page.identity()
       prove has_folder(@tree.folders, folder)
         and filings[seen].path == path_of(@tree.folders, folder)
       @directory.add(link, curator, folder)
-      proof one_more_is_recorded(
-        earlier,
-        self,
-        curator,
-        so_far + filings[..seen],
-        filings[seen],
-        folder,
-      )
+      proof is_recorded(earlier, self, curator, so_far + filings[..seen], filings[seen], folder)
       prove so_far + filings[..seen + 1] == so_far + filings[..seen] + [filings[seen]]
     }
 

@@ -41,7 +41,7 @@ proof fn placement_is_kept(
   }
 }
 
-proof fn one_more_is_recorded(
+proof fn is_recorded(
   before: Woven,
   after: Woven,
   curator: CuratorId,
@@ -67,61 +67,91 @@ proof fn credits_follow_includes(
   curator: CuratorId,
   own: [ListId],
   reached: Map<ListId, Via?>,
-  copies: [SavedCopy],
-  pages: Pages,
-  aliases: Aliases,
+  sources: Sources,
 ) {
-  require every list: ListId { reached.has(list) == reach.is_reachable(copies, own, list) }
-  require woven.records(curator, filings_from(reached.entry_list(), copies, pages, aliases))
+  require every list: ListId { reached.has(list) == is_reachable(sources.copies, own, list) }
+  require woven.records(curator, filings_from(reached.entry_list(), sources))
   claim every site: Identity {
-    woven.directory.credits(site, curator) == any list in 0..copies.size {
-      reach.is_reachable(copies, own, list) and has_site(copies[list].blogroll, site, pages)
+    woven.directory.credits(site, curator) == any list in 0..sources.copies.size {
+      is_reachable(sources.copies, own, list)
+        and has_site(sources.copies[list].blogroll, site, sources.pages)
     }
   } by {
-    sites_of_filings(reached.entry_list(), copies, pages, aliases, site)
+    sites_of_filings(reached.entry_list(), sources, site)
   }
 }
 
-proof fn sites_of_filings(
-  reached: [MapEntry<ListId, Via?>],
-  copies: [SavedCopy],
-  pages: Pages,
-  aliases: Aliases,
-  site: Identity,
-) {
-  claim filings_from(reached, copies, pages, aliases).any(filing => filing.site == site)
-    == reached.any(entry => {
-      entry.key < copies.size and has_site(copies[entry.key].blogroll, site, pages)
-    })
+proof fn sites_of_filings(reached: [Reached], sources: Sources, site: Identity) {
+  claim filings_from(reached, sources).any(filing => filing.site == site) == reached.any(entry => {
+    entry.key < sources.copies.size
+      and has_site(sources.copies[entry.key].blogroll, site, sources.pages)
+  })
 
   decreases reached.size
 
   if reached.last() is some(last) {
-    sites_of_filings(reached[..reached.size - 1], copies, pages, aliases, site)
-    if last.key < copies.size {
+    sites_of_filings(reached[..reached.size - 1], sources, site)
+    if last.key < sources.copies.size {
       sites_of_list(
-        copies[last.key].blogroll,
-        top_of(last.key, reached, copies, aliases),
-        pages,
-        aliases,
+        sources.copies[last.key].blogroll,
+        top_of(last.key, reached, sources),
+        sources,
         site,
       )
     }
   }
 }
 
-proof fn sites_of_list(
-  list: blogroll.Blogroll,
-  top: [Text],
-  pages: Pages,
-  aliases: Aliases,
-  site: Identity,
-) {
-  claim filings_in(list, top, pages, aliases).any(filing => filing.site == site)
-    == has_site(list, site, pages)
+proof fn sites_of_list(list: blogroll.Blogroll, top: [Text], sources: Sources, site: Identity) {
+  claim filings_in(list, top, sources).any(filing => filing.site == site)
+    == has_site(list, site, sources.pages)
 
   prove every at in 0..list.listings.size {
-    filings_in(list, top, pages, aliases)[at].site
-      == filings.site_meant(list.listings[at].link, pages)
+    filings_in(list, top, sources)[at].site
+      == filings.site_meant(list.listings[at].link, sources.pages)
+  }
+}
+
+// Whether each list so far has the right placement.
+spec fn are_right(
+  placements: Map<ListId, Placement>,
+  tree: Tree,
+  reached: [Reached],
+  sources: Sources,
+) -> Bool {
+  every list, placement in placements {
+    sources.copies.get(list) is some(saved)
+      and placement.is_right(
+        tree,
+        saved.blogroll.folders,
+        top_of(list, reached, sources),
+        sources.aliases,
+      )
+  }
+}
+
+proof fn placements_are_kept(
+  placements: Map<ListId, Placement>,
+  before: Tree,
+  after: Tree,
+  reached: [Reached],
+  sources: Sources,
+) {
+  require are_right(placements, before, reached, sources),
+    before.folders.is_prefix_of(after.folders)
+  claim are_right(placements, after, reached, sources)
+
+  prove every list, placement in placements {
+    written = sources.copies[list].blogroll.folders
+    placement.is_right(after, written, top_of(list, reached, sources), sources.aliases)
+  } by {
+    placement_is_kept(
+      placement,
+      before,
+      after,
+      sources.copies[list].blogroll.folders,
+      top_of(list, reached, sources),
+      sources.aliases,
+    )
   }
 }
