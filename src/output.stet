@@ -1,7 +1,6 @@
 // Writes the directory as an OPML outline, and as a list of seed addresses.
-import unicode
 import ./directory { Directory, Site }
-import ./folders { FolderId }
+import ./layout { Step, open_after, steps_of, title_of }
 import ./weave { Woven }
 
 // Deeper lines aren't indented further, or the output could grow with the square of the input.
@@ -10,10 +9,17 @@ const max_indent = 32
 // No curator's name has a bar in it, since that ends a field of the index.
 const credit_separator = " | "
 
-// What's directly in a folder, or at the top level. Sites are positions in the directory.
-data Contents { folders: List<FolderId> = [], sites: List<Size> = [] }
+const head = """
+  <?xml version="1.0" encoding="UTF-8"?>
+  <opml version="2.0">
+    <head>
+      <title>Blogroll directory</title>
+    </head>
+    <body>
 
-type Step = folder_start(FolderId) | site(Size) | folder_end
+  """
+
+const tail = "  </body>\n</opml>\n"
 
 // Returns one address on each line, in alphabetical order.
 pub fn seeds(directory: Directory) -> Text {
@@ -21,74 +27,42 @@ pub fn seeds(directory: Directory) -> Text {
 }
 
 pub fn outline(woven: Woven, curators: [Text]) -> Text {
-  var text: Text = """
-    <?xml version="1.0" encoding="UTF-8"?>
-    <opml version="2.0">
-      <head>
-        <title>Blogroll directory</title>
-      </head>
-      <body>
+  proved require woven.is_whole()
 
-    """
+  // Its body is a line for each step of the layout, and nothing else.
+  claim result.bytes == head.bytes + lines_for(steps_of(woven), woven, curators) + tail.bytes
 
-  // This keeps its own stack, since the lists decide how deep folders go.
-  contents = arrange(woven)
-  var pending = List<Step>(), depth = 2
-  schedule(edit pending, woven, contents[none])
-  while pending.pop() is some(step) {
-    match step {
-      :folder_start(folder) => {
-        add_line(edit text, depth, "<outline{attribute("text", woven.tree.folders[folder].name)}>")
-        depth += 1
-        pending.push(:folder_end)
-        schedule(edit pending, woven, contents[folder])
-      }
-      :site(at) =>
-        add_line(edit text, depth, site_tag(woven.directory.sites.value_at(at), curators))
-      :folder_end => {
-        depth -= 1
-        add_line(edit text, depth, "</outline>")
-      }
-    }
+  steps = steps_of(woven)
+  var text: Text = head, depth = 0
+  for at, step in steps {
+    invariant depth == open_after(steps[..at]).size
+    invariant text.bytes == head.bytes + lines_for(steps[..at], woven, curators)
+
+    prove steps[..at + 1][..at] == steps[..at]
+    if step is :folder_end { depth -= 1 }
+    text.add(line_for(step, min(2 + depth, max_indent), woven, curators))
+    if step is :folder_start(_) { depth += 1 }
   }
 
-  text + "  </body>\n</opml>\n"
+  text + tail
 }
 
-// Puts each site in the folder that won its vote. A folder with no site below it is left out.
-fn arrange(woven: Woven) -> Map<FolderId?, Contents> {
-  var contents = Map<FolderId?, Contents>()
-  contents[none] = Contents {}
-  for at in 0..woven.directory.sites.size {
-    winner = woven.directory.sites.value_at(at).ballot.winner()
-    contents.get_or_insert(winner, Contents {}).sites.push(at)
-  }
-
-  // A folder comes after its parent in the tree, so this meets it first.
-  for id, folder in reverse woven.tree.folders {
-    if contents.has(id) {
-      contents.get_or_insert(folder.parent, Contents {}).folders.push(id)
-    }
-  }
-
-  contents
+spec fn lines_for(steps: [Step], woven: Woven, curators: [Text]) -> [u8] {
+  last = steps.last() else return []
+  before = steps[..steps.size - 1]
+  depth = min(open_after(before).size, open_after(steps).size)
+  lines_for(before, woven, curators)
+    + line_for(last, min(2 + depth, max_indent), woven, curators).bytes
 }
 
-// Stacks up a folder's contents, so that its folders come off first and then its sites, by name.
-fn schedule(edit pending: List<Step>, woven: Woven, contents: Contents) {
-  sites = contents.sites.map(at => {
-    site = woven.directory.sites.value_at(at)
-    (unicode.name_key(title_of(site)), site.link.page.text(), at)
-  })
-
-  for (_, _, at) in reverse sites.sorted() { pending.push(:site(at)) }
-  for id in reverse contents.folders.sorted_by(id => woven.tree.folders[id].key[..]) {
-    pending.push(:folder_start(id))
+fn line_for(step: Step, indent: Int, woven: Woven, curators: [Text]) -> Text {
+  tag = match step {
+    :folder_start(folder) => "<outline{attribute("text", woven.tree.folders[folder].name)}>"
+    :site(at) => site_tag(woven.directory.sites.value_at(at), curators)
+    :folder_end => "</outline>"
   }
-}
 
-fn title_of(site: Site) -> Text {
-  if site.link.title.is_empty() { site.link.page.text() } else { site.link.title }
+  "{"  ".repeat(indent)}{tag}\n"
 }
 
 fn site_tag(site: Site, curators: [Text]) -> Text {
@@ -107,8 +81,4 @@ fn attribute(name: Str, value: Str) -> Text {
   escaped =
     value.replace("&", "&amp;").replace("<", "&lt;").replace(">", "&gt;").replace(`"`, "&quot;")
   " {name}=\"{escaped}\""
-}
-
-fn add_line(edit text: Text, depth: Int, line: Str) {
-  text.add("{"  ".repeat(min(depth, max_indent))}{line}\n")
 }

@@ -1,7 +1,7 @@
 import ./address
 import ./aliases
 import ./blogroll { Link }
-import ./folders { Tree }
+import ./folders { FolderId, Tree }
 
 fn Woven.file(edit self, path: Str, title: Str, page: Str, curator: Size, feed: Str = "") {
   var folder: FolderId? = none

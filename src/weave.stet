@@ -25,6 +25,13 @@ pub spec fn Woven.records(self, curator: CuratorId, filings: [Filing]) -> Bool {
   }
 }
 
+// Whether every vote is for a folder of the tree.
+pub spec fn Woven.is_whole(self) -> Bool {
+  every site: Identity {
+    every curator: CuratorId { has_folder(@tree.folders, @directory.vote(site, curator)) }
+  }
+}
+
 // Whether this differs from `before` only by new folders, and by one curator's credits and votes.
 spec fn Woven.extends(self, before: Woven, curator: CuratorId) -> Bool {
   before.tree.folders.is_prefix_of(@tree.folders) and every site: Identity {
@@ -79,6 +86,8 @@ pub fn weave(index: Index, copies: [SavedCopy], aliases: Aliases) -> Woven {
   claim every curator, own in own_lists(index) {
     result.records(curator, filings_from(lists_reached(copies, own).entry_list(), given))
   }
+
+  claim result.is_whole()
 
   sources = Sources { copies, aliases, pages: pages_by_feed(copies) }
   owns = own_lists(index)
