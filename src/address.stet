@@ -1,10 +1,21 @@
 // Web addresses: their normal form, and which of them name the same site.
+part proofs/address
+
 import unicode
 import url
 import ./punycode
 
 // An http or https address in normal form. It has no user name, password or fragment.
 pub data Address { is_secure: Bool, host: Text, port: u16?, path: Text, query: Text? }
+  // No part holds what would end it, so the text is one line, and reads back only one way.
+  where not host.has('\n')
+    and not path.has('\n')
+    and not (query else "").has('\n')
+    and not host.has('/')
+    and not host.has('?')
+    and (not host.has(':') or host.ends_with("]"))
+    and path.starts_with("/")
+    and not path.has('?')
 
 // What all the spellings of one site's address have in common.
 pub data Identity { host: Text, port: u16?, path: Text, query: Text? }
@@ -130,7 +141,28 @@ fn Address.origin(self) -> Text {
   "{@scheme()}://{@host}{port}"
 }
 
+pub spec fn Address.spelled(self) -> [u8] {
+  claim not result.has('\n')
+
+  (if @is_secure { "https://".bytes } else { "http://".bytes })
+    + @authority()
+    + @path.bytes
+    + @query_part()
+}
+
+spec fn Address.authority(self) -> [u8] {
+  claim not result.has('/') and not result.has('?') and not result.has('\n')
+
+  if @port is some(number) { @host.bytes + [':'] + signed_decimal(number) } else { @host.bytes }
+}
+
+spec fn Address.query_part(self) -> [u8] {
+  if @query is some(text) { ['?'] + text.bytes } else { [] }
+}
+
 pub fn Address.text(self) -> Text {
+  claim result.bytes == @spelled()
+
   query = if @query is some(text) { "?{text}" } else { "" }
   "{@origin()}{@path}{query}"
 }

@@ -98,3 +98,29 @@ test "an address in normal form stays as it is" (pieces: List<Piece>) {
   expect once.starts_with("https://example.com/")
   expect normal(once) == once
 }
+
+table AnyPiece     | text: Str {
+  name             | "a"
+  www              | "www."
+  dot              | "."
+  colon            | ":"
+  digits           | "81"
+  slash            | "/"
+  question         | "?"
+  at               | "@"
+  bracketed        | "[::1]"
+  bracket          | "]"
+  line_break       | "\n"
+  escaped_break    | "%0a"
+  escaped_question | "%3f"
+  wide_question    | "\u{ff1f}"
+}
+
+// This also tries the `where` of Address, which would panic.
+test "any address that's accepted reads back from its seed" (pieces: List<AnyPiece>) {
+  for start in ["http://", "https://a.example"] {
+    if parse(start + pieces.map(piece => piece.text).join("")) is some(accepted) {
+      expect parse(accepted.text()) == accepted
+    }
+  }
+}

@@ -1,4 +1,7 @@
 // Writes the directory as an OPML outline, and as a list of seed addresses.
+part proofs/output
+
+import ./address
 import ./directory { Directory, Site }
 import ./layout { Step, open_after, steps_of, title_of }
 import ./weave { Woven }
@@ -23,7 +26,41 @@ const tail = "  </body>\n</opml>\n"
 
 // Returns one address on each line, in alphabetical order.
 pub fn seeds(directory: Directory) -> Text {
-  directory.sites.map((_, site) => "{site.link.page.text()}\n").sorted().join("")
+  // Each site's address is on exactly one line, and there's no other line.
+  claim every _, site in directory.sites {
+    result.parts('\n').count_of(site.link.page.spelled()) == 1
+  }
+
+  claim result.parts('\n').size == directory.sites.size + 1 and result.parts('\n').last() == ""
+
+  addresses = directory.sites.map((_, site) => site.link.page.text())
+  prove every at in 0..addresses.size {
+    addresses[at].bytes == directory.sites.value_at(at).link.page.spelled()
+  }
+
+  proof addresses_differ(directory, addresses)
+  spec unsorted = addresses
+  lines = addresses.sorted()
+  prove every line in lines { not line.has('\n') }
+  var text: Text = ""
+  for at, line in lines {
+    invariant text.parts('\n') == lines[..at].map(each => each.bytes) + [""]
+    invariant text.is_empty() or text.bytes.last() == '\n'
+
+    spec before = text
+    text.add(line)
+    text.push('\n')
+    proof one_more_line(before, line, text, lines[..at].map(each => each.bytes))
+  }
+
+  prove every _, site in directory.sites {
+    text.parts('\n').count_of(site.link.page.spelled()) == 1
+  } by {
+    prove unsorted.any(each => each.bytes == site.link.page.spelled())
+    is_on_one_line(unsorted, lines, site.link.page.spelled())
+  }
+
+  text
 }
 
 pub fn outline(woven: Woven, curators: [Text]) -> Text {

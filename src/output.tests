@@ -1,4 +1,3 @@
-import ./address
 import ./aliases
 import ./blogroll { Link }
 import ./folders { FolderId, Tree }
