@@ -59,6 +59,8 @@ Files
   so `&amp;lt;` is `<`.
 - A damaged tag's link is kept if it's plain to see. If its address or type is in doubt, that
   attribute is skipped and reported, and so is an address that's outside any outline tag.
-- Saved copies have to be inside the saved folder, even by way of a link.
+- Saved copies have to be inside the saved folder, even by way of a link. If a link leaves it for
+  a file that's named like an output, and that output exists, nothing is written. A chain of links
+  is judged by its first.
 - The outline has folders first and then sites, each by name. Credits are in the index's order, and
   seeds in alphabetical order.

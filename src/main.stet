@@ -2,6 +2,7 @@
 //
 // This module has all the file access. The others take bytes and return text.
 import cli
+import file_details
 import io
 import system
 import ./aliases
@@ -38,12 +39,7 @@ fn run(saved: Path, out: Path, alias_file: cli.File?) -> Bool {
 
   refuse_to_overwrite("{saved}/{index_name}", out)
   if alias_file is some(file) { refuse_to_overwrite(file.path(), out) }
-  for list in lists.lists {
-    // A copy that's out of reach is reported when it's read, and mustn't stop the others.
-    refuse_to_overwrite(copy_path(saved, list.file), out) catch io.Error(e) {
-      if not library.is_out_of_reach(e) { fail e }
-    }
-  }
+  for list in lists.lists { refuse_to_overwrite_copy(saved, list.file, out) }
 
   loaded = library.load(lists, file => io.read(copy_path(saved, file)))
   for problem in loaded.problems { print_message(problem.text()) }
@@ -70,6 +66,25 @@ fn refuse_to_overwrite(input: Path, out: Path) {
         file: name,
         message: "this is one of the inputs, so choose another OUT folder",
       }
+    }
+  }
+}
+
+// A copy that's out of reach is reported when it's read, and mustn't stop the others.
+fn refuse_to_overwrite_copy(saved: Path, file: Str, out: Path) {
+  refuse_to_overwrite(copy_path(saved, file), out) catch io.Error(e) {
+    if not library.is_out_of_reach(e) { fail e }
+    if e.reason is :denied { refuse_link_to_output(saved, file, out) }
+  }
+}
+
+// A link that leaves the saved folder can't be followed, so this has to go by its target's name.
+fn refuse_link_to_output(saved: Path, file: Str, out: Path) {
+  // If the copy isn't a link itself, one of its folders may be.
+  target = file_details.link_target(copy_path(saved, file)) catch _ { copy file.bytes }
+  for name in [outline_name, seeds_name] {
+    if target.split('/').last() == name.bytes and io.exists("{out}/{name}") {
+      fail Problem { file, message: "this may be a link to OUT's {name}, so move it into SAVED" }
     }
   }
 }

@@ -33,3 +33,25 @@ http://www.solder.example/
 https://sky.example/Moon/
 https://sky.example/moon/
 END
+
+# A copy that's really kept in the output folder isn't overwritten, though it can't be read.
+mkdir kept
+cp outside.opml kept/directory.opml
+ln -sf ../kept/directory.opml saved/bob.opml
+expect_exit 2 "$PROGRAM" saved kept
+grep -q "bob.opml: this may be a link to OUT's directory.opml" err
+
+rm saved/bob.opml
+ln -s ../kept saved/linked
+echo "https://di.example/ | linked/directory.opml | Di" >> saved/index.txt
+expect_exit 2 "$PROGRAM" saved kept
+cmp outside.opml kept/directory.opml
+
+# Nor is one that an output's name leads to, by a link of either kind.
+for kind in -s -P; do
+  rm -r kept
+  mkdir kept
+  ln "$kind" "$PWD/saved/ann.opml" kept/seeds.txt
+  expect_exit 2 "$PROGRAM" saved kept
+  cmp "$example/saved/ann.opml" saved/ann.opml
+done
