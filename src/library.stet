@@ -26,6 +26,13 @@ pub fn is_out_of_reach(failure: io.Error) -> Bool {
 // Reads each list once, however many others include it. One that's out of reach is a problem, and
 // doesn't stop the rest. Any other failure does, so that it can't cost a good directory its links.
 pub fn load(index: Index, read_file: fn(Str) -> List<u8> fails io.Error) -> Library {
+  // weave.stet goes by this to tell whose lists an include may take in.
+  claim if succeeds {
+    result.copies.size == index.lists.size and every list, saved in index.lists {
+      result.copies[list].has_curator == not saved.curators.is_empty()
+    }
+  }
+
   var library = Library {
     copies: index.lists.map(saved => SavedCopy { has_curator: not saved.curators.is_empty() }),
     problems: [],

@@ -28,18 +28,53 @@ Options is cli.Cli { saved as "SAVED", out as "OUT", aliases as "--aliases FILE"
 
 data WriteFailed { cause: io.Error }
 
+// Only `run` changes any file, and only by way of `write`.
+claim never uses files except [files.read, write]
+claim never uses write except [run]
+
 // Returns whether every list was read without a problem.
 fn run(saved: Path, out: Path, alias_file: cli.File?) -> Bool {
-  lists = index.read(index_name, io.read("{saved}/{index_name}"))
+  // Nothing is written until every input has been checked against the outputs.
+  claim before write(into, _, _) {
+    into == out
+      and refuse_to_overwrite(index_path(saved), out) returned _
+      and (if alias_file is some(file) { refuse_to_overwrite(file.path(), out) returned _ })
+      and any index.read(_, _) returned known {
+        every list in known.lists { refuse_to_overwrite_copy(saved, list.file, out) returned _ }
+      }
+  }
+
+  // What's written is the outline and the seeds of the lists that were loaded.
+  claim before write(_, outline, seeds) {
+    last library.load(known, _) returned loaded
+      and last weave.weave(used, copies, _) returned woven
+      and identical(used, known)
+      and identical(copies, loaded.copies)
+      and outline == output.outline(woven, known.curators)
+      and seeds == output.seeds(woven.directory)
+  }
+
+  // A run only counts as clean if it wrote, and no list had a problem.
+  claim if succeeds {
+    write returned _ and last library.load returned loaded and result == loaded.problems.is_empty()
+  }
+
+  lists = index.read(index_name, io.read(index_path(saved)))
   known_aliases = if alias_file is some(file) {
     aliases.read(file.text(), io.read(file.path()))
   } else {
     aliases.empty()
   }
 
-  refuse_to_overwrite("{saved}/{index_name}", out)
+  refuse_to_overwrite(index_path(saved), out)
   if alias_file is some(file) { refuse_to_overwrite(file.path(), out) }
-  for list in lists.lists { refuse_to_overwrite_copy(saved, list.file, out) }
+  for at, list in lists.lists {
+    invariant every earlier in lists.lists[..at] {
+      refuse_to_overwrite_copy(saved, earlier.file, out) returned _
+    }
+
+    refuse_to_overwrite_copy(saved, list.file, out)
+  }
 
   loaded = library.load(lists, file => io.read(copy_path(saved, file)))
   for problem in loaded.problems { print_message(problem.text()) }
@@ -55,13 +90,21 @@ fn run(saved: Path, out: Path, alias_file: cli.File?) -> Bool {
   loaded.problems.is_empty()
 }
 
+fn index_path(saved: Path) -> Path { "{saved}/{index_name}" }
+fn output_path(out: Path, name: Str) -> Path { "{out}/{name}" }
+
 fn copy_path(saved: Path, file: Str) -> Path {
   saved.inside(file) else fail io.error(saved, :invalid)
 }
 
 fn refuse_to_overwrite(input: Path, out: Path) {
+  claim if succeeds {
+    io.is_same_file(input, output_path(out, outline_name)) returned false
+      and io.is_same_file(input, output_path(out, seeds_name)) returned false
+  }
+
   for name in [outline_name, seeds_name] {
-    if io.is_same_file(input, "{out}/{name}") {
+    if io.is_same_file(input, output_path(out, name)) {
       fail Problem {
         file: name,
         message: "this is one of the inputs, so choose another OUT folder",
@@ -83,17 +126,23 @@ fn refuse_link_to_output(saved: Path, file: Str, out: Path) {
   // If the copy isn't a link itself, one of its folders may be.
   target = file_details.link_target(copy_path(saved, file)) catch _ { copy file.bytes }
   for name in [outline_name, seeds_name] {
-    if target.split('/').last() == name.bytes and io.exists("{out}/{name}") {
+    if target.split('/').last() == name.bytes and io.exists(output_path(out, name)) {
       fail Problem { file, message: "this may be a link to OUT's {name}, so move it into SAVED" }
     }
   }
 }
 
 fn write(out: Path, outline: Str, seeds: Str) {
+  claim never uses files except [io.make_folders, io.lock, io.save]
+  claim before io.save(path, bytes, _) {
+    (path == output_path(out, outline_name) and bytes == outline.bytes)
+      or (path == output_path(out, seeds_name) and bytes == seeds.bytes)
+  }
+
   io.make_folders(out)
   _lock = io.lock("{out}/")  // Without this, two runs at once could leave one file from each.
-  io.save("{out}/{outline_name}", outline)
-  io.save("{out}/{seeds_name}", seeds)
+  io.save(output_path(out, outline_name), outline)
+  io.save(output_path(out, seeds_name), seeds)
 }
 
 // Messages quote other people's files, so control characters are escaped.
