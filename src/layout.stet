@@ -114,11 +114,7 @@ fn schedule(edit pending: List<Step>, woven: Woven, contents: Contents) {
   folders = contents.folders.sorted_by(id => woven.tree.folders[id].key[..])
   steps = folders.map(id => Step.folder_start(id)) + sites.map(at => Step.site(at))
   proof steps_are_counted(folders, sites)
-  prove every id: FolderId { folders.count_of(id) == contents.folders.count_of(id) }
-  prove every at: Size { sites.count_of(at) == contents.sites.count_of(at) }
-  prove every step: Step { steps.reversed().count_of(step) == contents.count_of(step) }
   pending.append(steps.reversed())
-  prove pending[(old pending).size..] == steps.reversed()
 }
 
 fn sites_by_name(woven: Woven, sites: [Size]) -> List<Size> {

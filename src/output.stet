@@ -34,18 +34,13 @@ pub fn seeds(directory: Directory) -> Text {
   claim result.parts('\n').size == directory.sites.size + 1 and result.parts('\n').last() == ""
 
   addresses = directory.sites.map((_, site) => site.link.page.text())
-  prove every at in 0..addresses.size {
-    addresses[at].bytes == directory.sites.value_at(at).link.page.spelled()
-  }
-
   proof addresses_differ(directory, addresses)
   spec unsorted = addresses
   lines = addresses.sorted()
-  prove every line in lines { not line.has('\n') }
   var text: Text = ""
   for at, line in lines {
+    // The text so far splits back into the lines so far.
     invariant text.parts('\n') == lines[..at].map(each => each.bytes) + [""]
-    invariant text.is_empty() or text.bytes.last() == '\n'
 
     spec before = text
     text.add(line)
@@ -56,7 +51,6 @@ pub fn seeds(directory: Directory) -> Text {
   prove every _, site in directory.sites {
     text.parts('\n').count_of(site.link.page.spelled()) == 1
   } by {
-    prove unsorted.any(each => each.bytes == site.link.page.spelled())
     is_on_one_line(unsorted, lines, site.link.page.spelled())
   }
 
@@ -75,7 +69,6 @@ pub fn outline(woven: Woven, curators: [Text]) -> Text {
     invariant depth == open_after(steps[..at]).size
     invariant text.bytes == head.bytes + lines_for(steps[..at], woven, curators)
 
-    prove steps[..at + 1][..at] == steps[..at]
     if step is :folder_end { depth -= 1 }
     text.add(line_for(step, min(2 + depth, max_indent), woven, curators))
     if step is :folder_start(_) { depth += 1 }

@@ -17,15 +17,7 @@ pub fn own_lists(index: Index) -> List<List<ListId>> {
 
   var own = List.filled(index.curators.size, List<ListId>())
   for list, saved in index.lists {
-    invariant own.size == index.curators.size
-    invariant every each, lists in own {
-      every other: ListId {
-        lists.has(other) == (other < list and is_own(index, each, other))
-      }
-    }
-
     for at, curator in saved.curators {
-      invariant own.size == index.curators.size
       invariant every each, lists in own {
         every other: ListId {
           lists.has(other)
@@ -70,12 +62,8 @@ pub fn lists_reached(copies: [SavedCopy], own: [ListId]) -> Map<ListId, Via?> {
   }
 
   while done < reached.size {
-    invariant every each in own { reached.has(each) }
-    invariant are_explained(copies, own, reached.entry_list())
-
     list = copy reached.key_at(done)
     for seen, inclusion in copies[list].inclusions {
-      invariant are_explained(copies, own, reached.entry_list())
       invariant every each in own { reached.has(each) }
       invariant done < reached.size and reached.key_at(done) == list
       invariant every at in 0..done { are_followed(copies, reached.key_at(at), reached) }
@@ -86,10 +74,6 @@ pub fn lists_reached(copies: [SavedCopy], own: [ListId]) -> Map<ListId, Via?> {
       if not copies[inclusion.list].has_curator and not reached.has(inclusion.list) {
         spec before = reached.entry_list()
         prove before[done].key == list
-        prove not own.has(inclusion.list)
-        prove copies[list].inclusions.any(
-          each => each.list == inclusion.list and each.place == inclusion.place
-        )
         reached[inclusion.list] = Via { list, place: inclusion.place }
         prove reached.entry_list()[..reached.size - 1] == before
         prove reached.entry_list().last() == MapEntry<ListId, Via?> {

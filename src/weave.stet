@@ -99,18 +99,7 @@ pub fn weave(index: Index, copies: [SavedCopy], aliases: Aliases) -> Woven {
 
     invariant every later: CuratorId { later < curator or woven.records(later, []) }
 
-    spec before = woven
     woven.add_curator(curator, lists_reached(copies, own).entry_list(), sources)
-    prove every done in 0..curator {
-      woven.records(done, filings_from(lists_reached(copies, owns[done]).entry_list(), sources))
-    } by {
-      record_is_kept(
-        before,
-        woven,
-        done,
-        filings_from(lists_reached(copies, owns[done]).entry_list(), sources),
-      )
-    }
   }
 
   woven
@@ -174,7 +163,6 @@ fn place_folders(
   var placement = Placement { top }
   for at, folder in written {
     invariant placement.folders.size == at and placement.is_right(tree, written, top_path, aliases)
-    invariant (old tree).folders.is_prefix_of(tree.folders)
 
     spec before = tree
     id = tree.enter(placement.of_place(folder.parent), folder.name, aliases)
@@ -194,8 +182,6 @@ fn pages_by_feed(copies: [SavedCopy]) -> Map<Identity, Address> {
 
   var pages = Map<Identity, Address>()
   for list, saved_copy in copies {
-    invariant every feed: Identity { pages.get(feed) == first_page(copies[..list], feed) }
-
     for at, listing in saved_copy.blogroll.listings {
       invariant every feed: Identity {
         pages.get(feed)

@@ -37,13 +37,6 @@ spec fn is_arranged(
 proof fn winner_is_a_folder(woven: Woven, at: Size) {
   require woven.is_whole(), at < woven.directory.sites.size
   claim folders.has_folder(woven.tree.folders, woven.directory.sites.value_at(at).ballot.winner())
-
-  ballot = woven.directory.sites.value_at(at).ballot
-  prove every curator, vote in ballot.votes {
-    woven.directory.vote(woven.directory.sites.key_at(at), curator) == vote
-  }
-
-  prove every vote in ballot.votes.values() { folders.has_folder(woven.tree.folders, vote) }
 }
 
 proof fn steps_are_counted(ids: [FolderId], sites: [Size]) {
@@ -72,7 +65,6 @@ proof fn each_is_in_place(woven: Woven, steps: [Step]) {
   if steps.size > 0 {
     before = steps[..steps.size - 1]
     each_is_in_place(woven, before)
-    prove every at in 0..before.size { before[..at] == steps[..at] }
   }
 }
 
@@ -99,8 +91,6 @@ proof fn more_fit(woven: Woven, before: [Step], after: [Step], open: [FolderId])
 
   if after.size > before.size {
     rest = after[..after.size - 1]
-    prove after[before.size..] == rest[before.size..] + [after[rest.size]]
-    prove after[before.size..].count_of(after[rest.size]) > 0
     more_fit(woven, before, rest, open)
   }
 }
@@ -148,8 +138,6 @@ proof fn step_is_counted(
     done + [pending[pending.size - 1]],
     pending[..pending.size - 1],
   )
-
-  prove pending == pending[..pending.size - 1] + [pending[pending.size - 1]]
 }
 
 proof fn start_is_counted(
@@ -169,17 +157,9 @@ proof fn start_is_counted(
 
   claim are_counted(woven, contents, done + [:folder_start(folder)], after)
 
-  rest = pending[..pending.size - 1]
-  prove pending == rest + [:folder_start(folder)]
-  prove after == rest + [:folder_end] + after[pending.size..]
   prove every step: Step {
     count_in(contents, folder, step)
       == Int(home_of(woven, step) == folder and count_in(contents, home_of(woven, step), step) > 0)
-  }
-
-  prove every step: Step {
-    step is :folder_end
-      or after.count_of(step) == rest.count_of(step) + count_in(contents, folder, step)
   }
 }
 
@@ -193,10 +173,6 @@ proof fn all_are_shown(woven: Woven, contents: Map<FolderId?, Contents>, steps: 
     steps.count_of(:folder_start(folder)) == Int(contents.has(folder))
   } by {
     folder_is_shown(woven, contents, steps, folder)
-  }
-
-  prove every at in 0..woven.directory.sites.size {
-    count_in(contents, home_of(woven, :site(at)), :site(at)) == 1
   }
 }
 
@@ -212,6 +188,5 @@ proof fn folder_is_shown(
   decreases folder
 
   home = home_of(woven, :folder_start(folder))
-  prove count_in(contents, home, :folder_start(folder)) == Int(contents.has(folder))
   if home is some(parent) { folder_is_shown(woven, contents, steps, parent) }
 }

@@ -24,12 +24,9 @@ proof fn one_more_line(before: [u8], line: [u8], after: [u8], lines: [[u8]]) {
   require before.is_empty() or before.last() == '\n'
   claim after.parts('\n') == lines + [line] + [""]
 
-  parts_join(line, '\n', "")
   if not before.is_empty() {
     earlier = before[..before.size - 1]
     prove before == earlier + ['\n'] + "" and after == earlier + ['\n'] + (line + ['\n'] + "")
-    parts_join(earlier, '\n', "")
-    parts_join(earlier, '\n', line + ['\n'] + "")
   }
 }
 
@@ -37,9 +34,4 @@ proof fn is_on_one_line(addresses: [Text], lines: [Text], wanted: [u8]) {
   require every text in addresses { addresses.count_of(text) == 1 }
   require is_permutation(lines, addresses), addresses.any(each => each.bytes == wanted)
   claim lines.map(each => each.bytes).count_of(wanted) == 1
-
-  if addresses.first_where(each => each.bytes == wanted) is some(found) {
-    permutation_count_of(lines, addresses, found)
-    prove lines.map(each => each.bytes).count_of(found.bytes) == lines.count_of(found)
-  }
 }

@@ -34,11 +34,6 @@ proof fn placement_is_kept(
   claim placement.is_right(after, written, top, aliases)
 
   folders.path_is_kept(before.folders, after.folders, placement.top)
-  prove every id in placement.folders {
-    path_of(after.folders, id) == path_of(before.folders, id)
-  } by {
-    folders.path_is_kept(before.folders, after.folders, id)
-  }
 }
 
 proof fn is_recorded(
@@ -89,27 +84,7 @@ proof fn sites_of_filings(reached: [Reached], sources: Sources, site: Identity) 
 
   decreases reached.size
 
-  if reached.last() is some(last) {
-    sites_of_filings(reached[..reached.size - 1], sources, site)
-    if last.key < sources.copies.size {
-      sites_of_list(
-        sources.copies[last.key].blogroll,
-        top_of(last.key, reached, sources),
-        sources,
-        site,
-      )
-    }
-  }
-}
-
-proof fn sites_of_list(list: blogroll.Blogroll, top: [Text], sources: Sources, site: Identity) {
-  claim filings_in(list, top, sources).any(filing => filing.site == site)
-    == has_site(list, site, sources.pages)
-
-  prove every at in 0..list.listings.size {
-    filings_in(list, top, sources)[at].site
-      == filings.site_meant(list.listings[at].link, sources.pages)
-  }
+  if reached.last() is some(last) { sites_of_filings(reached[..reached.size - 1], sources, site) }
 }
 
 // Whether each list so far has the right placement.
@@ -144,14 +119,5 @@ proof fn placements_are_kept(
   prove every list, placement in placements {
     written = sources.copies[list].blogroll.folders
     placement.is_right(after, written, top_of(list, reached, sources), sources.aliases)
-  } by {
-    placement_is_kept(
-      placement,
-      before,
-      after,
-      sources.copies[list].blogroll.folders,
-      top_of(list, reached, sources),
-      sources.aliases,
-    )
   }
 }
