@@ -33,26 +33,32 @@ rules, such as how ties are settled.
 | Code | Meaning |
 |-|-|
 | 0 | Both files were written. |
-| 1 | Both were written, and problems were reported: a circular include, a missing or damaged list, or a bad address. |
-| 2 | Nothing was written: the arguments, index or alias list are wrong, an output would replace an input, or reading failed. |
+| 1 | Both were written, and problems were reported: a circular include, a missing or damaged list or tag, or a bad address. |
+| 2 | Nothing was written: the arguments, index or alias list are wrong, an output would or might replace an input, or reading failed. |
 | 3 | Writing failed. Each file is whole, but one may be from an earlier run. |
 
 ## What's proved, and what's tested
-Proved, of the parts that keep the directory in memory:
-- No two of its entries are the same site. Two parsed addresses are only the same site if their
-  queries are equal, and their paths are too, apart from a trailing slash. That the usual spellings
-  of one site do count as the same is only tested.
-- Adding a listing credits that curator for that site, and adds or removes no other credit.
-- A curator has one vote on a site, and listing it again doesn't change a vote that they've cast.
-- No folder has more votes for a site than the one that's chosen, and one is chosen if anyone voted.
-- Following a curator's includes misses none that leads to a list with no curator, circle or not,
-  and takes in no other curator's list.
+The proofs start from the lists as they were read: their parsed addresses, folders and includes.
+They cover the runs that get to the end, and don't rule out a crash.
 
-Only tested: reading OPML, the index and the aliases; normalizing addresses; finding includes in
-the index and reporting circles; merging folders; settling ties; passing each listing to the
-directory; writing the two files; and leaving the inputs alone. The whole command is compared with
-a plain model on generated lists, and run with a failing disk. It's also run on 100,000 sites from
-1,000 curators, which takes about a second and 170 MB.
+| Proved | Where the proof stops, and tests take over |
+|-|-|
+| No two entries of the directory are the same site. Two parsed addresses are only the same site if their queries are equal, and their paths are too, apart from a trailing slash. | That a parsed address has the path case and the query that its list gave, and that the usual spellings of one site count as the same. |
+| A curator is credited for a site if and only if it's in a list of their own, or in one with no curator that their includes lead to, circle or not. A feed alone counts for the first page that's given beside it. | Reading the index and the lists, and finding each include in the index. |
+| A curator has one vote on a site, for the first folder that those lists put it in. An included list goes under an include that really leads to it. No two folders have the same path, so votes for one can't be split. | The order in which a curator's lists count, and which names are the same by case or by alias. |
+| No folder has more votes for a site than the one that's chosen, and one is chosen if anyone voted. | Settling ties. |
+| The outline has exactly one line for each site, inside its chosen folder. Each folder appears at most once, inside its parent, and is closed. | What each line says, including the names of those credited. The order of the lines, and leaving out empty folders. |
+| The seed list has each site's address on exactly one line, and no other lines. | Their order, and which of a site's spellings is used. |
+| The only files saved are the two outputs, with that outline and those seeds. First, the index and the alias list are found to be neither of them, and each saved copy is put through a check. | That the check catches a saved copy that's one of the outputs, even by a link. |
+
+Also only tested: reporting circles and missing or damaged lists, and carrying on past them. A
+damaged tag's own link is kept right or reported, for generated titles and for single slips of
+punctuation. A slip that leaves a sound tag for another address can't be noticed.
+
+The whole command is compared with a plain model (src/model.tests) on generated lists, and run with
+a failing disk. It's also run on 100,000 sites from 1,000 curators, which takes about a second and
+170 MB.
 
 Checked at run time: it reads only the saved folder and the alias list, and writes only in the
-output folder.
+output folder. Each address is checked, as it's parsed, to hold no line break and no delimiter out
+of place, which the proof about seeds relies on.
