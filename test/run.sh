@@ -55,3 +55,13 @@ for kind in -s -P; do
   expect_exit 2 "$PROGRAM" saved kept
   cmp "$example/saved/ann.opml" saved/ann.opml
 done
+
+# Nor is a copy that leads to an output by way of another link.
+rm -r kept
+mkdir kept
+cp outside.opml kept/directory.opml
+ln -s kept/directory.opml latest.opml
+ln -s ../latest.opml saved/bob.opml
+cp "$example/saved/index.txt" saved/index.txt
+expect_exit 2 "$PROGRAM" saved kept
+cmp outside.opml kept/directory.opml
