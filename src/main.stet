@@ -115,6 +115,13 @@ fn refuse_to_overwrite(input: Path, out: Path) {
 
 // A copy that's out of reach is reported when it's read, and mustn't stop the others.
 fn refuse_to_overwrite_copy(saved: Path, file: Str, out: Path) {
+  // The copy was found to be neither output, or else there's no output to replace.
+  claim if succeeds {
+    (last copy_path(saved, file) returned path and refuse_to_overwrite(path, out) returned _)
+      or (io.exists(output_path(out, outline_name)) returned false
+        and io.exists(output_path(out, seeds_name)) returned false)
+  }
+
   refuse_to_overwrite(copy_path(saved, file), out) catch io.Error(e) {
     if not library.is_out_of_reach(e) { fail e }
     if e.reason is :denied { refuse_link_to_output(saved, file, out) }
