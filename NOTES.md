@@ -15,6 +15,9 @@ SPEC.md leaves these open. Each says what the program does today.
 - **Is an address that looks escaped twice a mistake, or another query?** `&amp;amp;` and a number
   such as `&amp;#038;` are taken for mistakes, so `?a&amp;amp;b` and `?a&amp;b` are one site. Any
   other name is meant as it stands, so `?a&amp;copy;` and `?a©` are two.
+- **Should a saved copy that's a link out of the saved folder be followed?** It isn't, so nothing
+  shows that it's not one of the outputs. It's reported, and if either output already exists,
+  nothing is written. Following it would mean letting the program read any file.
 
 ## Rules that must always hold
 1. Each site appears once in the outline and once in the seed list.
@@ -59,8 +62,6 @@ Files
   so `&amp;lt;` is `<`.
 - A damaged tag's link is kept if it's plain to see. If its address or type is in doubt, that
   attribute is skipped and reported, and so is an address that's outside any outline tag.
-- Saved copies have to be inside the saved folder, even by way of a link. If a link leaves it for
-  a file that's named like an output, and that output exists, nothing is written. A chain of links
-  is judged by its first.
+- Saved copies have to be inside the saved folder, even by way of a link.
 - The outline has folders first and then sites, each by name. Credits are in the index's order, and
   seeds in alphabetical order.

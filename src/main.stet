@@ -2,7 +2,6 @@
 //
 // This module has all the file access. The others take bytes and return text.
 import cli
-import file_details
 import io
 import system
 import ./aliases
@@ -113,7 +112,7 @@ fn refuse_to_overwrite(input: Path, out: Path) {
   }
 }
 
-// A copy that's out of reach is reported when it's read, and mustn't stop the others.
+// A copy that's out of reach, such as a link that leaves the saved folder, could be any file.
 fn refuse_to_overwrite_copy(saved: Path, file: Str, out: Path) {
   // The copy was found to be neither output, or else there's no output to replace.
   claim if succeeds {
@@ -124,17 +123,9 @@ fn refuse_to_overwrite_copy(saved: Path, file: Str, out: Path) {
 
   refuse_to_overwrite(copy_path(saved, file), out) catch io.Error(e) {
     if not library.is_out_of_reach(e) { fail e }
-    if e.reason is :denied { refuse_link_to_output(saved, file, out) }
-  }
-}
-
-// A link that leaves the saved folder can't be followed, so this has to go by its target's name.
-fn refuse_link_to_output(saved: Path, file: Str, out: Path) {
-  // If the copy isn't a link itself, one of its folders may be.
-  target = file_details.link_target(copy_path(saved, file)) catch _ { copy file.bytes }
-  for name in [outline_name, seeds_name] {
-    if target.split('/').last() == name.bytes and io.exists(output_path(out, name)) {
-      fail Problem { file, message: "this may be a link to OUT's {name}, so move it into SAVED" }
+    if io.exists(output_path(out, outline_name)) or io.exists(output_path(out, seeds_name)) {
+      message = "this may lead to one of OUT's files, so put the list itself in SAVED ({e.reason})"
+      fail Problem { file, message }
     }
   }
 }

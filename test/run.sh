@@ -23,6 +23,7 @@ diff -r "$example/expected" woven
 cp -R "$example/saved" saved
 mv saved/bob.opml outside.opml
 ln -s ../outside.opml saved/bob.opml
+rm -r woven
 expect_exit 1 "$PROGRAM" saved woven
 grep -q "bob.opml: can't be read" err
 
@@ -39,7 +40,7 @@ mkdir kept
 cp outside.opml kept/directory.opml
 ln -sf ../kept/directory.opml saved/bob.opml
 expect_exit 2 "$PROGRAM" saved kept
-grep -q "bob.opml: this may be a link to OUT's directory.opml" err
+grep -q "bob.opml: this may lead to one of OUT's files" err
 
 rm saved/bob.opml
 ln -s ../kept saved/linked
