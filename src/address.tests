@@ -16,6 +16,10 @@ test normal {
   "https://example.com?B=%7e&a=1/../"    => "https://example.com/?B=%7e&a=1/../"
   "https://München.de:8443/ü"            => "https://xn--mnchen-3ya.de:8443/%C3%BC"
   "https://пример.рф:8443"               => "https://xn--e1afmkfd.xn--p1ai:8443/"
+  "https://例え。jp/"                    => "https://xn--r8jz45g.jp/"
+  "https://example.com\u{200b}"          => "https://example.com/"
+  "https://example.com”"                 => "refused"
+  "https://example..com/"                => "refused"
   "https://example.com/@ann"             => "https://example.com/@ann"
   "http://[::1]:8080"                    => "http://[::1]:8080/"
   "feed://example.com/rss"               => "http://example.com/rss"
