@@ -83,6 +83,25 @@ test is_one_site {
   "https://www.com/", "https://com/"                         => false
 }
 
+// A browser goes to the same host for each of these (UTS 46).
+test "a host is the same whatever its dots, and whatever is invisible in it" {
+  host = each("www.example.com", "münchen.de", "例え.jp", "i❤.ws")
+  typed = host.replace(".", each(".", "。", "．", "｡")).char_list()
+  for at in 0..=typed.size {
+    for unseen in ["", "\u{ad}", "\u{200b}", "\u{2060}", "\u{fe0f}", "\u{feff}"] {
+      pasted = "{Text.from_chars(typed[..at])}{unseen}{Text.from_chars(typed[at..])}"
+      expect normal("http://{pasted}/") == normal("http://{host}/")
+    }
+  }
+}
+
+test "stray punctuation is never part of a host" {
+  for mark in `"'<>();&*!“”‘’„«»「」【】`.chars {
+    expect normal("http://{mark}a.example/") == "refused"
+    expect normal("http://a.example{mark}") == "refused"
+  }
+}
+
 table Piece   | text: Str {
   slash       | "/"
   dot         | "."
