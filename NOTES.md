@@ -33,6 +33,7 @@ SPEC.md leaves these open. Each says what the program does today.
 Addresses
 - The case of the scheme and host, a default port, a user and password, a fragment, `.` and `..`,
   and needless escapes in the path are normalized away. International hosts become Punycode.
+- Invisible characters in a host are dropped. One with stray punctuation is reported.
 - A query is kept as written, apart from escaping characters that an address can't hold.
 - A merged site keeps the first title, feed and address given, except that https replaces http.
 - A site's address is its `htmlUrl`, or else its `url`, or else its feed's. A feed that's given

@@ -13,16 +13,16 @@ const damp = 700
 const initial_bias = 72
 const first_code = 128
 
-const delimiters = ascii_set(":/?#@")
-
-// Returns none if a label that has to be encoded is too long for DNS, or if a character such as a
-// full-width slash turns into one that would end the host early.
+// Returns none if a label is empty, holds stray punctuation, or has to be encoded and is too long
+// for DNS.
 pub fn host_to_ascii(host: Str) -> Text? {
-  normal = unicode.nfkc(unicode.lower_simple(host))
-  if normal.find_in(delimiters) is not none { return none }
+  if host.starts_with("[") { return host }  // This is an IPv6 address, and has no labels.
 
+  visible = Text.from_chars(host.chars.filter(c => not is_ignored(c)))
+  normal = unicode.nfkc(unicode.lower_simple(visible)).replace("。", ".")
   var labels = List<Text>()
-  for label in normal.split('.') {
+  for label in normal.trim_suffix(".").split('.') {
+    if label.is_empty() or not label.chars.all(c => can_be_in_label(c)) { return none }
     if label.is_ascii() {
       labels.push(label)
     } else {
@@ -32,6 +32,17 @@ pub fn host_to_ascii(host: Str) -> Text? {
   }
 
   labels.join(".")
+}
+
+// The two joiners are invisible too, but they're part of some scripts' spelling.
+fn is_ignored(c: Char) -> Bool {
+  unicode.is_default_ignorable(c) and c is not '\u{200c}' | '\u{200d}'
+}
+
+fn can_be_in_label(c: Char) -> Bool {
+  if Int(c) < first_code { return c is 'a'..='z' | 'A'..='Z' | '0'..='9' | '-' | '_' }
+  unicode.category(c) is not :open_punctuation | :close_punctuation | :initial_punctuation
+    | :final_punctuation
 }
 
 fn encode(label: [Char]) -> Text {
