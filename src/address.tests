@@ -63,6 +63,20 @@ test "filler isn't taken for a site" {
   }
 }
 
+fn site_for(written: Str) -> Text {
+  base = parse("https://ann.example/all.opml") else panic("refused")
+  resolve_site(base, written)?.text() else "refused"
+}
+
+test site_for {
+  "Coming soon."                 => "refused"
+  "http//bob.example/"           => "refused"
+  "https%3A%2F%2Fbob.example%2F" => "refused"
+  "192.0.2.1/blog"               => "http://192.0.2.1/blog"
+  "bob.xn--p1ai"                 => "http://bob.xn--p1ai/"
+  "blog.jsp"                     => "https://ann.example/blog.jsp"
+}
+
 fn is_one_site(a: Str, b: Str) -> Bool {
   (parse(a) else panic("refused")).identity() == (parse(b) else panic("refused")).identity()
 }
