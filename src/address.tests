@@ -69,12 +69,50 @@ fn site_for(written: Str) -> Text {
 }
 
 test site_for {
+  "?feed=rss"                    => "https://ann.example/all.opml?feed=rss"
   "Coming soon."                 => "refused"
   "http//bob.example/"           => "refused"
   "https%3A%2F%2Fbob.example%2F" => "refused"
   "192.0.2.1/blog"               => "http://192.0.2.1/blog"
   "bob.xn--p1ai"                 => "http://bob.xn--p1ai/"
   "blog.jsp"                     => "https://ann.example/blog.jsp"
+}
+
+const hosts: List<Text> = [
+  "bob.example", "Bob.Example.", "bob.example:81", "192.0.2.1", "bob.xn--p1ai", "उदाहरण.भारत",
+  "例え。jp",
+]
+
+const paths: List<Text> = ["", "/", "/a/b.html", "?a=b.html", "#a@b"]
+
+test "an address means the same without its scheme" {
+  written = each(hosts) + each(paths)
+  expect site_for(written) == (parse("http://{written}") else panic("refused")).text()
+}
+
+test "a mangled address is its own site or none" {
+  written = each(hosts) + each(paths)
+  whole = "http://{written}"
+  for mangled in [
+    "http//{written}",
+    "http/{written}",
+    "see {written}",
+    "“{written}”",
+    whole.percent_encode(),
+  ] {
+    expect site_for(mangled) == "refused" or site_for(mangled) == normal(whole)
+  }
+}
+
+test "punctuation doesn't make a site of filler" {
+  filler = each("none", "N/A", "n.a", "Coming soon", "??")
+  expect site_for("{filler}{each("", ".", "...", "?", ": sorry", "#1.5")}") == "refused"
+}
+
+test "a relative path is a page beside its list" {
+  start = each("", "/", "./", "../")
+  path = each("a.html", "My%20Page.HTM", "blog/é.xhtml", "index.php/blog", "v1.2/a.cfm?b")
+  expect site_for("{start}{path}") == normal("https://ann.example/{path}")
 }
 
 fn is_one_site(a: Str, b: Str) -> Bool {
