@@ -39,6 +39,8 @@ Addresses
 - A site's address is its `htmlUrl`, or else its `url`, or else its feed's. A feed that's given
   alone joins the first site that any list gives it for.
 - A relative address starts from its list's address in the index, and `example.com/a` means http.
+- A site's relative address has to start with `/`, `./`, `../` or `?name=`, or name a file with a
+  usual ending such as `.html`. An ending that's also a domain, as in `about.md`, makes a host.
 - Only http, https and `feed:` addresses are kept. Others are reported, as is filler such as `N/A`.
 
 Includes

@@ -24,10 +24,13 @@ const authority_end = ascii_set("/?")
 
 const host_end = ascii_set(":/?")
 
+// None of these is a top-level domain.
 const file_extensions: List<Text> = [
-  "asp", "aspx", "atom", "cgi", "htm", "html", "json", "opml", "php", "rdf", "rss", "shtml", "txt",
-  "xml",
+  "asp", "aspx", "atom", "cfm", "cgi", "gif", "gmi", "htm", "html", "jpeg", "jpg", "json", "jsp",
+  "opml", "pdf", "php", "php3", "phtml", "png", "rdf", "rss", "shtml", "txt", "xhtml", "xml",
 ]
+
+const not_in_file_names = ascii_set(`"&,/:;<>@`)
 
 const unreserved =
   ascii_set_where(c => c is 'a'..='z' | 'A'..='Z' | '0'..='9' | '-' | '.' | '_' | '~')
@@ -85,22 +88,45 @@ pub fn resolve(base: Address, written: Str) -> Address? {
   parse("{base.origin()}{kept_path}{reference}")
 }
 
-// Like `resolve`, but refuses what people put in a site's place, such as "none" or a mail address,
-// which would otherwise make a seed that nobody recommended.
+// Like `resolve`, but refuses what isn't plainly an address. Almost any text is a relative one, so
+// "none" or a mangled address would otherwise make a seed that nobody recommended.
 pub fn resolve_site(base: Address, written: Str) -> Address? {
-  first_part = written.cut_in(authority_end).0
-  is_filler = not first_part.is_empty() and not written.has('.') and not written.has(':')
-  if is_filler or first_part.has('@') { none } else { resolve(base, written) }
+  reference = cleaned(written)
+  if starts_with_host(reference) or is_plainly_relative(reference) {
+    if reference.cut_in(authority_end).0.has('@') { return none }  // This is a mail address.
+    resolve(base, written)
+  } else {
+    parse(written)
+  }
+}
+
+// Tells /blog, ../blog and blog/about.html from N/A and http//example.com/about.html.
+fn is_plainly_relative(reference: Str) -> Bool {
+  (path, query) = reference.cut('?')
+  if path.is_empty() { return (query else "").has('=') }
+
+  first = path.cut('/').0
+  if first is "" | "." | ".." { return true }
+  first.lower_ascii() is not "http" | "https"
+    and first.percent_decode() is some(name)
+    and name.find_in(not_in_file_names) is none
+    and path.split('/').any(each => is_file_name(each))
+}
+
+fn is_file_name(name: Str) -> Bool {
+  name.cut_last('.').1 is some(ending) and file_extensions.has(ending.lower_ascii())
 }
 
 // Tells example.com/blog from about.html and ../blog.
 fn starts_with_host(reference: Str) -> Bool {
-  (host, port) = reference.cut_in(authority_end).0.cut(':')
+  (written, port) = reference.cut_in(authority_end).0.cut(':')
+  host = written.trim_suffix(".").replace("。", ".").lower_ascii()
   (name, some(ending)) = host.cut_last('.') else return false
+  is_word = ending.size >= 2 and ending.bytes.all(c => c.is_letter() or c >= 0x80)
+  is_ipv4 = name.count(".") == 2 and ending.to_u64() is not none
   not name.is_empty()
-    and ending.size >= 2
-    and ending.chars.all(c => unicode.is_letter(c))
-    and not file_extensions.has(ending.lower_ascii())
+    and (is_word or is_ipv4 or ending.starts_with("xn--"))
+    and not is_file_name(host)
     and (port else "").bytes.all(c => c.is_digit())
 }
 
