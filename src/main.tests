@@ -80,6 +80,16 @@ test "a circle and a missing copy are reported, and the other links are written"
   })
 }
 
+test "including a curator's list by its old address doesn't take their credit" with scenarios {
+  with_tool(() => {
+    write_file("saved/index.txt", "{saved_index}\nhttps://old.example/bob.opml | bob.opml")
+    write_file("saved/ann.opml", "<opml><outline url='https://old.example/bob.opml'/></opml>")
+    expect run_command("saved out").exit_code == 0
+    outline = read_file("out/directory.opml") else panic("no outline")
+    expect model.read_outline(outline).map(site => site.credits) == ["Bob"]
+  })
+}
+
 test "a list can't send control characters to the terminal" with scenarios {
   with_tool(() => {
     write_file("saved/bob.opml", "<opml><outline url='x:\u{1b}[2J\nweave: ok'/></opml>")
