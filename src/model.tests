@@ -47,11 +47,14 @@ pub table Feed | spelling: Spelling {
   atom         | :atom
 }
 
+// Each list has a second address here, which an include may use to the same effect.
+const mirror = "https://mirror.example/"
+
 pub type Target =
   | page(Spelling)
   | feed(Feed)
   | page_and_feed(Spelling, Feed)
-  | include(ListName, FolderName)
+  | include(ListName, FolderName, is_by_mirror: Bool)
 
 // Each entry is a line of its list, with two folders around its target.
 pub data Entry { list: ListName, outer: FolderName, inner: FolderName, target: Target }
@@ -78,7 +81,7 @@ pub fn busy_world(edit rng: Rng) -> World {
     target: Target = match rng.below(6) {
       0 => :feed(pick(edit rng, Feed.all))
       1 => :page_and_feed(pick(edit rng, Spelling.all), pick(edit rng, Feed.all))
-      2 => :include(pick(edit rng, ListName.all), pick(edit rng, FolderName.all))
+      2 => :include(pick(edit rng, ListName.all), pick(edit rng, FolderName.all), rng.below(2) == 0)
       else => :page(pick(edit rng, Spelling.all))
     }
 
@@ -114,7 +117,7 @@ fn World.entries_of(self, list: ListName) -> List<Entry> {
 
 pub fn World.files(self) -> List<(Text, Text)> {
   rows = @all_owners().map(((list, curator)) => "{row_for(list)} | {curator.written}")
-    + ListName.all.map(list => row_for(list))
+    + ListName.all.map(list => "{row_for(list)}\n{mirror}{list.name} | ./{list.name}")
   var files: List<(Text, Text)> = [
     ("saved/index.txt", rows.join("\n")),
     ("aliases.txt", alias_list),
@@ -136,7 +139,10 @@ fn outline_for(entry: Entry) -> Text {
     :page(page) => "url='{page.written}'"
     :feed(feed) => "xmlUrl='{feed.spelling.written}'"
     :page_and_feed(page, feed) => "htmlUrl='{page.written}' xmlUrl='{feed.spelling.written}'"
-    :include(list, folder) => "type='include' text='{folder.written}' url='{list.name}'"
+    :include(list, folder, is_by_mirror) => {
+      start = if is_by_mirror { mirror } else { "" }
+      "type='include' text='{folder.written}' url='{start}{list.name}'"
+    }
   }
 
   inner = "<outline text='{entry.inner.written}'><outline {attributes}/></outline>"
@@ -163,7 +169,7 @@ fn World.listings_of(self, curator: Str) -> List<Listing> {
         :page(given) => (given, none)
         :feed(given) => (given.spelling, given)
         :page_and_feed(given, beside) => (given, beside)
-        :include(next, name) => {
+        :include(next, name, _) => {
           if owners.all(owner => owner.0 != next) and lists.all(each => each.0 != next) {
             lists.push((next, inside(folder, name)))
           }
@@ -224,7 +230,7 @@ fn World.leads_to(self, from: ListName, to: ListName) -> Bool {
   for _ in ListName.all {
     for list in seen.keys() {
       for entry in @entries_of(list) {
-        if entry.target is :include(next, _) { seen.add(next) }
+        if entry.target is :include(next, _, _) { seen.add(next) }
       }
     }
   }
@@ -248,7 +254,7 @@ pub fn World.problems(self) -> List<Text> {
     }
 
     for at, entry in @entries_of(list) {
-      if entry.target is :include(next, _) and @leads_to(next, list) {
+      if entry.target is :include(next, _, _) and @leads_to(next, list) {
         problems.push("{start}:{at + 1}: circular include: {next.name} leads back to this list")
       }
     }
