@@ -57,6 +57,7 @@ Folders and curators
 - A folder that's named like its parent is that parent. One with no site below it is left out.
 - The children of a site's outline go beside it. An outline with `isComment="true"` is skipped.
 - A curator may have several lists, and a list several curators, by repeating its line in the index.
+- A file name with several addresses in the index is one list, whose own address is the first.
 
 Files
 - Lists are UTF-8, UTF-16 with a byte-order mark, or Windows-1252. A list that declares and needs

@@ -11,13 +11,15 @@ pub type CuratorId = Size
 // A position in the index's `lists`.
 pub type ListId = Size
 
-// A list that has no curator is only read if another includes it.
+// A list that has no curator is only read if another includes it. A file is one list however many
+// addresses it has, and `address` is the first.
 pub data SavedList { address: Address, file: Text, curators: List<CuratorId> = [] }
 
 pub type Index {
   pub readonly lists: List<SavedList> = [],
   pub readonly curators: List<Text> = [],
   list_ids: Map<Identity, ListId> = Map(),
+  lists_by_file: Map<Text, ListId> = Map(),
   curator_ids: Map<Text, CuratorId> = Map(),
 }
 
@@ -53,10 +55,11 @@ fn Index.add(edit self, row: Row) {
     fail Mistake { message: "\"{file}\" isn't a path inside the index's folder" }
   }
 
-  list = @list_ids.get_or_insert(saved_from.identity(), @lists.size)
+  list = @lists_by_file.get_or_insert(file, @lists.size)
   if list == @lists.size { @lists.push(SavedList { address: saved_from, file }) }
-  if @lists[list].file != file {
-    fail Mistake { message: "this address is already saved as {@lists[list].file}" }
+  known = @list_ids.get_or_insert(saved_from.identity(), list)
+  if known != list {
+    fail Mistake { message: "this address is already saved as {@lists[known].file}" }
   }
 
   name = names.tidy(row.fields.get(2) else "")
