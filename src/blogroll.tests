@@ -43,6 +43,10 @@ test "an include's text is the folder for what it includes" {
     == ["Sky/Stars/ < https://ann.example/stars", " < http://bob.example/all.OPML"]
 }
 
+test "a link to a list is an include even with a fragment" {
+  expect body(`<outline url="sky.opml#top"/>`) == [" < https://ann.example/sky.opml"]
+}
+
 test "an outline that's commented out is skipped with its children" {
   expect body("""
     <outline isComment="true" url="a.example"><outline url="b.example"/></outline>
