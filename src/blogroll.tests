@@ -47,6 +47,13 @@ test "a link to a list is an include even with a fragment" {
   expect body(`<outline url="sky.opml#top"/>`) == [" < https://ann.example/sky.opml"]
 }
 
+test "a link means what its normal form does" {
+  path = each("sky.opml", "sky%2Eopml", "sky.op\nml", "sky.opml/..", "sky.html", "get?sky.opml")
+  written = "https://a.example/{path}{each("", "#", "#top", "#b.opml", "\u{a0}")}"
+  normal = address.parse(written) else panic("refused")
+  expect body("<outline url='{written}'/>") == body("<outline url='{normal.text()}'/>")
+}
+
 test "an outline that's commented out is skipped with its children" {
   expect body("""
     <outline isComment="true" url="a.example"><outline url="b.example"/></outline>
