@@ -44,7 +44,7 @@ Addresses
 - Only http, https and `feed:` addresses are kept. Others are reported, as is filler such as `N/A`.
 
 Includes
-- An include has `type="include"`, or is a link whose `url` ends in `.opml`.
+- An include has `type="include"`, or is a link whose `url` ends in `.opml` once it's normalized.
 - Its text is the folder for what it includes.
 - A curator's own lists count first, in the index's order, and then those that they include, nearest
   first. A list that they include twice counts where it's first reached.

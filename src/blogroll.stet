@@ -85,7 +85,7 @@ fn Reader.start_outline(edit self, line: Int, attributes: Attributes, ending: ta
 // Returns the place for the entry's children. A site isn't a folder, so its children go beside it.
 fn Reader.add_entry(edit self, line: Int, place: Place, attributes: Attributes) -> Place {
   title = names.tidy(value_of(attributes, ["text", "title"]) else "")
-  if is_include(attributes) {
+  if @is_include(attributes) {
     inside = @add_folder(place, title)
     written = value_of(attributes, ["url", "xmlurl", "htmlurl"]) else ""
     if address.resolve(@base, written) is some(list) {
@@ -128,10 +128,12 @@ fn Reader.report_skipped(edit self, line: Int, written: Str) {
 }
 
 // OPML 2.0 also makes an include of a link whose address ends in .opml.
-fn is_include(attributes: Attributes) -> Bool {
+fn Reader.is_include(self, attributes: Attributes) -> Bool {
   match (value_of(attributes, ["type"]) else "link").lower_ascii() {
     "include" => true
-    "link" => (value_of(attributes, ["url"]) else "").lower_ascii().ends_with(".opml")
+    "link" => value_of(attributes, ["url"]) is some(written)
+      and address.resolve(@base, written) is some(target)
+      and target.text().lower_ascii().ends_with(".opml")
     else => false
   }
 }
