@@ -291,3 +291,10 @@ test "if a tag's punctuation slips, its link is kept right or reported" {
 
   expect damaged.filter(each => not is_kept_or_reported(each, kind)) == []
 }
+
+test "a folder's name isn't cut short or lost in silence" {
+  inside = `<outline text="A" url="a.example"/></outline>`
+  expect body("<outline text=Old Web>{inside}") == ["Old Web/A: http://a.example/"]
+  expect body("<outline text 'Old Web'>{inside}")
+    == ["A: http://a.example/", "ann.opml:1: skipped this entry's text, as its tag is too damaged"]
+}
