@@ -298,3 +298,15 @@ test "a folder's name isn't cut short or lost in silence" {
   expect body("<outline text 'Old Web'>{inside}")
     == ["A: http://a.example/", "ann.opml:1: skipped this entry's text, as its tag is too damaged"]
 }
+
+test "if a folder's tag lacks punctuation, its sites are filed right or it's reported" {
+  (name, value) =
+    each(("text", "Web"), ("text", "Old  Web & AC/DC"), ("title", "Ann's é"), ("isComment", "true"))
+  (before, after) = each(("", ""), (`id="1" `, ""), ("", ` id="1"`), ("", " id=1"))
+  inside = `<outline text="A" url="a.example"/></outline>`
+  meant = body("<outline {name}=\"{value}\">{inside}")
+
+  attribute = "{name}{each("=\"", "=", "\"", " \"")}{value}{each("\"", "")}"
+  found = body("<outline {before}{attribute}{after}>{inside}")
+  expect found == meant or found.any(line => line.starts_with("ann.opml:1: "))
+}
