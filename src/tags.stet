@@ -13,7 +13,8 @@ pub type Tag =
   | outline_end
   | opml_start
   | opml_end
-  | lost_attribute(Text)  // the name of one that a link depends on, and that couldn't be read
+  // the name of one that a link or a folder needs, and that couldn't be read
+  | lost_attribute(Text)
 
 // How an outline's tag ends: with `>`, with `/>`, or not at all.
 pub type Ending = open | closed | broken
@@ -23,7 +24,9 @@ pub data Located { line: Int, tag: Tag }
 const address_names: List<Text> = ["url", "htmlurl", "xmlurl"]
 
 // A wrong guess at one of these would change or lose a link, and not just its title.
-const link_names: List<Text> = address_names + ["type"]
+const link_names: List<Text> = address_names + ["type", "iscomment"]
+
+const title_names: List<Text> = ["text", "title"]
 
 const quotes = ascii_set(`"'`)
 
@@ -125,7 +128,9 @@ fn read_damaged(source: Str, edit lost: Set<Text>) -> (Tag, Size) {
 
   // One value may have swallowed another. A tag that never ends is reported for that.
   if ending is not :broken {
-    for (_, name) in names_given(source[..size], link_names) {
+    has_title = title_names.any(name => attributes.has(name))
+    needed = if has_title { link_names } else { link_names + title_names }
+    for (_, name) in names_given(source[..size], needed) {
       if not attributes.has(name) { lost.add(name) }
     }
   }
@@ -161,8 +166,8 @@ fn read_attributes(edit source: Str, edit attributes: Attributes, edit lost: Set
     (name, after_name) = split_name(source)
     if after_name.trim_start().strip_prefix("=") is some(after_equals) {
       written = after_equals.trim_start()
-      (value, rest) = split_value(written) else return :broken
       key = name.lower_ascii()
+      (value, rest) = split_value(written, title_names.has(key)) else return :broken
       meaning = decoded(key, value)
       is_doubtful =
         not is_whole(written, value, rest) or (attributes.get(key) else meaning) != meaning
@@ -212,13 +217,18 @@ fn split_name(source: Str) -> (Str, Str) {
 }
 
 // Returns the value at the start of `source` and what follows it, or none if it never ends.
-fn split_value(source: Str) -> (Str, Str)? {
+fn split_value(source: Str, is_title: Bool) -> (Str, Str)? {
   first = try source.get(0)
   if first is '"' | '\'' { return split_quoted(source[1..], first) }
 
-  word = source.cut_in(unquoted_end).0
-  if word.size == source.size { return none }
-  value = if source[word.size] == '>' { word.trim_suffix("/") } else { word }
+  // Without quotes a value is one word, but a title runs on until the rest of the tag can follow.
+  var end = try source.find_in(unquoted_end)
+  while is_title and not can_follow_value(source[end..]) {
+    next = source[end..].trim_start()
+    end = source.size - next.size + (try next.find_in(unquoted_end))
+  }
+
+  value = if source[end] == '>' { source[..end].trim_suffix("/") } else { source[..end] }
   (value.trim_suffix(`"`).trim_suffix("'"), source[value.size..])  // It may lack its first quote.
 }
 

@@ -75,6 +75,7 @@ def hostile_text():
     lists = [("Ann", f'<outline text="{run * 200_000}{site(n)}') for n, run in enumerate(runs)]
     runs = ["url ", "url=", "' type", " a='b'"]
     lists += [("Ann", f'<outline {run * 200_000}/>{run * 200_000}') for run in runs]
+    lists += [("Ann", f"<outline text={run * 200_000}/>") for run in ["a ", "/ ", "< "]]
     runs = ["../", "a/", "%", "%2e/", "@", "\u00e9."]
     lists += [("Ann", f'<outline url="{run * 200_000}"/>') for run in runs]
     sites, _ = weave("hostile", lists, 1)
