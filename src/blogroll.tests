@@ -310,3 +310,8 @@ test "if a folder's tag lacks punctuation, its sites are filed right or it's rep
   found = body("<outline {before}{attribute}{after}>{inside}")
   expect found == meant or found.any(line => line.starts_with("ann.opml:1: "))
 }
+
+test "a link with no address is reported" {
+  expect body(`<outline type="link" text="A" href="https://a.example/"/>`)
+    == ["ann.opml:1: skipped this entry, as it has no url, htmlUrl or xmlUrl"]
+}
