@@ -315,3 +315,15 @@ test "a link with no address is reported" {
   expect body(`<outline type="link" text="A" href="https://a.example/"/>`)
     == ["ann.opml:1: skipped this entry, as it has no url, htmlUrl or xmlUrl"]
 }
+
+test "whatever has a link's type is a site, holds one, or is reported" {
+  (kind, name) = (each("link", "RSS", "atom"), each("url", "xmlUrl", "href", "htmUrl"))
+  ending = each("/>", ">\n</outline>", "><outline url='b.example'/></outline>")
+  expect body("<outline type='{kind}' text='A' {name}='{each("a.example", " ")}'{ending}") != []
+}
+
+test "a folder needs no address, even if it's empty or has a link's type" {
+  expect body(
+    "<outline text='E' xmlUrl=''/><outline type='rss' text='F'><outline url='a.example'/></outline>"
+  ) == ["F/: http://a.example/"]
+}
