@@ -42,6 +42,7 @@ Addresses
 - A site's relative address has to start with `/`, `./`, `../` or `?name=`, or name a file with a
   usual ending such as `.html`. An ending that's also a domain, as in `about.md`, makes a host.
 - Only http, https and `feed:` addresses are kept. Others are reported, as is filler such as `N/A`.
+- An outline of type `link`, `rss` or `atom` is reported if it has neither an address nor children.
 
 Includes
 - An include has `type="include"`, or is a link whose `url` ends in `.opml` once it's normalized.

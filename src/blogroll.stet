@@ -42,11 +42,15 @@ pub fn read(file: Str, base: Address, bytes: [u8]) -> Blogroll {
     reader.report(none, "its {encoding} was read as Windows-1252, so convert it to UTF-8")
   }
 
-  for found in tags.find_all(decoding.to_text(bytes)) {
+  all_found = tags.find_all(decoding.to_text(bytes))
+  for at, found in all_found {
     match found.tag {
       :opml_start => has_started = true
       :opml_end => has_ended = true
-      :outline(attributes, ending) => reader.start_outline(found.line, attributes, ending)
+      :outline(attributes, ending) => {
+        is_empty = ending is :closed or all_found.get(at + 1)?.tag is some(:outline_end)
+        reader.start_outline(found.line, attributes, ending, is_empty)
+      }
       :outline_end => if reader.open.pop() is none {
         reader.report(found.line, "this </outline> closes nothing")
       }
@@ -70,7 +74,13 @@ fn Reader.report(edit self, line: Int?, message: Str) {
   @blogroll.problems.push(Problem { file: @file, line, message })
 }
 
-fn Reader.start_outline(edit self, line: Int, attributes: Attributes, ending: tags.Ending) {
+fn Reader.start_outline(
+  edit self,
+  line: Int,
+  attributes: Attributes,
+  ending: tags.Ending,
+  is_empty: Bool,
+) {
   if ending is :broken {
     @report(line, "this tag never ends, so part of it may be lost")
   }
@@ -78,6 +88,10 @@ fn Reader.start_outline(edit self, line: Int, attributes: Attributes, ending: ta
   parent = @open.last() else OpenOutline { line, place: none, is_comment: false }
   is_comment =
     parent.is_comment or (value_of(attributes, ["iscomment"]) else "").equals_no_case_ascii("true")
+  if is_empty and not is_comment and lacks_address(attributes) {
+    @report(line, "skipped this entry, as it has no url, htmlUrl or xmlUrl")
+  }
+
   place = if is_comment { parent.place } else { @add_entry(line, parent.place, attributes) }
   if ending is :open { @open.push(OpenOutline { line, place, is_comment }) }
 }
@@ -136,6 +150,11 @@ fn Reader.is_include(self, attributes: Attributes) -> Bool {
       and target.text().lower_ascii().ends_with(".opml")
     else => false
   }
+}
+
+fn lacks_address(attributes: Attributes) -> Bool {
+  (value_of(attributes, ["type"]) else "").lower_ascii() is "link" | "rss" | "atom"
+    and value_of(attributes, ["url", "htmlurl", "xmlurl"]) is none
 }
 
 // Returns the first of these attributes that isn't missing or blank.
