@@ -327,3 +327,7 @@ test "a folder needs no address, even if it's empty or has a link's type" {
     "<outline text='E' xmlUrl=''/><outline type='rss' text='F'><outline url='a.example'/></outline>"
   ) == ["F/: http://a.example/"]
 }
+
+test "an address in the head isn't a lost link" {
+  expect contents("<opml><head><x:icon url='a.png'/></head></opml>") == []
+}
