@@ -331,3 +331,10 @@ test "a folder needs no address, even if it's empty or has a link's type" {
 test "an address in the head isn't a lost link" {
   expect contents("<opml><head><x:icon url='a.png'/></head></opml>") == []
 }
+
+test "a head changes nothing that's read or reported, even if it isn't closed" {
+  inside = each("", "<x:icon url='a.png'/>", "<title>My xmlUrl='s</title>", "<docs>?url=a</docs>")
+  head = each("<head>{inside}</head>", "<HEAD>{inside}<body>", "<head/>")
+  outlines = each("<outline url='a.example'/>", "<outlin url='a.example'/>")
+  expect contents("<opml>{head}{outlines}</opml>") == body(outlines)
+}
