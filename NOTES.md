@@ -66,7 +66,7 @@ Files
 - A reference needs its semicolon. Outside an address, one that's escaped twice is fully decoded,
   so `&amp;lt;` is `<`.
 - A damaged tag's link is kept if it's plain to see. If its address or type is in doubt, that
-  attribute is skipped and reported, and so is an address that's outside any outline tag.
+  attribute is skipped and reported, and so is an address that's outside the head and any outline tag.
 - A title or folder name with no quotes runs on to the next attribute. One that's lost is reported.
 - Saved copies have to be inside the saved folder, even by way of a link.
 - The outline has folders first and then sites, each by name. Credits are in the index's order, and

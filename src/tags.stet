@@ -38,11 +38,12 @@ const markup = ascii_set(" \t\r\n<>\"")
 
 pub fn find_all(text: Str) -> List<Located> {
   lines = scan.LineIndex.new(text)
-  var input = scan.new(text), found = List<Located>()
+  var input = scan.new(text), found = List<Located>(), is_in_head = false
   loop {
     // An address between tags belongs to one that's misspelled, or that seemed to end too soon.
     skipped_start = input.offset()
     for (at, name) in names_given(input.eat_until('<'), address_names) {
+      if is_in_head { break }
       found.push(Located { line: lines.line_at(skipped_start + at), tag: :lost_attribute(name) })
     }
 
@@ -50,7 +51,7 @@ pub fn find_all(text: Str) -> List<Located> {
     if not input.eat("<") { return found }
 
     var lost = Set<Text>()
-    tag = read_tag(edit input, edit lost) else continue
+    tag = read_tag(edit input, edit lost, edit is_in_head) else continue
     line = lines.line_at(start)
     found.push(Located { line, tag })
     for name in lost { found.push(Located { line, tag: :lost_attribute(name) }) }
@@ -58,7 +59,7 @@ pub fn find_all(text: Str) -> List<Located> {
 }
 
 // Reads on from just after a `<`. Returns none for markup that has no bearing on the links.
-fn read_tag(edit input: scan.Scanner, edit lost: Set<Text>) -> Tag? {
+fn read_tag(edit input: scan.Scanner, edit lost: Set<Text>, edit is_in_head: Bool) -> Tag? {
   for (opening, closing) in [("!--", "-->"), ("![CDATA[", "]]>")] {
     if input.eat(opening) {
       _ = input.eat_until_text(closing)
@@ -68,6 +69,10 @@ fn read_tag(edit input: scan.Scanner, edit lost: Set<Text>) -> Tag? {
 
   is_end = input.eat("/")
   name = input.eat_until_one_of(name_end).lower_ascii()
+  if name is "head" | "body" | "outline" {
+    is_in_head = name == "head" and not is_end and input.rest.starts_with(">")
+  }
+
   if name.strip_prefix("outline") is some(joined) and address_names.has(joined) {
     return :lost_attribute(joined)  // The space was left out.
   }
