@@ -8,6 +8,10 @@ test "an alias gives way to the first name in its row, whatever its case" {
   expect aliases.preferred("Food") == "Food"
 }
 
+test "a carriage return ends a row" {
+  expect read("a", "Technology | Tech\rFood | Cooking\r").preferred("Cooking") == "Food"
+}
+
 fn mistake_in(text: Str) -> Text {
   _ = read("a", text) catch problem { return problem.text() }
   "none"
