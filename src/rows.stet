@@ -21,3 +21,8 @@ pub fn read(bytes: [u8]) -> List<Row> {
 
 expect read("\u{feff}# note\r\n\r\n a | C# |\r\nb")
   == [Row { line: 3, fields: ["a", "C#", ""] }, Row { line: 4, fields: ["b"] }]
+
+test "the kind of line end changes no row" {
+  text = "# note\n\na | b\nc\n"
+  expect read(text.replace("\n", each("\r\n", "\r"))) == read(text)
+}
