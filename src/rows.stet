@@ -7,7 +7,8 @@ pub data Row { line: Int, fields: List<Text> } where fields.size > 0
 // Skips blank lines, and those that start with #.
 pub fn read(bytes: [u8]) -> List<Row> {
   var rows = List<Row>()
-  for at, line in decoding.to_text(bytes).lines() {
+  text = decoding.to_text(bytes).replace("\r\n", "\n").replace("\r", "\n")
+  for at, line in text.lines() {
     content = unicode.trim(line)
     if content.is_empty() or content.starts_with("#") { continue }
     rows.push(Row {
