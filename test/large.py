@@ -82,6 +82,14 @@ def hostile_text():
     assert sum(tag.get("url").startswith("https://site") for tag in sites) == 12
 
 
+def long_duplicates():
+    # A site's title mustn't be copied each time that it's listed again.
+    long = "x" * 10_000_000
+    again = '<outline url="a.example"/>' * 300_000
+    sites, _ = weave("title", [("Ann", f'<outline url="a.example" text="{long}"/>{again}')], 0)
+    assert len(sites) == 1
+
+
 def every_byte():
     titles = [chr(code) for code in range(256)] + ["&#0;", "&#1;", "&#xFFFF;", "&#xD800;", "]]>"]
     outlines = "".join(
@@ -96,4 +104,5 @@ many_curators()
 long_circle()
 deep_folders()
 hostile_text()
+long_duplicates()
 every_byte()
