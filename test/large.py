@@ -26,7 +26,7 @@ def weave(name, lists, exit_code):
     outline = ElementTree.parse(saved / "out/directory.opml")
     sites = [tag for tag in outline.iter("outline") if tag.get("type")]
     seeds = (saved / "out/seeds.txt").read_text().splitlines()
-    assert sorted(tag.get("url") for tag in sites) == seeds, name
+    assert sorted(tag.get("url") or tag.get("htmlUrl") for tag in sites) == seeds, name
     assert len(set(seeds)) == len(seeds), name
     return sites, run.stderr
 
@@ -83,11 +83,12 @@ def hostile_text():
 
 
 def long_duplicates():
-    # A site's title mustn't be copied each time that it's listed again.
-    long = "x" * 10_000_000
+    # What a site keeps from its first listing mustn't be copied each time that it's listed again.
+    long = "/" + "x" * 10_000_000
     again = '<outline url="a.example"/>' * 300_000
-    sites, _ = weave("title", [("Ann", f'<outline url="a.example" text="{long}"/>{again}')], 0)
-    assert len(sites) == 1
+    for kept in ["xmlUrl", "text"]:
+        sites, _ = weave(kept, [("Ann", f'<outline url="a.example" {kept}="{long}"/>{again}')], 0)
+        assert [tag.get(kept).endswith(long) for tag in sites] == [True]
 
 
 def every_byte():
