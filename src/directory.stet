@@ -49,18 +49,16 @@ pub fn Directory.add(edit self, link: Link, curator: CuratorId, folder: FolderId
   }
 
   edit site = @sites.get_or_insert(link.page.identity(), Site { link, ballot: Ballot.new() })
-  site.link = merged(site.link, link)
+  merge(edit site.link, link)
   site.ballot.record(curator, folder)
 }
 
 // Keeps the first title, address and feed, except that https replaces http. The address is always
 // one that a curator gave, since a site needn't answer at its other spellings.
-fn merged(kept: Link, later: Link) -> Link {
-  claim result.page == kept.page or result.page == later.page
+fn merge(edit kept: Link, later: Link) {
+  claim kept.page == (old kept).page or kept.page == later.page
 
-  Link {
-    title: if kept.title.is_empty() { later.title } else { kept.title },
-    page: if later.page.is_secure and not kept.page.is_secure { later.page } else { kept.page },
-    feed: kept.feed else later.feed,
-  }
+  if kept.title.is_empty() { kept.title = later.title }
+  if later.page.is_secure and not kept.page.is_secure { kept.page = later.page }
+  if kept.feed is none { kept.feed = later.feed }
 }
