@@ -207,3 +207,17 @@ pub proof fn path_and_query_tell_sites_apart(a: Address, b: Address) {
     a.path == b.path or a.path.bytes == b.path.bytes + ['/'] or b.path.bytes == a.path.bytes + ['/']
   }
 }
+
+// Nor are two servers ever one site, apart from a leading "www.". The scheme makes no difference.
+pub proof fn host_and_port_tell_sites_apart(a: Address, b: Address) {
+  claim if a.identity() == b.identity() { a.port == b.port }
+  claim if a.identity() == b.identity() {
+    a.host == b.host
+      or a.host.bytes == "www.".bytes + b.host.bytes
+      or b.host.bytes == "www.".bytes + a.host.bytes
+  }
+
+  claim if a.host == b.host and a.port == b.port and a.path == b.path and a.query == b.query {
+    a.identity() == b.identity()
+  }
+}
