@@ -137,6 +137,11 @@ fn write(out: Path, outline: Str, seeds: Str) {
       or (path == output_path(out, seeds_name) and bytes == seeds.bytes)
   }
 
+  claim if succeeds {
+    io.save(output_path(out, outline_name), outline.bytes, _) returned _
+      and io.save(output_path(out, seeds_name), seeds.bytes, _) returned _
+  }
+
   io.make_folders(out)
   _lock = io.lock("{out}/")  // Without this, two runs at once could leave one file from each.
   io.save(output_path(out, outline_name), outline)
