@@ -11,6 +11,7 @@ test unescape {
 }
 
 test unescape_address {
+  "?a&#38b=1"                 => "?a&b=1"
   "?a=1&b=2&amp;c=3"          => "?a=1&b=2&c=3"
   "?a=1&amp;amp;b=2"          => "?a=1&b=2"
   "?a=1&amp;#038;b&#038;amp;" => "?a=1&b&"
