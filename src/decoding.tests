@@ -21,6 +21,15 @@ test unescape_address {
   "?a=1&notice;"              => "?a=1&notice;"
 }
 
+test "a character's number means the same without its semicolon, unless it was escaped" {
+  (code, after) = (each(32..256), each("", "s=1", "&t;", "/é"))
+  for number in ["#{code}", "#0{code}", "#x{code.hex(2)}"] {
+    expect unescape_address("?a&{number}{after}") == unescape_address("?a&{number};{after}")
+    expect unescape("a&{number}{after}") == unescape("a&{number};{after}")
+    expect unescape_address("?a&amp;{number}{after}") == "?a&{number}{after}"
+  }
+}
+
 test "each encoding is read" {
   expect to_text("café") == "café"
   expect to_text("\u{feff}café") == "café"
