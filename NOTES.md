@@ -63,8 +63,8 @@ Folders and curators
 Files
 - Lists are UTF-8, UTF-16 with a byte-order mark, or Windows-1252. A list that declares and needs
   another encoding is read as Windows-1252, and reported.
-- A reference needs its semicolon. Outside an address, one that's escaped twice is fully decoded,
-  so `&amp;lt;` is `<`.
+- A reference needs its semicolon, unless it's a number that's escaped just once. Outside an address,
+  one that's escaped twice is fully decoded, so `&amp;lt;` is `<`.
 - A damaged tag's link is kept if it's plain to see. If its address or type is in doubt, that
   attribute is skipped and reported, and so is an address that's outside the head and any outline tag.
 - A title or folder name with no quotes runs on to the next attribute. One that's lost is reported.

@@ -67,10 +67,12 @@ fn unescape_where(value: Str, may_decode_again: fn(Str) -> Bool) -> Text {
   var text: Text = start
   for piece in escaped.split('&') {
     var meaning: Text = "&", rest = piece
-    while meaning == "&" and leading_reference(rest) is some((decoded, after)) {
+    var next = leading_number(rest) else leading_reference(rest)
+    while next is some((decoded, after)) {
       meaning = decoded
       rest = after
-      if not may_decode_again(rest) { break }
+      if meaning != "&" or not may_decode_again(rest) { break }
+      next = leading_reference(rest)
     }
 
     text.add(meaning)
@@ -87,4 +89,11 @@ fn leading_reference(text: Str) -> (Text, Str)? {
   if not name.bytes.all(c => reference_name.has(c)) { return none }
   (meaning, size) = try html.parse_reference("{name};", true)
   if size == name.size + 1 { (meaning, after) } else { none }
+}
+
+// A number needs no semicolon. Left as it is, its # would cut off the rest of an address.
+fn leading_number(text: Str) -> (Text, Str)? {
+  if not text.starts_with("#") { return none }
+  (meaning, size) = try html.parse_reference(text, true)
+  (meaning, text[size..])
 }
