@@ -338,3 +338,8 @@ test "a head changes nothing that's read or reported, even if it isn't closed" {
   outlines = each("<outline url='a.example'/>", "<outlin url='a.example'/>")
   expect contents("<opml>{head}{outlines}</opml>") == body(outlines)
 }
+
+test "a comment that runs into the next one is reported" {
+  expect body("<!-- old\n<outline url='a.example'/><!-- new -->")
+    == ["ann.opml:1: this comment runs into another, so links may be missing"]
+}
