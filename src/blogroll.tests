@@ -343,3 +343,10 @@ test "a comment that runs into the next one is reported" {
   expect body("<!-- old\n<outline url='a.example'/><!-- new -->")
     == ["ann.opml:1: this comment runs into another, so links may be missing"]
 }
+
+test "however a comment or CDATA ends, the site after it is kept or a problem is reported" {
+  site = "<outline url='a.example'/>"
+  before = "{each("<!--", "<![CDATA[")} a {each("-->", "]]>", "->", "]>", ">", "")}"
+  found = body("{before}{site}{each("", "<!-- b -->", "<![CDATA[b]]>")}")
+  expect found == body(site) or found.any(line => line.ends_with("so links may be missing"))
+}
