@@ -54,6 +54,8 @@ pub fn read(file: Str, base: Address, bytes: [u8]) -> Blogroll {
       :outline_end => if reader.open.pop() is none {
         reader.report(found.line, "this </outline> closes nothing")
       }
+      :unclosed_comment =>
+        reader.report(found.line, "this comment runs into another, so links may be missing")
       :lost_attribute(name) =>
         reader.report(found.line, "skipped this entry's {name}, as its tag is too damaged")
     }

@@ -13,6 +13,7 @@ pub type Tag =
   | outline_end
   | opml_start
   | opml_end
+  | unclosed_comment
   // the name of one that a link or a folder needs, and that couldn't be read
   | lost_attribute(Text)
 
@@ -62,8 +63,8 @@ pub fn find_all(text: Str) -> List<Located> {
 fn read_tag(edit input: scan.Scanner, edit lost: Set<Text>, edit is_in_head: Bool) -> Tag? {
   for (opening, closing) in [("!--", "-->"), ("![CDATA[", "]]>")] {
     if input.eat(opening) {
-      _ = input.eat_until_text(closing)
-      return none
+      skipped = input.eat_until_text(closing)
+      return if skipped.contains("<{opening}") { :unclosed_comment } else { none }
     }
   }
 
