@@ -80,6 +80,16 @@ test "a circle and a missing copy are reported, and the other links are written"
   })
 }
 
+test "a copy that isn't there doesn't stop a run from replacing earlier output" with scenarios {
+  file = each("gone.opml", "gone/cy.opml", "ann.opml/cy.opml", "more")
+  with_tool(() => {
+    write_file("saved/index.txt", "{saved_index}\nhttps://cy.example/ | {file} | Cy")
+    write_file("out/seeds.txt", "old")
+    expect run_command("saved out").exit_code == 1
+    expect read_file("out/seeds.txt") == all_seeds
+  })
+}
+
 test "including a curator's list by its old address doesn't take their credit" with scenarios {
   with_tool(() => {
     write_file("saved/index.txt", "{saved_index}\nhttps://old.example/bob.opml | bob.opml")
