@@ -8,7 +8,9 @@ SPEC.md leaves these open. Each says what the program does today.
   curator who includes it does.
 - **Is a site outside every folder a vote for the top level?** No. The curator is credited, but
   hasn't filed it. Otherwise flat blogrolls would pull the most popular sites out of their folders.
-- **Which folder gets the vote of a curator who files a site twice?** The first.
+- **Which folder gets the vote of a curator who files a site twice?** The first. But a list
+  that they include twice counts only where it's first reached, even if that's outside every folder.
+  Its second place could get the vote in that case.
 - **Who wins a tie?** Of the tied folders, the one chosen by the curator who is first in the index.
 - **Are `http` and `https`, a leading `www.` and a trailing slash one site?** Yes. They can differ
   in principle, but in blogrolls they're the usual duplicates.
@@ -18,6 +20,19 @@ SPEC.md leaves these open. Each says what the program does today.
 - **Should a saved copy that's a link out of the saved folder be followed?** It isn't, so nothing
   shows that it's not one of the outputs. It's reported, and if either output already exists,
   nothing is written. Following it would mean letting the program read any file.
+- **Whose feed is it if lists give it for different pages?** A feed that's given alone, or as its
+  own page, joins the first. So one wrong list can draw others' credits to its page. It could stay
+  a site of its own, or join the page that most curators give.
+- **Is a feed that's given as `url` the same as its site?** No, it's a second entry, even with
+  `type="rss"`. It could join the site as an `xmlUrl` does.
+- **Is a link to `list.opml?raw=1` an include?** Only with `type="include"`, as in OPML 2.0.
+  Otherwise it's a site. It could be an include whenever the index has it.
+- **Is an include's `htmlUrl` a site too?** No, it's ignored. It could be listed beside the include.
+- **Are `/#!/ann` and `/#!/bob` one site?** Yes, as every fragment is dropped. `#!` could be kept.
+- **Is a `url` on another element in the body a lost link?** It's reported, since `<outlin url="…"/>`
+  can't be told from an extension's element. Those with a namespace prefix could be let off.
+- **How long may an address be?** There's no limit, so a hostile list can slow a run: a 2 MB page
+  whose feed is then listed 60,000 times takes over 10 s. A limit of 8,000 bytes would stop that.
 
 ## Rules that must always hold
 1. Each site appears once in the outline and once in the seed list.

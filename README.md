@@ -43,13 +43,13 @@ They cover the runs that get to the end, and don't rule out a crash.
 
 | Proved | Where the proof stops, and tests take over |
 |-|-|
-| No two entries of the directory are the same site. Two parsed addresses are only the same site if their queries are equal, and their paths are too, apart from a trailing slash. | That a parsed address has the path case and the query that its list gave, and that the usual spellings of one site count as the same. |
-| A curator is credited for a site if and only if it's in a list of their own, or in one with no curator that their includes lead to, circle or not. A feed alone counts for the first page that's given beside it. | Reading the index and the lists, and finding each include in the index. |
+| No two entries of the directory are the same site. Two parsed addresses are only the same site if their hosts, ports, paths and queries are equal, apart from a leading `www.` and a trailing slash. If they differ only by http and https, they are the same. | That a parsed address has the host, the path case and the query that its list gave, and that the other usual spellings of one site count as the same. |
+| A curator is credited for a site if and only if it's in a list of their own, or in one with no curator that their includes lead to, circle or not. A feed that's alone, or given as its own page, counts for the first page that any list gives beside it. | Reading the index, and each list that's included. Telling an include from a site, and finding it in the index. |
 | A curator has one vote on a site, for the first folder that those lists put it in. An included list goes under an include that really leads to it. No two folders have the same path, so votes for one can't be split. | The order in which a curator's lists count, and which names are the same by case or by alias. |
 | No folder has more votes for a site than the one that's chosen, and one is chosen if anyone voted. | Settling ties. |
 | The outline has exactly one line for each site, inside its chosen folder. Each folder appears at most once, inside its parent, and is closed. | What each line says, including the names of those credited. The order of the lines, and leaving out empty folders. |
 | The seed list has each site's address on exactly one line, and no other lines. | Their order, and which of a site's spellings is used. |
-| The only files saved are the two outputs, with that outline and those seeds. First, the index and the alias list are found to be neither of them, and each saved copy is put through a check. | That the check catches a saved copy that's one of the outputs, even by a link. |
+| The only files saved are the two outputs, with that outline and those seeds, and a run that succeeds has saved both. First, the index and the alias list are found to be neither of them. So is each saved copy, unless neither output exists yet. | That a run isn't refused needlessly, and the exit codes. Files that another program changes during the run aren't covered at all. |
 
 Also only tested: reporting circles and missing or damaged lists, and carrying on past them. A
 damaged tag's own link is kept right or reported, for generated titles and for single slips of
