@@ -176,6 +176,53 @@ test "whatever fails, each output is the old one or the new one" with scenarios 
   })
 }
 
+// Runs the command on a list of outlines for each curator, and expects no problem. Shows each site
+// with its credits.
+fn credited(lists: [(Str, Text)]) -> List<Text> {
+  var rows: Text = ""
+  for (curator, outlines) in lists {
+    rows.add("https://{curator}.example/l.opml | {curator} | {curator}\n")
+    write_file("saved/{curator}", "<opml><body>{outlines}</body></opml>")
+  }
+
+  write_file("saved/index.txt", rows)
+  expect run_command("saved out").exit_code == 0
+  sites_written().map(site => "{site.address} by {site.credits}").sorted()
+}
+
+fn sites_written() -> List<model.Site> {
+  model.read_outline(read_file("out/directory.opml") else panic("no outline"))
+}
+
+fn blog(page: Str, feed: Str) -> Text { "<outline type='rss' htmlUrl='{page}' xmlUrl='{feed}'/>" }
+fn feed_alone(feed: Str) -> Text { "<outline type='rss' xmlUrl='{feed}'/>" }
+
+test "a feed alone joins the page that most curators give beside it" with scenarios {
+  with_tool(() => {
+    expect credited([
+      ("Mal", blog("https://spam.example/", "https://a.example/rss")),
+      ("Ann", blog("https://a.example/", "http://a.example/rss")),
+      ("Bob", blog("https://a.example/", "https://a.example/rss")),
+      ("Cy", feed_alone("https://a.example/rss")),
+    ]) == ["https://a.example/ by Ann | Bob | Cy", "https://spam.example/ by Mal"]
+  })
+}
+
+test "a feed whose pages tie is a site of its own, however often one is given" with scenarios {
+  with_tool(() => {
+    expect credited([
+      ("Mal", blog("https://spam.example/", "https://a.example/rss").repeat(3)),
+      ("Ann", blog("https://a.example/", "https://a.example/rss")),
+      ("Cy", feed_alone("https://a.example/rss")),
+    ])
+      == [
+        "https://a.example/ by Ann",
+        "https://a.example/rss by Cy",
+        "https://spam.example/ by Mal",
+      ]
+  })
+}
+
 fn expect_as_modeled(world: World) {
   scenarios.run(main, autostart: false, () => {
     for (path, text) in world.files() { write_file(path, text) }
