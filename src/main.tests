@@ -3,7 +3,7 @@ import server/scenarios {
   CommandResult, check_concurrent, read_file, remove_file, run_command, write_file,
 }
 import random
-import ./model { World }
+import ./model { Spelling, World }
 
 const saved_index = """
   https://ann.example/all.opml | ann.opml | Ann
@@ -248,4 +248,26 @@ test "the whole command agrees with a plain model" (world: World) with scenarios
 test "the whole command agrees with the model where many listings overlap" with scenarios {
   var rng = random.new(each(0..100))
   expect_as_modeled(model.busy_world(edit rng))
+}
+
+// Runs the command, and returns each site with each curator who is credited for it.
+fn credits_in(world: World) -> Set<(Text, Text)> {
+  for (path, text) in world.files() { write_file(path, text) }
+  expect run_command("saved out").exit_code == if world.problems().is_empty() { 0 } else { 1 }
+
+  var credits = Set<(Text, Text)>()
+  for site in sites_written() {
+    spelling = Spelling.all.first_where(each => each.normal == site.address) else panic("not given")
+    for curator in site.credits.split_text(" | ") { credits.add((spelling.site, curator)) }
+  }
+
+  credits
+}
+
+test "neither repeating entries nor the order of curators changes a credit" with scenarios {
+  var rng = random.new(each(0..40))
+  world = model.busy_world(edit rng)
+  var changed = World { ..world, entries: world.entries + world.entries[..10] + world.entries[..5] }
+  rng.shuffle(edit changed.owners)
+  scenarios.run(main, autostart: false, () => { expect credits_in(changed) == credits_in(world) })
 }

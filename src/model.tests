@@ -178,32 +178,57 @@ fn World.listings_of(self, curator: Str) -> List<Listing> {
         }
       }
 
-      is_feed_alone = feed?.spelling.site == page.site
-      meant = if is_feed_alone { @page_beside(page) else page } else { page }
-      listings.push(Listing { curator, folder, page: meant, feed })
+      listings.push(Listing { curator, folder, page, feed })
     }
   }
 
   listings
 }
 
-// Returns the first other page that's given beside a feed, in the lists that are read.
-fn World.page_beside(self, feed: Spelling) -> Spelling? {
+// Returns the other site that more curators give beside a feed than any else.
+fn most_given(listings: [Listing], feed: Spelling) -> Text? {
+  beside =
+    listings.filter(each => each.feed?.spelling.site == feed.site and each.page.site != feed.site)
+  sites = Set.of(beside.map(each => copy each.page.site)).keys()
+  copy sites.first_where(site => {
+    sites.all(other => other == site or curators_of(beside, other) < curators_of(beside, site))
+  })
+}
+
+fn curators_of(listings: [Listing], site: Str) -> Int {
+  Set.of(listings.filter(each => each.page.site == site).map(each => copy each.curator)).size
+}
+
+// Returns the first spelling of a site that's given beside a feed, in the lists that are read.
+fn World.spelling_beside(self, feed: Spelling, site: Str) -> Spelling {
   for list in @lists_in_order().filter(list => @is_read(list)) {
     for entry in @entries_of(list) {
       if entry.target is :page_and_feed(page, beside)
           and beside.spelling.site == feed.site
-          and page.site != feed.site {
+          and page.site == site {
         return page
       }
     }
   }
 
-  none
+  panic("nobody gives it")
+}
+
+// Returns every curator's listings, with a page for each feed that's alone and has one.
+fn World.listings(self) -> List<Listing> {
+  given = @curators_in_order().flat_map(curator => @listings_of(curator))
+  given.map(listing => {
+    is_feed_alone = listing.feed?.spelling.site == listing.page.site
+    if is_feed_alone and most_given(given, listing.page) is some(site) {
+      Listing { ..listing, page: @spelling_beside(listing.page, site) }
+    } else {
+      listing
+    }
+  })
 }
 
 pub fn World.sites(self) -> List<Site> {
-  everyones = @curators_in_order().flat_map(curator => @listings_of(curator))
+  everyones = @listings()
   Set.of(everyones.map(listing => listing.page.site)).keys().map(site => {
     listings = everyones.filter(listing => listing.page.site == site)
     credits = Set.of(listings.map(listing => copy listing.curator)).keys()

@@ -5,6 +5,7 @@ import ./address { Address, Identity }
 import ./aliases { Aliases }
 import ./blogroll { Link, Listing, Place }
 import ./directory { Directory }
+import ./feeds { Pairing, is_most_given }
 import ./filings {
   Filing, Pages, Reached, Sources, filings_from, filings_in, first_path, has_site, path_at, top_of,
 }
@@ -78,6 +79,12 @@ pub fn weave(index: Index, copies: [SavedCopy], aliases: Aliases) -> Woven {
     }
   } by {
     credits_follow_includes(result, curator, own, lists_reached(copies, own), given)
+  }
+
+  // A feed that's given alone counts for a page just if more curators give that one than any other.
+  claim every pairing: Pairing {
+    (given.pages.get(pairing.feed)?.identity() == pairing.page)
+      == is_most_given(copies, own_lists(index), pairing)
   }
 
   claim every curator: CuratorId { curator < index.curators.size or result.records(curator, []) }
