@@ -20,9 +20,6 @@ SPEC.md leaves these open. Each says what the program does today.
 - **Should a saved copy that's a link out of the saved folder be followed?** It isn't, so nothing
   shows that it's not one of the outputs. It's reported, and if either output already exists,
   nothing is written. Following it would mean letting the program read any file.
-- **Whose feed is it if lists give it for different pages?** A feed that's given alone, or as its
-  own page, joins the first. So one wrong list can draw others' credits to its page. It could stay
-  a site of its own, or join the page that most curators give.
 - **Is a feed that's given as `url` the same as its site?** No, it's a second entry, even with
   `type="rss"`. It could join the site as an `xmlUrl` does.
 - **Is a link to `list.opml?raw=1` an include?** Only with `type="include"`, as in OPML 2.0.
@@ -43,6 +40,9 @@ SPEC.md leaves these open. Each says what the program does today.
 6. A circular include is reported, and costs me no link. Nor does another list's being missing or
    damaged.
 7. My saved copies, index and alias list are never overwritten.
+8. A curator who gives only a feed is credited for a page only if more curators give that page for
+   it than any other.
+9. Neither repeating an entry nor the order of curators in the index changes which site a feed joins.
 
 ## Other rules
 Addresses
@@ -51,8 +51,8 @@ Addresses
 - Invisible characters in a host are dropped. One with stray punctuation is reported.
 - A query is kept as written, apart from escaping characters that an address can't hold.
 - A merged site keeps the first title, feed and address given, except that https replaces http.
-- A site's address is its `htmlUrl`, or else its `url`, or else its feed's. A feed that's given
-  alone joins the first site that any list gives it for.
+- A site's address is its `htmlUrl`, or else its `url`, or else its feed's.
+- A feed that joins a page counts as giving the first spelling of it that's beside that feed.
 - A relative address starts from its list's address in the index, and `example.com/a` means http.
 - A site's relative address has to start with `/`, `./`, `../` or `?name=`, or name a file with a
   usual ending such as `.html`. An ending that's also a domain, as in `about.md`, makes a host.

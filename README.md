@@ -29,6 +29,15 @@ In both files, a line that starts with `#` is a comment. The lists themselves ma
 `<`, stray or missing quotes, HTML entities and double escaping. [NOTES.md](NOTES.md) has the finer
 rules, such as how ties are settled.
 
+## Feeds
+A feed that's given alone, or as its own page, joins the page that most curators give beside it. An
+entry counts for the curators who are credited for it, and each counts once for a page. If pages tie
+for most, the feed stays a site of its own, and that isn't reported.
+
+This has a limit: an entry that gives another page keeps it. So a wrong page is still in the
+directory, with that feed, credited to those who gave it. And if nobody gives a different page, one
+list is enough to draw the feed to its own.
+
 ## Exit codes
 | Code | Meaning |
 |-|-|
@@ -44,7 +53,7 @@ They cover the runs that get to the end, and don't rule out a crash.
 | Proved | Where the proof stops, and tests take over |
 |-|-|
 | No two entries of the directory are the same site. Two parsed addresses are only the same site if their hosts, ports, paths and queries are equal, apart from a leading `www.` and a trailing slash. If they differ only by http and https, they are the same. | That a parsed address has the host, the path case and the query that its list gave, and that the other usual spellings of one site count as the same. |
-| A curator is credited for a site if and only if it's in a list of their own, or in one with no curator that their includes lead to, circle or not. A feed that's alone, or given as its own page, counts for the first page that any list gives beside it. | Reading the index, and each list that's included. Telling an include from a site, and finding it in the index. |
+| A curator is credited for a site if and only if it's in a list of their own, or in one with no curator that their includes lead to, circle or not. A feed that's alone, or given as its own page, counts for a page if and only if more curators give that page beside it than any other. | Reading the index, and each list that's included. Telling an include from a site, and finding it in the index. |
 | A curator has one vote on a site, for the first folder that those lists put it in. An included list goes under an include that really leads to it. No two folders have the same path, so votes for one can't be split. | The order in which a curator's lists count, and which names are the same by case or by alias. |
 | No folder has more votes for a site than the one that's chosen, and one is chosen if anyone voted. | Settling ties. |
 | The outline has exactly one line for each site, inside its chosen folder. Each folder appears at most once, inside its parent, and is closed. | What each line says, including the names of those credited. The order of the lines, and leaving out empty folders. |

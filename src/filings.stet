@@ -1,7 +1,8 @@
 // What the lists say, in the terms of weave.stet's claims.
-import ./address { Address, Identity }
+import ./address { Identity }
 import ./aliases { Aliases }
 import ./blogroll { Blogroll, Folder, Link, Place }
+import ./feeds { Pages }
 import ./folders { name_and_key, path_inside }
 import ./index { ListId }
 import ./library { SavedCopy }
@@ -9,9 +10,6 @@ import ./reach { Via }
 
 // One listing: the site that it means, and the path of its folder, which is empty at the top level.
 pub spec data Filing { site: Identity, path: List<Text> }
-
-// The page that each feed belongs to.
-pub type Pages = Map<Identity, Address>
 
 // What every curator's listings are read from.
 pub data Sources { copies: [SavedCopy], aliases: read Aliases, pages: Pages }

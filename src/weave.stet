@@ -1,13 +1,13 @@
 // Files every curator's links in one directory.
 part proofs/weave
 
-import ./address { Address, Identity }
+import ./address { Identity }
 import ./aliases { Aliases }
-import ./blogroll { Link, Listing, Place }
+import ./blogroll { Link, Place }
 import ./directory { Directory }
-import ./feeds { Pairing, is_most_given }
+import ./feeds { Pages, Pairing, is_most_given, pages_by_feed }
 import ./filings {
-  Filing, Pages, Reached, Sources, filings_from, filings_in, first_path, has_site, path_at, top_of,
+  Filing, Reached, Sources, filings_from, filings_in, first_path, has_site, path_at, top_of,
 }
 import ./folders { FolderId, Tree, has_folder, path_of }
 import ./index { CuratorId, Index, ListId }
@@ -68,7 +68,7 @@ spec fn Placement.is_right(
 }
 
 pub fn weave(index: Index, copies: [SavedCopy], aliases: Aliases) -> Woven {
-  spec given = Sources { copies, aliases, pages: pages_by_feed(copies) }
+  spec given = Sources { copies, aliases, pages: pages_by_feed(copies, own_lists(index)) }
 
   // A site's credits name everyone who lists it, or includes a list that does, and nobody else.
   claim every curator, own in own_lists(index) {
@@ -96,8 +96,8 @@ pub fn weave(index: Index, copies: [SavedCopy], aliases: Aliases) -> Woven {
 
   claim result.is_whole()
 
-  sources = Sources { copies, aliases, pages: pages_by_feed(copies) }
   owns = own_lists(index)
+  sources = Sources { copies, aliases, pages: pages_by_feed(copies, owns) }
   var woven = Woven { directory: Directory.new(), tree: Tree.new() }
   for curator, own in owns {
     invariant every done in 0..curator {
@@ -183,41 +183,8 @@ fn place_folders(
 
 fn is_feed_only(link: Link) -> Bool { link.feed?.identity() == link.page.identity() }
 
-// Returns the first page that's given beside each feed.
-fn pages_by_feed(copies: [SavedCopy]) -> Map<Identity, Address> {
-  claim every feed: Identity { result.get(feed) == first_page(copies, feed) }
-
-  var pages = Map<Identity, Address>()
-  for list, saved_copy in copies {
-    for at, listing in saved_copy.blogroll.listings {
-      invariant every feed: Identity {
-        pages.get(feed)
-          == (first_page(copies[..list], feed)
-            else first_page_in(saved_copy.blogroll.listings[..at], feed))
-      }
-
-      if listing.link.feed is some(feed) and not is_feed_only(listing.link) {
-        _ = pages.get_or_insert(feed.identity(), listing.link.page)
-      }
-    }
-  }
-
-  pages
-}
-
-spec fn first_page(copies: [SavedCopy], feed: Identity) -> Address? {
-  last = try copies.last()
-  first_page(copies[..copies.size - 1], feed) else first_page_in(last.blogroll.listings, feed)
-}
-
-spec fn first_page_in(listings: [Listing], feed: Identity) -> Address? {
-  last = (try listings.last()).link
-  is_beside = last.feed?.identity() == feed and last.page.identity() != feed
-  first_page_in(listings[..listings.size - 1], feed) else if is_beside { last.page } else { none }
-}
-
-// A curator who gives only a feed means the site that others give that feed for.
-fn with_page(link: Link, pages: Map<Identity, Address>) -> Link {
+// A curator who gives only a feed means the site that most curators give that feed for.
+fn with_page(link: Link, pages: Pages) -> Link {
   if is_feed_only(link) and pages.get(link.page.identity()) is some(page) {
     Link { ..link, page }
   } else {

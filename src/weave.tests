@@ -71,5 +71,20 @@ test "a feed alone joins its site, but two pages that share a feed stay apart" {
     ("a", "Ann", "<outline xmlUrl='http://feeds/1'/><outline xmlUrl='http://lone/rss'/>"),
     ("b", "Bob", "<outline htmlUrl='http://s' xmlUrl='https://feeds/1'/>"),
     ("c", "Cy", "<outline htmlUrl='http://t' xmlUrl='https://feeds/1'/>"),
-  ]) == ["s by Ann Bob", "lone by Ann", "t by Cy"]
+    ("d", "Di", "<outline htmlUrl='http://s' xmlUrl='https://feeds/1'/>"),
+  ]) == ["s by Ann Bob Di", "lone by Ann", "t by Cy"]
+}
+
+fn with_feed(name: Str) -> Text { "<outline htmlUrl='http://{name}/' xmlUrl='http://feed/'/>" }
+
+test "a page beside a feed counts once for each curator who is credited for the entry" {
+  expect woven([
+    ("m1", "Mal", with_feed("spam") + include("m3")),
+    ("m2", "Mal", with_feed("spam")),
+    ("m3", "", with_feed("spam")),
+    ("a", "Ann", include("club") + include("m1")),
+    ("b", "Bob", include("club")),
+    ("club", "", with_feed("s")),
+    ("c", "Cy", with_feed("feed")),
+  ]) == ["spam by Mal", "s by Ann Bob Cy"]
 }
