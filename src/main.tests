@@ -223,6 +223,17 @@ test "a feed whose pages tie is a site of its own, however often one is given" w
   })
 }
 
+test "blogs whose pages are relative to their feeds stay apart" with scenarios {
+  outlines = blog("/", "https://a.example/rss")
+    + blog("/", "https://b.example/rss")
+    + blog("./notes/", "./feeds/notes.xml")
+  with_tool(() => {
+    expect credited([("Ann", outlines)]).size == 3
+    expect read_file("out/seeds.txt")
+      == "https://a.example/\nhttps://ann.example/notes/\nhttps://b.example/\n"
+  })
+}
+
 fn expect_as_modeled(world: World) {
   scenarios.run(main, autostart: false, () => {
     for (path, text) in world.files() { write_file(path, text) }
