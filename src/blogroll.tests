@@ -350,3 +350,47 @@ test "however a comment or CDATA ends, the site after it is kept or a problem is
   found = body("{before}{site}{each("", "<!-- b -->", "<![CDATA[b]]>")}")
   expect found == body(site) or found.any(line => line.ends_with("so links may be missing"))
 }
+
+fn page_of(attributes: Str) -> Text {
+  base = address.parse("https://ann.example/lists/all.opml") else panic("refused")
+  [listing] = read("a", base, "<opml><outline {attributes}/></opml>").listings else panic("no site")
+  listing.link.page.text()
+}
+
+test "a relative htmlUrl is on its feed's site, however the feed names its host" {
+  (start, origin) = each(
+    ("https://a.example", "https://a.example"),
+    (" HTTP://me@A.example:81", "http://a.example:81"),
+    ("feed://a.example", "http://a.example"),
+    ("feed:https://a.example", "https://a.example"),
+    ("//a.example", "https://a.example"),
+    (`\\a.example`, "https://a.example"),
+    ("a.example", "http://a.example"),
+    ("192.0.2.1:81", "http://192.0.2.1:81"),
+  )
+  feed = "xmlUrl='{start}/blog/feeds/rss?v=2'"
+  for (page, path) in [
+    ("/", "/"),
+    ("./", "/blog/feeds/"),
+    ("../", "/blog/"),
+    ("me.html", "/blog/feeds/me.html"),
+    ("?as=html", "/blog/feeds/rss?as=html"),
+  ] {
+    expect page_of("htmlUrl='{page}' {feed}") == "{origin}{path}"
+  }
+
+  expect page_of("htmlUrl='//b.example' {feed}") == "{origin.cut(':').0}://b.example/"
+}
+
+test "a feed that's bad or names no host has no bearing on its page" {
+  page = "htmlUrl='{each("/", "./", "../", "me.html", "?as=html", "//b.example")}'"
+  feed =
+    each("/a/b/rss", "./a/rss", "a/rss.xml", "?as=rss", "ftp://a.example/", "//", "me@a.example")
+  expect page_of("{page} xmlUrl='{feed}'") == page_of(page)
+}
+
+test "a feed has no bearing on a url, or on an htmlUrl that names its host" {
+  page =
+    each("url='./'", "htmlUrl=' ' url='/'", "htmlUrl='b.example'", "htmlUrl='http://b.example'")
+  expect page_of("{page} xmlUrl='https://a.example/rss'") == page_of(page)
+}
