@@ -53,7 +53,9 @@ Addresses
 - A merged site keeps the first title, feed and address given, except that https replaces http.
 - A site's address is its `htmlUrl`, or else its `url`, or else its feed's.
 - A feed that joins a page counts as giving the first spelling of it that's beside that feed.
-- A relative address starts from its list's address in the index, and `example.com/a` means http.
+- A relative `htmlUrl` starts from its feed's address, if that's a good address that names its host,
+  as `//example.com/rss` and `example.com/rss` do too.
+- Any other relative address starts from its list's in the index, and `example.com/a` means http.
 - A site's relative address has to start with `/`, `./`, `../` or `?name=`, or name a file with a
   usual ending such as `.html`. An ending that's also a domain, as in `about.md`, makes a host.
 - Only http, https and `feed:` addresses are kept. Others are reported, as is filler such as `N/A`.

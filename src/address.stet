@@ -70,13 +70,13 @@ pub fn parse(written: Str) -> Address? {
   }
 }
 
-// Reads an address that's written in the list at `base`, where it may be relative. One that lacks
-// only its scheme, such as example.com/blog, is taken as its author meant it.
+// Reads an address that may be relative to `base`. One that lacks only its scheme, such as
+// example.com/blog, is taken as its author meant it.
 pub fn resolve(base: Address, written: Str) -> Address? {
   reference = cleaned(written)
   if reference.is_empty() { return none }
   if starts_with_host(reference) { return parse("http://{reference}") }
-  if reference.cut_in(authority_end).0.has(':') { return parse(reference) }
+  if has_scheme(reference) { return parse(reference) }
   if reference.starts_with("//") { return parse("{base.scheme()}:{reference}") }
 
   kept_path = match reference[0] {
@@ -99,6 +99,18 @@ pub fn resolve_site(base: Address, written: Str) -> Address? {
     parse(written)
   }
 }
+
+// Whether `resolve` takes anything from its base, if only the scheme.
+pub fn is_relative(written: Str) -> Bool {
+  reference = cleaned(written)
+  not has_scheme(reference) and not starts_with_host(reference)
+}
+
+pub fn names_host(written: Str) -> Bool {
+  not is_relative(written) or cleaned(written).starts_with("//")
+}
+
+fn has_scheme(reference: Str) -> Bool { reference.cut_in(authority_end).0.has(':') }
 
 // Tells /blog, ../blog and blog/about.html from N/A and http//example.com/about.html.
 fn is_plainly_relative(reference: Str) -> Bool {

@@ -117,7 +117,12 @@ fn Reader.add_entry(edit self, line: Int, place: Place, attributes: Attributes) 
   written_feed = value_of(attributes, ["xmlurl"])
   if written_page is none and written_feed is none { return @add_folder(place, title) }
 
-  page = if written_page is some(written) { @resolve_site(line, written) } else { none }
+  page = if written_page is some(written) {
+    @resolve_site(line, written, @feed_as_base(attributes))
+  } else {
+    none
+  }
+
   feed = if written_feed is some(written) { @resolve_site(line, written) } else { none }
   if (page else feed) is some(site) {
     @blogroll.listings.push(Listing { place, link: Link { title, page: site, feed } })
@@ -133,8 +138,16 @@ fn Reader.add_folder(edit self, parent: Place, name: Str) -> Place {
   @blogroll.folders.size - 1
 }
 
-fn Reader.resolve_site(edit self, line: Int, written: Str) -> Address? {
-  resolved = address.resolve_site(@base, written)
+// Returns the entry's feed, if its page starts from there and not from the list's address.
+fn Reader.feed_as_base(self, attributes: Attributes) -> Address? {
+  page = try value_of(attributes, ["htmlurl"])
+  feed = try value_of(attributes, ["xmlurl"])
+  if not address.is_relative(page) or not address.names_host(feed) { return none }
+  address.resolve_site(@base, feed)
+}
+
+fn Reader.resolve_site(edit self, line: Int, written: Str, base: Address? = none) -> Address? {
+  resolved = address.resolve_site(base else @base, written)
   if resolved is none { @report_skipped(line, written) }
   resolved
 }
