@@ -234,6 +234,16 @@ test "blogs whose pages are relative to their feeds stay apart" with scenarios {
   })
 }
 
+test "a feed that's given as a url joins its site" with scenarios {
+  with_tool(() => {
+    expect credited([
+      ("Ann", blog("https://a.example/", "https://a.example/rss")),
+      ("Bob", "<outline type='rss' url='https://a.example/rss'/>"),
+      ("Cy", "<outline type='atom' url='https://a.example/rss'/>"),
+    ]) == ["https://a.example/ by Ann | Bob | Cy"]
+  })
+}
+
 fn expect_as_modeled(world: World) {
   scenarios.run(main, autostart: false, () => {
     for (path, text) in world.files() { write_file(path, text) }
