@@ -394,3 +394,23 @@ test "a feed has no bearing on a url, or on an htmlUrl that names its host" {
     each("url='./'", "htmlUrl=' ' url='/'", "htmlUrl='b.example'", "htmlUrl='http://b.example'")
   expect page_of("{page} xmlUrl='https://a.example/rss'") == page_of(page)
 }
+
+test "the url of a feed's entry is read just as an xmlUrl, if it has none" {
+  kind = each("rss", "atom", "RSS", " Atom ")
+  start = "<outline type='{kind}' {each("", "htmlUrl='b.example'", "htmlUrl='/'", "htmlUrl='N/A'")}"
+  feed = each("https://a.example/rss", "/rss", "a.example/all.opml", "mailto:a@a.example", " ")
+  for blank in ["", "xmlUrl=' '"] {
+    expect body("{start} url='{feed}' {blank}/>") == body("{start} xmlUrl='{feed}'/>")
+  }
+}
+
+test "a url is a page beside an xmlUrl, or for any other type" {
+  for kind in ["", "link", "url", "rss2"] {
+    expect body("<outline type='{kind}' url='a.example'/>") == [": http://a.example/"]
+  }
+
+  for kind in ["", "link", "rss", "atom"] {
+    expect body("<outline type='{kind}' url='a.example' xmlUrl='b.example'/>")
+      == [": http://a.example/ + http://b.example/"]
+  }
+}
