@@ -20,8 +20,6 @@ SPEC.md leaves these open. Each says what the program does today.
 - **Should a saved copy that's a link out of the saved folder be followed?** It isn't, so nothing
   shows that it's not one of the outputs. It's reported, and if either output already exists,
   nothing is written. Following it would mean letting the program read any file.
-- **Is a feed that's given as `url` the same as its site?** No, it's a second entry, even with
-  `type="rss"`. It could join the site as an `xmlUrl` does.
 - **Is a link to `list.opml?raw=1` an include?** Only with `type="include"`, as in OPML 2.0.
   Otherwise it's a site. It could be an include whenever the index has it.
 - **Is an include's `htmlUrl` a site too?** No, it's ignored. It could be listed beside the include.
@@ -51,7 +49,8 @@ Addresses
 - Invisible characters in a host are dropped. One with stray punctuation is reported.
 - A query is kept as written, apart from escaping characters that an address can't hold.
 - A merged site keeps the first title, feed and address given, except that https replaces http.
-- A site's address is its `htmlUrl`, or else its `url`, or else its feed's.
+- A site's address is its `htmlUrl`, or else its `url`, or else its feed's. But in an entry of type
+  `rss` or `atom` whose `xmlUrl` is missing or blank, the `url` counts just as an `xmlUrl` would.
 - A feed that joins a page counts as giving the first spelling of it that's beside that feed.
 - A relative `htmlUrl` starts from its feed's address, if that's a good address that names its host,
   as `//example.com/rss` and `example.com/rss` do too.

@@ -113,8 +113,7 @@ fn Reader.add_entry(edit self, line: Int, place: Place, attributes: Attributes) 
     return inside
   }
 
-  written_page = value_of(attributes, ["htmlurl", "url"])
-  written_feed = value_of(attributes, ["xmlurl"])
+  (written_page, written_feed) = page_and_feed(attributes)
   if written_page is none and written_feed is none { return @add_folder(place, title) }
 
   page = if written_page is some(written) {
@@ -141,7 +140,7 @@ fn Reader.add_folder(edit self, parent: Place, name: Str) -> Place {
 // Returns the entry's feed, if its page starts from there and not from the list's address.
 fn Reader.feed_as_base(self, attributes: Attributes) -> Address? {
   page = try value_of(attributes, ["htmlurl"])
-  feed = try value_of(attributes, ["xmlurl"])
+  feed = try page_and_feed(attributes).1
   if not address.is_relative(page) or not address.names_host(feed) { return none }
   address.resolve_site(@base, feed)
 }
@@ -164,6 +163,16 @@ fn Reader.is_include(self, attributes: Attributes) -> Bool {
       and address.resolve(@base, written) is some(target)
       and target.text().lower_ascii().ends_with(".opml")
     else => false
+  }
+}
+
+// Returns them as they're written. The url of a feed's entry stands in for a missing xmlUrl.
+fn page_and_feed(attributes: Attributes) -> (Str?, Str?) {
+  feed = value_of(attributes, ["xmlurl"])
+  if feed is none and (value_of(attributes, ["type"]) else "").lower_ascii() is "rss" | "atom" {
+    (value_of(attributes, ["htmlurl"]), value_of(attributes, ["url"]))
+  } else {
+    (value_of(attributes, ["htmlurl", "url"]), feed)
   }
 }
 
