@@ -244,6 +244,48 @@ test "a feed that's given as a url joins its site" with scenarios {
   })
 }
 
+// Ann's list and the club's have these links, and the club's address has a query.
+fn run_with_club(anns: [Str], clubs: [Str]) -> CommandResult {
+  write_file(
+    "saved/index.txt",
+    "https://ann.example/l.opml | ann | Ann\nhttps://club.example/list.opml?raw=1 | club",
+  )
+  for (file, links) in [("ann", anns), ("club", clubs)] {
+    outlines = links.map(link => "<outline type='link' url='{link}'/>").join("")
+    write_file("saved/{file}", "<opml>{outlines}</opml>")
+  }
+
+  run_command("saved out")
+}
+
+test "a link to a list is read though it has a query" with scenarios {
+  with_tool(() => {
+    expect run_with_club(
+      ["https://club.example/list.opml?raw=1", "https://view.example/?u=list.opml"],
+      ["https://a.example/", "https://b.example/"],
+    ) == CommandResult { stderr: "weave: wrote 3 sites from 1 curator, with 0 problems\n" }
+    expect read_file("out/seeds.txt")
+      == "https://a.example/\nhttps://b.example/\nhttps://view.example/?u=list.opml\n"
+  })
+}
+
+test "a link to a list is reported if the index has it only with another query" with scenarios {
+  with_tool(() => {
+    result = run_with_club(
+      ["https://club.example/list.opml?raw=2", "https://a.example/"],
+      ["https://b.example/"],
+    )
+    expect result == CommandResult {
+      exit_code: 1,
+      stderr: """
+        weave: ann:1: the included list https://club.example/list.opml?raw=2 isn't in the index
+        weave: wrote 1 site from 1 curator, with 1 problem
+
+        """,
+    }
+  })
+}
+
 fn expect_as_modeled(world: World) {
   scenarios.run(main, autostart: false, () => {
     for (path, text) in world.files() { write_file(path, text) }
