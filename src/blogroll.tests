@@ -414,3 +414,20 @@ test "a url is a page beside an xmlUrl, or for any other type" {
       == [": http://a.example/ + http://b.example/"]
   }
 }
+
+test "a link's path alone makes it an include, and its query is kept" (pieces: List<QueryPiece>) {
+  drawn = pieces.map(piece => piece.normal).join("")
+  for query in ["", "?{drawn}", "?{drawn}.opml"] {
+    for (path, is_list) in [
+      ("a.opml", true),
+      ("b/A.OPML", true),
+      ("", false),
+      ("opml", false),
+      ("a.opml/b", false),
+    ] {
+      link = "https://a.example/{path}{query}"
+      expect body("<outline url=\"{link.replace("&", "&amp;")}\"/>")
+        == [if is_list { " < {link}" } else { ": {link}" }]
+    }
+  }
+}
