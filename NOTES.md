@@ -20,8 +20,6 @@ SPEC.md leaves these open. Each says what the program does today.
 - **Should a saved copy that's a link out of the saved folder be followed?** It isn't, so nothing
   shows that it's not one of the outputs. It's reported, and if either output already exists,
   nothing is written. Following it would mean letting the program read any file.
-- **Is a link to `list.opml?raw=1` an include?** Only with `type="include"`, as in OPML 2.0.
-  Otherwise it's a site. It could be an include whenever the index has it.
 - **Is an include's `htmlUrl` a site too?** No, it's ignored. It could be listed beside the include.
 - **Are `/#!/ann` and `/#!/bob` one site?** Yes, as every fragment is dropped. `#!` could be kept.
 - **Is a `url` on another element in the body a lost link?** It's reported, since `<outlin url="…"/>`
@@ -61,7 +59,9 @@ Addresses
 - An outline of type `link`, `rss` or `atom` is reported if it has neither an address nor children.
 
 Includes
-- An include has `type="include"`, or is a link whose `url` ends in `.opml` once it's normalized.
+- An include has `type="include"`, or is a link whose `url` has a path that ends in `.opml` once
+  it's normalized, whatever its query. A link that's only a query has its own list's path.
+- It's looked up in the index with its query.
 - Its text is the folder for what it includes.
 - A curator's own lists count first, in the index's order, and then those that they include, nearest
   first. A list that they include twice counts where it's first reached.

@@ -155,13 +155,13 @@ fn Reader.report_skipped(edit self, line: Int, written: Str) {
   @report(line, "skipped \"{written}\", which isn't a web address")
 }
 
-// OPML 2.0 also makes an include of a link whose address ends in .opml.
+// As in OPML 2.0, a link to an .opml file is an include too. Its query has no say in that.
 fn Reader.is_include(self, attributes: Attributes) -> Bool {
   match (value_of(attributes, ["type"]) else "link").lower_ascii() {
     "include" => true
     "link" => value_of(attributes, ["url"]) is some(written)
       and address.resolve(@base, written) is some(target)
-      and target.text().lower_ascii().ends_with(".opml")
+      and target.path.lower_ascii().ends_with(".opml")
     else => false
   }
 }
