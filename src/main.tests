@@ -205,6 +205,7 @@ test "a feed alone joins the page that most curators give beside it" with scenar
       ("Bob", blog("https://a.example/", "https://a.example/rss")),
       ("Cy", feed_alone("https://a.example/rss")),
     ]) == ["https://a.example/ by Ann | Bob | Cy", "https://spam.example/ by Mal"]
+    expect sites_written().all(site => site.feed == "https://a.example/rss")
   })
 }
 
