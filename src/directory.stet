@@ -57,6 +57,15 @@ pub fn Directory.add(edit self, link: Link, curator: CuratorId, folder: FolderId
 // one that a curator gave, since a site needn't answer at its other spellings.
 fn merge(edit kept: Link, later: Link) {
   claim kept.page == (old kept).page or kept.page == later.page
+  claim kept.feed == (old kept).feed or kept.feed == later.feed
+
+  // The feed is still the first, and is on https if either link has it so.
+  claim kept.feed?.identity() == ((old kept).feed else later.feed)?.identity()
+  claim every given in [(old kept).feed, later.feed] {
+    if given?.is_secure == true and given?.identity() == kept.feed?.identity() {
+      kept.feed?.is_secure == true
+    }
+  }
 
   if kept.title.is_empty() { kept.title = later.title }
   if later.page.is_secure and not kept.page.is_secure { kept.page = later.page }

@@ -241,10 +241,13 @@ pub fn World.sites(self) -> List<Site> {
     })
 
     named = listings.first_where(each => each.page.normal.starts_with("https")) else listings[0]
+    feeds = listings.filter_map(each => each.feed?.spelling)
+    secure =
+      feeds.first_where(each => each.site == feeds[0].site and each.normal.starts_with("https"))
     Site {
       folder: winner else "",
       address: named.page.normal,
-      feed: listings.filter_map(each => each.feed).first()?.spelling.normal else "",
+      feed: (secure else feeds.first())?.normal else "",
       credits: credits.join(" | "),
     }
   })
