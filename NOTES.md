@@ -47,6 +47,7 @@ Addresses
 - Invisible characters in a host are dropped. One with stray punctuation is reported.
 - A query is kept as written, apart from escaping characters that an address can't hold.
 - A merged site keeps the first title, feed and address given, except that https replaces http.
+  That goes for the same feed too, but a different feed never replaces the first.
 - A site's address is its `htmlUrl`, or else its `url`, or else its feed's. But in an entry of type
   `rss` or `atom` whose `xmlUrl` is missing or blank, the `url` counts just as an `xmlUrl` would.
 - A feed that joins a page counts as giving the first spelling of it that's beside that feed.

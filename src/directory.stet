@@ -69,5 +69,12 @@ fn merge(edit kept: Link, later: Link) {
 
   if kept.title.is_empty() { kept.title = later.title }
   if later.page.is_secure and not kept.page.is_secure { kept.page = later.page }
-  if kept.feed is none { kept.feed = later.feed }
+  feed = later.feed else return
+  if kept.feed is some(first) {
+    if feed.is_secure and not first.is_secure and feed.identity() == first.identity() {
+      kept.feed = feed
+    }
+  } else {
+    kept.feed = feed
+  }
 }
