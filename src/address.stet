@@ -20,6 +20,9 @@ pub data Address { is_secure: Bool, host: Text, port: u16?, path: Text, query: T
 // What all the spellings of one site's address have in common.
 pub data Identity { host: Text, port: u16?, path: Text, query: Text? }
 
+// Why some text was refused as an address.
+pub type Refusal = | not_web
+
 const authority_end = ascii_set("/?")
 
 const host_end = ascii_set(":/?")
@@ -35,14 +38,14 @@ const not_in_file_names = ascii_set(`"&,/:;<>@`)
 const unreserved =
   ascii_set_where(c => c is 'a'..='z' | 'A'..='Z' | '0'..='9' | '-' | '.' | '_' | '~')
 
-// Returns none unless `written` is a whole http or https address.
-pub fn parse(written: Str) -> Address? {
-  (scheme, some(rest)) = cleaned(written).cut_text("://") else return none
+// Fails unless `written` is a whole http or https address.
+pub fn parse(written: Str) -> Address {
+  (scheme, some(rest)) = cleaned(written).cut_text("://") else fail Refusal.not_web
   is_secure = match scheme.lower_ascii() {
     "https" => true
     "http" | "feed" | "feed:http" => false
     "feed:https" => true
-    else => return none
+    else => fail Refusal.not_web
   }
 
   authority = rest.cut_in(authority_end).0
@@ -53,13 +56,14 @@ pub fn parse(written: Str) -> Address? {
   }
 
   host = host_onward.cut_in(host_end).0
+  ascii_host = punycode.host_to_ascii(host) else fail Refusal.not_web
   repaired =
-    try url.repair("http://{try punycode.host_to_ascii(host)}{host_onward.trim_prefix(host)}")
-  parts = try url.parse(repaired)
+    url.repair("http://{ascii_host}{host_onward.trim_prefix(host)}") else fail Refusal.not_web
+  parts = url.parse(repaired) else fail Refusal.not_web
   default_port: u16 = if is_secure { 443 } else { 80 }
   path = url.remove_dot_segments(with_normal_escapes(parts.path))
-  normal_host = try parts.normalized_host()
-  if normal_host is "http" | "https" { return none }  // The scheme was written twice.
+  normal_host = parts.normalized_host() else fail Refusal.not_web
+  if normal_host is "http" | "https" { fail Refusal.not_web }  // The scheme was written twice.
 
   Address {
     is_secure,
@@ -72,9 +76,9 @@ pub fn parse(written: Str) -> Address? {
 
 // Reads an address that may be relative to `base`. One that lacks only its scheme, such as
 // example.com/blog, is taken as its author meant it.
-pub fn resolve(base: Address, written: Str) -> Address? {
+pub fn resolve(base: Address, written: Str) -> Address {
   reference = cleaned(written)
-  if reference.is_empty() { return none }
+  if reference.is_empty() { fail Refusal.not_web }
   if starts_with_host(reference) { return parse("http://{reference}") }
   if has_scheme(reference) { return parse(reference) }
   if reference.starts_with("//") { return parse("{base.scheme()}:{reference}") }
@@ -90,10 +94,11 @@ pub fn resolve(base: Address, written: Str) -> Address? {
 
 // Like `resolve`, but refuses what isn't plainly an address. Almost any text is a relative one, so
 // "none" or a mangled address would otherwise make a seed that nobody recommended.
-pub fn resolve_site(base: Address, written: Str) -> Address? {
+pub fn resolve_site(base: Address, written: Str) -> Address {
   reference = cleaned(written)
   if starts_with_host(reference) or is_plainly_relative(reference) {
-    if reference.cut_in(authority_end).0.has('@') { return none }  // This is a mail address.
+    // This is a mail address.
+    if reference.cut_in(authority_end).0.has('@') { fail Refusal.not_web }
     resolve(base, written)
   } else {
     parse(written)

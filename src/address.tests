@@ -1,4 +1,6 @@
-fn normal(written: Str) -> Text { parse(written)?.text() else "refused" }
+fn normal(written: Str) -> Text {
+  parse(written).text() catch :not_web { "refused" }
+}
 
 test normal {
   "HTTP://Example.COM"                   => "http://example.com/"
@@ -35,8 +37,8 @@ test normal {
 }
 
 fn resolved(written: Str) -> Text {
-  base = parse("https://ann.example/lists/all.opml?v=2") else panic("refused")
-  resolve(base, written)?.text() else "refused"
+  base = parse("https://ann.example/lists/all.opml?v=2")
+  resolve(base, written).text() catch :not_web { "refused" }
 }
 
 test resolved {
@@ -56,16 +58,19 @@ test resolved {
 }
 
 test "filler isn't taken for a site" {
-  base = parse("https://ann.example/all.opml") else panic("refused")
-  for written in ["none", "N/A", "bob@bob.example"] { expect resolve_site(base, written) is none }
+  base = parse("https://ann.example/all.opml")
+  for written in ["none", "N/A", "bob@bob.example"] {
+    expect resolve_site(base, written) fails :not_web
+  }
+
   for written in ["/blog", "about.html", "bob.example/@bob", "http://localhost"] {
-    expect resolve_site(base, written) is not none
+    expect site_for(written) != "refused"
   }
 }
 
 fn site_for(written: Str) -> Text {
-  base = parse("https://ann.example/all.opml") else panic("refused")
-  resolve_site(base, written)?.text() else "refused"
+  base = parse("https://ann.example/all.opml")
+  resolve_site(base, written).text() catch :not_web { "refused" }
 }
 
 test site_for {
@@ -87,7 +92,7 @@ const paths: List<Text> = ["", "/", "/a/b.html", "?a=b.html", "#a@b"]
 
 test "an address means the same without its scheme" {
   written = each(hosts) + each(paths)
-  expect site_for(written) == (parse("http://{written}") else panic("refused")).text()
+  expect site_for(written) == parse("http://{written}").text()
 }
 
 test "a mangled address is its own site or none" {
@@ -115,9 +120,7 @@ test "a relative path is a page beside its list" {
   expect site_for("{start}{path}") == normal("https://ann.example/{path}")
 }
 
-fn is_one_site(a: Str, b: Str) -> Bool {
-  (parse(a) else panic("refused")).identity() == (parse(b) else panic("refused")).identity()
-}
+fn is_one_site(a: Str, b: Str) -> Bool { parse(a).identity() == parse(b).identity() }
 
 test is_one_site {
   "http://example.com", "https://WWW.example.com/#top"       => true
@@ -194,8 +197,7 @@ table AnyPiece     | text: Str {
 // This also tries the `where` of Address, which would panic.
 test "any address that's accepted reads back from its seed" (pieces: List<AnyPiece>) {
   for start in ["http://", "https://a.example"] {
-    if parse(start + pieces.map(piece => piece.text).join("")) is some(accepted) {
-      expect parse(accepted.text()) == accepted
-    }
+    accepted = parse(start + pieces.map(piece => piece.text).join("")) catch _ { continue }
+    expect parse(accepted.text()) == accepted
   }
 }

@@ -104,12 +104,12 @@ fn Reader.add_entry(edit self, line: Int, place: Place, attributes: Attributes) 
   if @is_include(attributes) {
     inside = @add_folder(place, title)
     written = value_of(attributes, ["url", "xmlurl", "htmlurl"]) else ""
-    if address.resolve(@base, written) is some(list) {
-      @blogroll.includes.push(Include { place: inside, line, address: list })
-    } else {
+    list = address.resolve(@base, written) catch _ {
       @report_skipped(line, written)
+      return inside
     }
 
+    @blogroll.includes.push(Include { place: inside, line, address: list })
     return inside
   }
 
@@ -142,13 +142,14 @@ fn Reader.feed_as_base(self, attributes: Attributes) -> Address? {
   page = try value_of(attributes, ["htmlurl"])
   feed = try page_and_feed(attributes).1
   if not address.is_relative(page) or not address.names_host(feed) { return none }
-  address.resolve_site(@base, feed)
+  address.resolve_site(@base, feed) catch _ { return none }
 }
 
 fn Reader.resolve_site(edit self, line: Int, written: Str, base: Address? = none) -> Address? {
-  resolved = address.resolve_site(base else @base, written)
-  if resolved is none { @report_skipped(line, written) }
-  resolved
+  address.resolve_site(base else @base, written) catch _ {
+    @report_skipped(line, written)
+    return none
+  }
 }
 
 fn Reader.report_skipped(edit self, line: Int, written: Str) {
@@ -160,8 +161,7 @@ fn Reader.is_include(self, attributes: Attributes) -> Bool {
   match (value_of(attributes, ["type"]) else "link").lower_ascii() {
     "include" => true
     "link" => value_of(attributes, ["url"]) is some(written)
-      and address.resolve(@base, written) is some(target)
-      and target.path.lower_ascii().ends_with(".opml")
+      and (address.resolve(@base, written).path.lower_ascii().ends_with(".opml") catch _ { false })
     else => false
   }
 }

@@ -5,7 +5,7 @@ fn path_of(blogroll: Blogroll, place: Place) -> Text {
 
 // Shows the sites, then the includes, and then the problems.
 fn contents(text: [u8]) -> List<Text> {
-  base = address.parse("https://ann.example/all.opml") else panic("refused")
+  base = address.parse("https://ann.example/all.opml")
   blogroll = read("ann.opml", base, text)
   sites = blogroll.listings.map(listing => {
     feed = if listing.link.feed is some(known) { " + {known.text()}" } else { "" }
@@ -50,7 +50,7 @@ test "a link to a list is an include even with a fragment" {
 test "a link means what its normal form does" {
   path = each("sky.opml", "sky%2Eopml", "sky.op\nml", "sky.opml/..", "sky.html", "get?sky.opml")
   written = "https://a.example/{path}{each("", "#", "#top", "#b.opml", "\u{a0}")}"
-  normal = address.parse(written) else panic("refused")
+  normal = address.parse(written)
   expect body("<outline url='{written}'/>") == body("<outline url='{normal.text()}'/>")
 }
 
@@ -114,7 +114,7 @@ const sample = """
   """
 
 test "a file that's cut short or has a wrong byte never causes a panic" {
-  base = address.parse("https://ann.example/") else panic("refused")
+  base = address.parse("https://ann.example/")
   expect read("ann.opml", base, sample).listings.size == 1
   for at in 0..sample.size {
     expect not read("ann.opml", base, sample.bytes[..at]).problems.is_empty()
@@ -130,7 +130,7 @@ test "a file that's cut short or has a wrong byte never causes a panic" {
 // Returns the page and the feed that are read from a well-formed list with this address for both.
 fn read_back(given: Str) -> (Address, Address?) {
   escaped = given.replace("&", "&amp;").replace("<", "&lt;").replace(`"`, "&quot;")
-  base = address.parse("https://ann.example/") else panic("refused")
+  base = address.parse("https://ann.example/")
   blogroll = read("a", base, "<opml><outline htmlUrl=\"{escaped}\" xmlUrl=\"{escaped}\"/></opml>")
   expect blogroll.problems == [] and blogroll.listings.size == 1
   (blogroll.listings[0].link.page, blogroll.listings[0].link.feed)
@@ -243,7 +243,7 @@ fn tag_for(kind: LinkKind, title: Str, is_title_first: Bool, quote: Str) -> Text
 
 // Returns the addresses in a list with this one tag, or none if a problem is reported.
 fn unreported_links(tag: Str) -> (List<(Address, Address?)>, List<Address>)? {
-  base = address.parse("https://ann.example/") else panic("refused")
+  base = address.parse("https://ann.example/")
   blogroll = read("a", base, "<opml><body>{tag}</body></opml>")
   if not blogroll.problems.is_empty() { return none }
   (
@@ -352,7 +352,7 @@ test "however a comment or CDATA ends, the site after it is kept or a problem is
 }
 
 fn page_of(attributes: Str) -> Text {
-  base = address.parse("https://ann.example/lists/all.opml") else panic("refused")
+  base = address.parse("https://ann.example/lists/all.opml")
   [listing] = read("a", base, "<opml><outline {attributes}/></opml>").listings else panic("no site")
   listing.link.page.text()
 }

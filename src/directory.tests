@@ -1,9 +1,9 @@
-import ./address { Address }
-
-fn parsed(written: Str) -> Address { address.parse(written) else panic("refused") }
-
 fn link(title: Str, page: Str, feed: Str = "") -> Link {
-  Link { title, page: parsed(page), feed: address.parse(feed) }
+  Link {
+    title,
+    page: address.parse(page),
+    feed: if feed.is_empty() { none } else { address.parse(feed) },
+  }
 }
 
 test "the spellings of a site become one entry that credits each curator once" {

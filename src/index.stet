@@ -49,8 +49,10 @@ fn Index.add(edit self, row: Row) {
   }
 
   (written, file) = (row.fields[0], row.fields[1].trim_prefix("./"))
-  saved_from = address.parse(written)
-    else fail Mistake { message: "\"{written}\" isn't an http or https address" }
+  saved_from = address.parse(written) catch _ {
+    fail Mistake { message: "\"{written}\" isn't an http or https address" }
+  }
+
   if file.split('/').any(name => name is "" | "." | "..") {
     fail Mistake { message: "\"{file}\" isn't a path inside the index's folder" }
   }

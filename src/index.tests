@@ -1,5 +1,3 @@
-fn parsed(written: Str) -> Address { address.parse(written) else panic("refused") }
-
 test "a curator may have several lists, and a list several curators" {
   index = read(
     "index.txt",
@@ -18,9 +16,9 @@ test "a curator may have several lists, and a list several curators" {
 
 test "a list is found under any spelling of its address" {
   index = read("index.txt", "https://ann.example/a.opml | ann.opml | Ann")
-  expect index.find(parsed("http://www.ANN.example/x/../a.opml#top")) == 0
-  expect index.find(parsed("https://ann.example/A.opml")) is none
-  expect index.find(parsed("https://ann.example/a.opml?v=2")) is none
+  expect index.find(address.parse("http://www.ANN.example/x/../a.opml#top")) == 0
+  expect index.find(address.parse("https://ann.example/A.opml")) is none
+  expect index.find(address.parse("https://ann.example/a.opml?v=2")) is none
 }
 
 fn mistake_in(text: Str) -> Text {

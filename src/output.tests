@@ -5,7 +5,12 @@ import ./folders { FolderId, Tree }
 fn Woven.file(edit self, path: Str, title: Str, page: Str, curator: Size, feed: Str = "") {
   var folder: FolderId? = none
   for name in path.words() { folder = @tree.enter(folder, name, aliases.empty()) }
-  link = Link { title, page: address.parse(page) else panic("refused"), feed: address.parse(feed) }
+  link = Link {
+    title,
+    page: address.parse(page),
+    feed: if feed.is_empty() { none } else { address.parse(feed) },
+  }
+
   @directory.add(link, curator, folder)
 }
 
