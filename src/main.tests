@@ -287,6 +287,35 @@ test "a link to a list is reported if the index has it only with another query" 
   })
 }
 
+fn address_of_size(size: Size) -> Text { "https://a.example/".pad_end(size, 'x') }
+
+test "an address of 8,000 bytes is kept, even with a fragment on top" with scenarios {
+  with_tool(() => {
+    expect run_with_club(["{address_of_size(8000)}#top"], []).exit_code == 0
+    expect read_file("out/seeds.txt") == "{address_of_size(8000)}\n"
+  })
+}
+
+test "a longer address stops the run in the index, and is skipped in a list" with scenarios {
+  shown = "the address that starts \"{address_of_size(100)}\""
+  with_tool(() => {
+    write_file("saved/index.txt", "{saved_index}\n{address_of_size(8001)} | unused.opml")
+    expect run_command("saved out") == refusal("index.txt:4: {shown} is too long")
+    expect read_file("out/seeds.txt") is none
+
+    expect run_with_club([address_of_size(8001), "https://b.example/"], []) == CommandResult {
+      exit_code: 1,
+      stderr: """
+        weave: ann:1: skipped {shown}, which is too long
+        weave: wrote 1 site from 1 curator, with 1 problem
+
+        """,
+    }
+
+    expect read_file("out/seeds.txt") == "https://b.example/\n"
+  })
+}
+
 fn expect_as_modeled(world: World) {
   scenarios.run(main, autostart: false, () => {
     for (path, text) in world.files() { write_file(path, text) }

@@ -91,6 +91,17 @@ def long_duplicates():
         assert [tag.get(kept).endswith(long) for tag in sites] == [True]
 
 
+def long_page():
+    # Each listing of the feed stands for the page, so it costs as much as the page is long.
+    again = '<outline xmlUrl="https://a.example/rss"/>' * 60_000
+    for size, exit_code in [(2_000_000, 1), (8_000, 0)]:
+        page = "https://a.example/".ljust(size, "x")
+        first = f'<outline htmlUrl="{page}" xmlUrl="https://a.example/rss"/>'
+        [tag], messages = weave(f"page{size}", [("Ann", first + again)], exit_code)
+        assert tag.get("htmlUrl") == ("https://a.example/rss" if exit_code else page)
+        assert len(messages) < 300
+
+
 def every_byte():
     titles = [chr(code) for code in range(256)] + ["&#0;", "&#1;", "&#xFFFF;", "&#xD800;", "]]>"]
     outlines = "".join(
@@ -106,4 +117,5 @@ long_circle()
 deep_folders()
 hostile_text()
 long_duplicates()
+long_page()
 every_byte()
