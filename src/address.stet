@@ -6,7 +6,13 @@ import url
 import ./punycode
 
 // An http or https address in normal form. It has no user name, password or fragment.
-pub data Address { is_secure: Bool, host: Text, port: u16?, path: Text, query: Text? }
+pub type Address {
+  pub readonly is_secure: Bool,
+  pub readonly host: Text,
+  pub readonly port: u16?,
+  pub readonly path: Text,
+  pub readonly query: Text?,
+}
   // No part holds what would end it, so the text is one line, and reads back only one way.
   where not host.has('\n')
     and not path.has('\n')
@@ -16,6 +22,8 @@ pub data Address { is_secure: Bool, host: Text, port: u16?, path: Text, query: T
     and (not host.has(':') or host.ends_with("]"))
     and path.starts_with("/")
     and not path.has('?')
+  // So no output has a longer one, and no list can make an address slow to copy or compare.
+  claim @spelled().size <= 8_000
 
 // What all the spellings of one site's address have in common.
 pub data Identity { host: Text, port: u16?, path: Text, query: Text? }

@@ -431,3 +431,44 @@ test "a link's path alone makes it an include, and its query is kept" (pieces: L
     }
   }
 }
+
+// Each row starts an address, and is `normal` once it's read.
+table LongStart | written: Str                             | normal: Str {
+  plain         | "https://a.example/"                     | "https://a.example/"
+  shrinking     | "feed:https://me@a.example:443/b/../%61" | "https://a.example/a"
+  growing       | "münchen.de:8080/é b?é"                  | "http://xn--mnchen-3ya.de:8080/%C3%A9%20b?%C3%A9"
+  relative      | "./"                                     | "https://ann.example/"
+  list          | "a,b.opml?"                              | "https://ann.example/a,b.opml?"
+}
+
+test "an address is too long just if its normal form is, wherever it's given" {
+  start = each(LongStart.all)
+  name = each("url", "type='include' url", "htmlUrl", "xmlUrl", "type='rss' url")
+
+  // It's no site's address.
+  if start == :list and name is not "url" | "type='include' url" { return }
+
+  filler = "x".repeat(8000 - start.normal.size)
+  [kept] = body("<outline {name}='{start.written}{filler}'/>") else panic("expected one link")
+  expect kept.ends_with(" {start.normal}{filler}")
+
+  shown = "{start.written}{filler}".first_chars(100)
+  expect body("<outline {name}='{start.written}{filler}x'/>")
+    == ["ann.opml:1: skipped the address that starts \"{shown}\", which is too long"]
+}
+
+test "an address that's too long costs its entry what any bad one does" {
+  entry = each(
+    "htmlUrl='*' xmlUrl='a.example'",
+    "htmlUrl='/' xmlUrl='*'",
+    "url='a.example' xmlUrl='*'",
+    "type='include' url='*'",
+  )
+  outline = "<outline text='A' {entry}><outline url='b.example'/></outline>"
+  long = each("http://{"a".repeat(8000)}.example", "/{"é".repeat(1400)}")
+  found = body(outline.replace("*", long))
+  expect found[..found.size - 1] + [`ann.opml:1: skipped "x:", which isn't a web address`]
+    == body(outline.replace("*", "x:"))
+  expect found.last()
+    == "ann.opml:1: skipped the address that starts \"{long.first_chars(100)}\", which is too long"
+}
