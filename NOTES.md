@@ -24,8 +24,6 @@ SPEC.md leaves these open. Each says what the program does today.
 - **Are `/#!/ann` and `/#!/bob` one site?** Yes, as every fragment is dropped. `#!` could be kept.
 - **Is a `url` on another element in the body a lost link?** It's reported, since `<outlin url="…"/>`
   can't be told from an extension's element. Those with a namespace prefix could be let off.
-- **How long may an address be?** There's no limit, so a hostile list can slow a run: a 2 MB page
-  whose feed is then listed 60,000 times takes over 10 s. A limit of 8,000 bytes would stop that.
 
 ## Rules that must always hold
 1. Each site appears once in the outline and once in the seed list.
@@ -39,6 +37,7 @@ SPEC.md leaves these open. Each says what the program does today.
 8. A curator who gives only a feed is credited for a page only if more curators give that page for
    it than any other.
 9. Neither repeating an entry nor the order of curators in the index changes which site a feed joins.
+10. No address in either output is longer than 8,000 bytes, before XML escaping.
 
 ## Other rules
 Addresses
@@ -57,6 +56,7 @@ Addresses
 - A site's relative address has to start with `/`, `./`, `../` or `?name=`, or name a file with a
   usual ending such as `.html`. An ending that's also a domain, as in `about.md`, makes a host.
 - Only http, https and `feed:` addresses are kept. Others are reported, as is filler such as `N/A`.
+- An address that's too long is reported by its first 100 characters, as they were written.
 - An outline of type `link`, `rss` or `atom` is reported if it has neither an address nor children.
 
 Includes

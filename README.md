@@ -29,6 +29,9 @@ In both files, a line that starts with `#` is a comment. The lists themselves ma
 `<`, stray or missing quotes, HTML entities and double escaping. [NOTES.md](NOTES.md) has the finer
 rules, such as how ties are settled.
 
+An address of more than 8,000 bytes, once it's normalized, is too long. Like any bad address, it's
+skipped and reported in a list, and stops the run in the index.
+
 ## Feeds
 A feed that's given alone, or as its own page, joins the page that most curators give beside it. An
 entry counts for the curators who are credited for it, and each counts once for a page. If pages tie
@@ -58,6 +61,7 @@ They cover the runs that get to the end, and don't rule out a crash.
 | No folder has more votes for a site than the one that's chosen, and one is chosen if anyone voted. | Settling ties. |
 | The outline has exactly one line for each site, inside its chosen folder. Each folder appears at most once, inside its parent, and is closed. | What each line says, including the names of those credited. The order of the lines, and leaving out empty folders. |
 | The seed list has each site's address on exactly one line, and no other lines. | Their order, and which of a site's spellings is used. |
+| No page's or feed's address in either output is longer than 8,000 bytes, before XML escaping. | That every address within the limit is kept, and reporting the others. |
 | The only files saved are the two outputs, with that outline and those seeds, and a run that succeeds has saved both. First, the index and the alias list are found to be neither of them. So is each saved copy, unless neither output exists yet. | That a run isn't refused needlessly, and the exit codes. Files that another program changes during the run aren't covered at all. |
 
 Also only tested: reporting circles and missing or damaged lists, and carrying on past them. A

@@ -29,7 +29,10 @@ pub type Address {
 pub data Identity { host: Text, port: u16?, path: Text, query: Text? }
 
 // Why some text was refused as an address.
-pub type Refusal = | not_web
+pub type Refusal = not_web | too_long
+
+const max_size = 8_000  // This is in bytes, once an address is normalized.
+const max_chars_shown = 100
 
 const authority_end = ascii_set("/?")
 
@@ -68,18 +71,33 @@ pub fn parse(written: Str) -> Address {
   repaired =
     url.repair("http://{ascii_host}{host_onward.trim_prefix(host)}") else fail Refusal.not_web
   parts = url.parse(repaired) else fail Refusal.not_web
-  default_port: u16 = if is_secure { 443 } else { 80 }
-  path = url.remove_dot_segments(with_normal_escapes(parts.path))
   normal_host = parts.normalized_host() else fail Refusal.not_web
   if normal_host is "http" | "https" { fail Refusal.not_web }  // The scheme was written twice.
 
-  Address {
-    is_secure,
-    host: normal_host,
-    port: if parts.port == default_port { none } else { parts.port },
-    path: if path.is_empty() { "/" } else { path },
-    query: parts.query,
-  }
+  default_port: u16 = if is_secure { 443 } else { 80 }
+  port = if parts.port == default_port { none } else { parts.port }
+  path = url.remove_dot_segments(with_normal_escapes(parts.path))
+  Address(is_secure, normal_host, port, if path.is_empty() { "/" } else { path }, parts.query)
+}
+
+fn Address.new(
+  is_secure: Bool,
+  take host: Text,
+  port: u16?,
+  take path: Text,
+  query: Str?,
+) -> Address {
+  var size = (if is_secure { "https://" } else { "http://" }).size + host.size + path.size
+  if port is some(number) { size += ":{number}".size }
+  if query is some(text) { size += "?".size + text.size }
+  if size > max_size { fail Refusal.too_long }
+
+  Address { is_secure, host, port, path, query }
+}
+
+// Names an address that's too long for a message to quote.
+pub fn by_its_start(written: Str) -> Text {
+  "the address that starts \"{written.first_chars(max_chars_shown)}\""
 }
 
 // Reads an address that may be relative to `base`. One that lacks only its scheme, such as
@@ -103,14 +121,14 @@ pub fn resolve(base: Address, written: Str) -> Address {
 // Like `resolve`, but refuses what isn't plainly an address. Almost any text is a relative one, so
 // "none" or a mangled address would otherwise make a seed that nobody recommended.
 pub fn resolve_site(base: Address, written: Str) -> Address {
+  resolved = resolve(base, written)
   reference = cleaned(written)
-  if starts_with_host(reference) or is_plainly_relative(reference) {
-    // This is a mail address.
-    if reference.cut_in(authority_end).0.has('@') { fail Refusal.not_web }
-    resolve(base, written)
-  } else {
-    parse(written)
+  if reference.cut_in(authority_end).0.has('@') { fail Refusal.not_web }  // It's a mail address.
+  if not (has_scheme(reference) or starts_with_host(reference) or is_plainly_relative(reference)) {
+    fail Refusal.not_web
   }
+
+  resolved
 }
 
 // Whether `resolve` takes anything from its base, if only the scheme.

@@ -104,8 +104,8 @@ fn Reader.add_entry(edit self, line: Int, place: Place, attributes: Attributes) 
   if @is_include(attributes) {
     inside = @add_folder(place, title)
     written = value_of(attributes, ["url", "xmlurl", "htmlurl"]) else ""
-    list = address.resolve(@base, written) catch _ {
-      @report_skipped(line, written)
+    list = address.resolve(@base, written) catch refusal {
+      @report_skipped(line, written, refusal)
       return inside
     }
 
@@ -146,14 +146,17 @@ fn Reader.feed_as_base(self, attributes: Attributes) -> Address? {
 }
 
 fn Reader.resolve_site(edit self, line: Int, written: Str, base: Address? = none) -> Address? {
-  address.resolve_site(base else @base, written) catch _ {
-    @report_skipped(line, written)
+  address.resolve_site(base else @base, written) catch refusal {
+    @report_skipped(line, written, refusal)
     return none
   }
 }
 
-fn Reader.report_skipped(edit self, line: Int, written: Str) {
-  @report(line, "skipped \"{written}\", which isn't a web address")
+fn Reader.report_skipped(edit self, line: Int, written: Str, refusal: address.Refusal) {
+  match refusal {
+    :not_web => @report(line, "skipped \"{written}\", which isn't a web address")
+    :too_long => @report(line, "skipped {address.by_its_start(written)}, which is too long")
+  }
 }
 
 // As in OPML 2.0, a link to an .opml file is an include too. Its query has no say in that.

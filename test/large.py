@@ -84,11 +84,13 @@ def hostile_text():
 
 def long_duplicates():
     # What a site keeps from its first listing mustn't be copied each time that it's listed again.
-    long = "/" + "x" * 10_000_000
     again = '<outline url="a.example"/>' * 300_000
-    for kept in ["xmlUrl", "text"]:
-        sites, _ = weave(kept, [("Ann", f'<outline url="a.example" {kept}="{long}"/>{again}')], 0)
-        assert [tag.get(kept).endswith(long) for tag in sites] == [True]
+    huge = "/" + "x" * 10_000_000
+    longest = "https://a.example/".ljust(8_000, "x")
+    for name, long, is_kept in [("text", huge, True), ("xmlUrl", longest, True), ("xmlUrl", huge, False)]:
+        outlines = f'<outline url="a.example" {name}="{long}"/>{again}'
+        sites, _ = weave(f"{name}{len(long)}", [("Ann", outlines)], 0 if is_kept else 1)
+        assert [tag.get(name) for tag in sites] == [long if is_kept else None]
 
 
 def long_page():
