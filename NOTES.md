@@ -1,29 +1,9 @@
 # Notes
 
 ## Open questions
-SPEC.md leaves these open. Each says what the program does today.
-
-- **Who recommends the sites of an included list?** If the index names a curator for that list, that
-  curator alone does, so being included by friends doesn't multiply anyone's vote. Otherwise each
-  curator who includes it does.
-- **Is a site outside every folder a vote for the top level?** No. The curator is credited, but
-  hasn't filed it. Otherwise flat blogrolls would pull the most popular sites out of their folders.
-- **Which folder gets the vote of a curator who files a site twice?** The first. But a list
-  that they include twice counts only where it's first reached, even if that's outside every folder.
-  Its second place could get the vote in that case.
-- **Who wins a tie?** Of the tied folders, the one chosen by the curator who is first in the index.
-- **Are `http` and `https`, a leading `www.` and a trailing slash one site?** Yes. They can differ
-  in principle, but in blogrolls they're the usual duplicates.
-- **Is an address that looks escaped twice a mistake, or another query?** `&amp;amp;` and a number
-  such as `&amp;#038;` are taken for mistakes, so `?a&amp;amp;b` and `?a&amp;b` are one site. Any
-  other name is meant as it stands, so `?a&amp;copy;` and `?a©` are two.
-- **Should a saved copy that's a link out of the saved folder be followed?** It isn't, so nothing
-  shows that it's not one of the outputs. It's reported, and if either output already exists,
-  nothing is written. Following it would mean letting the program read any file.
-- **Is an include's `htmlUrl` a site too?** No, it's ignored. It could be listed beside the include.
-- **Are `/#!/ann` and `/#!/bob` one site?** Yes, as every fragment is dropped. `#!` could be kept.
-- **Is a `url` on another element in the body a lost link?** It's reported, since `<outlin url="…"/>`
-  can't be told from an extension's element. Those with a namespace prefix could be let off.
+- **Does rule 9 cover a file that has several addresses in the index?** Its relative addresses
+  start from the first of them. So swapping those lines changes which pages and feeds it gives, and
+  with that, perhaps which site a feed joins. Avoiding it would need another way to pick its address.
 
 ## Rules that must always hold
 1. Each site appears once in the outline and once in the seed list.
@@ -43,8 +23,12 @@ SPEC.md leaves these open. Each says what the program does today.
 Addresses
 - The case of the scheme and host, a default port, a user and password, a fragment, `.` and `..`,
   and needless escapes in the path are normalized away. International hosts become Punycode.
+- `http` and `https`, a leading `www.` and a trailing slash don't make another site.
+- Every fragment is dropped, so `/#!/ann` and `/#!/bob` are one site.
 - Invisible characters in a host are dropped. One with stray punctuation is reported.
 - A query is kept as written, apart from escaping characters that an address can't hold.
+- `&amp;amp;` and a number such as `&amp;#038;` are taken for mistakes, so `?a&amp;amp;b` and
+  `?a&amp;b` are one site. Any other name is meant as it stands, so `?a&amp;copy;` and `?a©` are two.
 - A merged site keeps the first title, feed and address given, except that https replaces http.
   That goes for the same feed too, but a different feed never replaces the first.
 - A site's address is its `htmlUrl`, or else its `url`, or else its feed's. But in an entry of type
@@ -63,12 +47,18 @@ Includes
 - An include has `type="include"`, or is a link whose `url` has a path that ends in `.opml` once
   it's normalized, whatever its query. A link that's only a query has its own list's path.
 - It's looked up in the index with its query.
-- Its text is the folder for what it includes.
-- A curator's own lists count first, in the index's order, and then those that they include, nearest
-  first. A list that they include twice counts where it's first reached.
+- Its text is the folder for what it includes. Its `htmlUrl` isn't a site.
+- If the index names a curator for an included list, that curator alone recommends its sites.
+  Otherwise each curator who includes it does.
+- A curator's own lists count first, in the order of each list's first line in the index, and then
+  those that they include, nearest first.
+- A list that they include twice counts only where it's first reached, even outside every folder.
 - Every include that lies on a circle is reported, with its file and line.
 
 Folders and curators
+- A site outside every folder isn't a vote for the top level, though its curator is credited.
+- A curator who files a site twice votes for the first folder.
+- Of tied folders, the one chosen by the curator who is first in the index wins.
 - Names match whatever their case and spacing. Aliases apply at every depth.
 - A name may be in only one alias group, so aliases don't chain.
 - Folders merge only if their parents do, and a vote is for one exact folder, not its parent too.
@@ -84,6 +74,7 @@ Files
   one that's escaped twice is fully decoded, so `&amp;lt;` is `<`.
 - A damaged tag's link is kept if it's plain to see. If its address or type is in doubt, that
   attribute is skipped and reported, and so is an address that's outside the head and any outline tag.
+  That includes a `url` on another element in the body, even one with a namespace prefix.
 - A title or folder name with no quotes runs on to the next attribute. One that's lost is reported.
 - Saved copies have to be inside the saved folder, even by way of a link.
 - The outline has folders first and then sites, each by name. Credits are in the index's order, and

@@ -56,10 +56,10 @@ They cover the runs that get to the end, and don't rule out a crash.
 | Proved | Where the proof stops, and tests take over |
 |-|-|
 | No two entries of the directory are the same site. Two parsed addresses are only the same site if their hosts, ports, paths and queries are equal, apart from a leading `www.` and a trailing slash. If they differ only by http and https, they are the same. | That a parsed address has the host, the path case and the query that its list gave, and that the other usual spellings of one site count as the same. |
-| A curator is credited for a site if and only if it's in a list of their own, or in one with no curator that their includes lead to, circle or not. A feed that's alone, or given as its own page, counts for a page if and only if more curators give that page beside it than any other. | Reading the index, and each list that's included. Telling an include from a site, and finding it in the index. |
+| A curator is credited for a site if and only if it's in a list of their own, or in one with no curator that their includes lead to, circle or not. A feed that's alone, or given as its own page, counts for a page if and only if more curators give that page beside it than any other. | Reading the index, and each list that's included. Telling an include from a site, and finding it in the index. Which of an entry's addresses is its feed, and where a relative one starts. That repeating entries or reordering curators changes no credit. |
 | A curator has one vote on a site, for the first folder that those lists put it in. An included list goes under an include that really leads to it. No two folders have the same path, so votes for one can't be split. | The order in which a curator's lists count, and which names are the same by case or by alias. |
 | No folder has more votes for a site than the one that's chosen, and one is chosen if anyone voted. | Settling ties. |
-| The outline has exactly one line for each site, inside its chosen folder. Each folder appears at most once, inside its parent, and is closed. | What each line says, including the names of those credited. The order of the lines, and leaving out empty folders. |
+| The outline has exactly one line for each site, inside its chosen folder. Each folder appears at most once, inside its parent, and is closed. | What each line says, including its feed and the names of those credited. The order of the lines, and leaving out empty folders. |
 | The seed list has each site's address on exactly one line, and no other lines. | Their order, and which of a site's spellings is used. |
 | No page's or feed's address in either output is longer than 8,000 bytes, before XML escaping. | That every address within the limit is kept, and reporting the others. |
 | The only files saved are the two outputs, with that outline and those seeds, and a run that succeeds has saved both. First, the index and the alias list are found to be neither of them. So is each saved copy, unless neither output exists yet. | That a run isn't refused needlessly, and the exit codes. Files that another program changes during the run aren't covered at all. |

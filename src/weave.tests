@@ -48,6 +48,11 @@ test "a curator's own filing comes before that of a list that they include" {
   ]) == ["Mine/s by Ann"]
 }
 
+test "a curator's own lists count in the order of each one's first line in the index" {
+  (food, sky) = (folder("Food", site("s")), folder("Sky", site("s")))
+  expect woven([("b", "", sky), ("a", "Ann", food), ("b", "Ann", sky)]) == ["Sky/s by Ann"]
+}
+
 test "a curator with several lists still has one vote" {
   expect woven([
     ("a1", "Ann", folder("Food", site("s"))),
