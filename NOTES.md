@@ -76,6 +76,7 @@ Files
   attribute is skipped and reported, and so is an address that's outside the head and any outline tag.
   That includes a `url` on another element in the body, even one with a namespace prefix.
 - A title or folder name with no quotes runs on to the next attribute. One that's lost is reported.
-- Saved copies have to be inside the saved folder, even by way of a link.
+- Saved copies have to be inside the saved folder, even by way of a link. A link out of it is
+  reported and not followed, and if either output already exists, nothing is written.
 - The outline has folders first and then sites, each by name. Credits are in the index's order, and
   seeds in alphabetical order.

@@ -61,7 +61,7 @@ They cover the runs that get to the end, and don't rule out a crash.
 | No folder has more votes for a site than the one that's chosen, and one is chosen if anyone voted. | Settling ties. |
 | The outline has exactly one line for each site, inside its chosen folder. Each folder appears at most once, inside its parent, and is closed. | What each line says, including its feed and the names of those credited. The order of the lines, and leaving out empty folders. |
 | The seed list has each site's address on exactly one line, and no other lines. | Their order, and which of a site's spellings is used. |
-| No page's or feed's address in either output is longer than 8,000 bytes, before XML escaping. | That every address within the limit is kept, and reporting the others. |
+| No site's or feed's address is longer than 8,000 bytes, so no seed is. | That the outline gives those addresses unchanged, apart from XML escaping. That every address within the limit is kept, and the others are reported. |
 | The only files saved are the two outputs, with that outline and those seeds, and a run that succeeds has saved both. First, the index and the alias list are found to be neither of them. So is each saved copy, unless neither output exists yet. | That a run isn't refused needlessly, and the exit codes. Files that another program changes during the run aren't covered at all. |
 
 Also only tested: reporting circles and missing or damaged lists, and carrying on past them. A
