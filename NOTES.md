@@ -1,23 +1,26 @@
 # Notes
 
 ## Open questions
-- **Does rule 9 cover a file that has several addresses in the index?** Its relative addresses
-  start from the first of them. So swapping those lines changes which pages and feeds it gives, and
-  with that, perhaps which site a feed joins. Avoiding it would need another way to pick its address.
+- **May a move's own OLD match its NEW?** I took "any OLD" to include its own. So a move from http to
+  https is refused, and so is one from `https://a.example/*` to `https://a.example/blog/*`.
 
 ## Rules that must always hold
-1. Each site appears once in the outline and once in the seed list.
+1. Each site that isn't blocked appears once in the outline and once in the seed list.
 2. Each curator gets one vote on a site's folder, however often they list it.
-3. A site is in the folder where most curators filed it.
+3. A site that isn't blocked is in the folder where most curators filed it.
 4. A site's credits name everyone who recommended it, and nobody else.
-5. Addresses that differ in path case or query stay different sites.
-6. A circular include is reported, and costs me no link. Nor does another list's being missing or
-   damaged.
-7. My saved copies, index and alias list are never overwritten.
+5. Addresses that differ in path case or query, after moving, stay different sites.
+6. A circular include is reported, and costs me no link that isn't blocked. Nor does another list's
+   being missing or damaged.
+7. My saved copies, index, alias list and corrections are never overwritten.
 8. A curator who gives only a feed is credited for a page only if more curators give that page for
    it than any other.
 9. Neither repeating an entry nor the order of curators in the index changes which site a feed joins.
+   That doesn't cover reordering one file's several addresses.
 10. No address in either output is longer than 8,000 bytes, before XML escaping.
+11. No site or feed in either output has an address that I blocked.
+12. A block changes no remaining site's address, title, folder or credits.
+13. The order of my corrections changes neither output.
 
 ## Other rules
 Addresses
@@ -66,6 +69,20 @@ Folders and curators
 - The children of a site's outline go beside it. An outline with `isComment="true"` is skipped.
 - A curator may have several lists, and a list several curators, by repeating its line in the index.
 - A file name with several addresses in the index is one list, whose own address is the first.
+
+Corrections
+- `move` and `block` are written in lower case. A block may be repeated, but a move may not.
+- A `*` is refused even where normalizing would drop it, as in a fragment. `%2A` isn't a `*`.
+- The host after `*.` is normalized like any other, and has no port, user or path.
+- `*.www.a.example` blocks a.example too, as that's the same site, but not blog.a.example.
+- A moved address has NEW's scheme and host. From `/blog/*` to `/new/*`, `/blog` becomes `/new/`.
+- A relative `htmlUrl` starts from its feed as the curator gave it. Then each moves by itself.
+- An address that a move makes too long is reported as the curator wrote it. One that's too long
+  already isn't moved.
+- A NEW that an OLD matches is reported on its own line, once no line has any other mistake.
+- If the feed that a merged site kept is blocked, no other feed takes its place. A curator who gave
+  only that feed keeps their credit and vote.
+- A problem in a blocked site's entry is still reported.
 
 Files
 - Lists are UTF-8, UTF-16 with a byte-order mark, or Windows-1252. A list that declares and needs
