@@ -95,6 +95,13 @@ fn Address.new(
   Address { is_secure, host, port, path, query }
 }
 
+pub fn Refusal.message(self, written: Str) -> Text {
+  match self {
+    :not_web => "\"{written}\" isn't an http or https address"
+    :too_long => "{by_its_start(written)} is too long"
+  }
+}
+
 // Names an address that's too long for a message to quote.
 pub fn by_its_start(written: Str) -> Text {
   "the address that starts \"{written.first_chars(max_chars_shown)}\""

@@ -50,12 +50,7 @@ fn Index.add(edit self, row: Row) {
 
   (written, file) = (row.fields[0], row.fields[1].trim_prefix("./"))
   saved_from = address.parse(written) catch refusal {
-    message: Text = match refusal {
-      :not_web => "\"{written}\" isn't an http or https address"
-      :too_long => "{address.by_its_start(written)} is too long"
-    }
-
-    fail Mistake { message }
+    fail Mistake { message: refusal.message(written) }
   }
 
   if file.split('/').any(name => name is "" | "." | "..") {
