@@ -1,6 +1,7 @@
 // The sites of all the lists, with their duplicates merged.
 import ./address { Identity }
 import ./ballot { Ballot }
+import ./blocks { Blocks }
 import ./blogroll { Link }
 import ./folders { FolderId }
 import ./index { CuratorId }
@@ -51,6 +52,34 @@ pub fn Directory.add(edit self, link: Link, curator: CuratorId, folder: FolderId
   edit site = @sites.get_or_insert(link.page.identity(), Site { link, ballot: Ballot.new() })
   merge(edit site.link, link)
   site.ballot.record(curator, folder)
+}
+
+pub fn Directory.remove_blocked(edit self, blocks: Blocks) {
+  claim @is_left_of(old self, blocks)
+
+  @sites.retain((identity, _) => not blocks.cover(identity))
+  for _, edit site in @sites {
+    if site.link.feed is some(feed) and blocks.cover(feed.identity()) { site.link.feed = none }
+  }
+}
+
+// Whether this has just the sites of `whole` that aren't blocked, and each differs only by losing
+// a blocked feed.
+pub spec fn Directory.is_left_of(self, whole: Directory, blocks: Blocks) -> Bool {
+  every identity: Identity {
+    @sites.has(identity) == (whole.sites.has(identity) and not blocks.cover(identity))
+      and if @sites.get(identity) is some(site) and whole.sites.get(identity) is some(before) {
+        is_feed_blocked = before.link.feed is some(feed) and blocks.cover(feed.identity())
+        site.link.page == before.link.page
+          and site.link.title == before.link.title
+          and identical(site.ballot, before.ballot)
+          and if is_feed_blocked {
+            site.link.feed is none
+          } else {
+            site.link.feed == before.link.feed
+          }
+      }
+  }
 }
 
 // Keeps the first title, address and feed, except that https replaces http. The address is always

@@ -1,10 +1,11 @@
-// weave SAVED OUT [--aliases FILE]
+// weave SAVED OUT [--aliases FILE] [--corrections FILE]
 //
 // This module has all the file access. The others take bytes and return text.
 import cli
 import io
 import system
 import ./aliases
+import ./corrections
 import ./index
 import ./library
 import ./output
@@ -21,9 +22,13 @@ data Options {
   saved: cli.File,
   out: cli.File,       // the folder to write directory.opml and seeds.txt in
   aliases: cli.File?,  // folder names that mean the same, as lines of NAME | ALIAS | ALIAS
+  // sites to leave out, as lines of block | ADDRESS
+  corrections: cli.File?,
 }
 
-Options is cli.Cli { saved as "SAVED", out as "OUT", aliases as "--aliases FILE" }
+Options is cli.Cli {
+  saved as "SAVED", out as "OUT", aliases as "--aliases FILE", corrections as "--corrections FILE"
+}
 
 data WriteFailed { cause: io.Error }
 
@@ -32,25 +37,30 @@ claim never uses files except [files.read, write]
 claim never uses write except [run]
 
 // Returns whether every list was read without a problem.
-fn run(saved: Path, out: Path, alias_file: cli.File?) -> Bool {
+fn run(saved: Path, out: Path, alias_file: cli.File?, corrections_file: cli.File?) -> Bool {
   // Nothing is written until every input has been checked against the outputs.
   claim before write(into, _, _) {
     into == out
       and refuse_to_overwrite(index_path(saved), out) returned _
       and (if alias_file is some(file) { refuse_to_overwrite(file.path(), out) returned _ })
+      and (if corrections_file is some(file) { refuse_to_overwrite(file.path(), out) returned _ })
       and any index.read(_, _) returned known {
         every list in known.lists { refuse_to_overwrite_copy(saved, list.file, out) returned _ }
       }
   }
 
-  // What's written is the outline and the seeds of the lists that were loaded.
+  // What's written is the outline and the seeds of the lists that were loaded, less what's blocked.
   claim before write(_, outline, seeds) {
     last library.load(known, _) returned loaded
       and last weave.weave(used, copies, _) returned woven
+      and last weave.Woven.without(whole, blocks) returned kept
       and identical(used, known)
       and identical(copies, loaded.copies)
-      and outline == output.outline(woven, known.curators)
-      and seeds == output.seeds(woven.directory)
+      and identical(whole, woven)
+      and last read_corrections(corrections_file) returned given
+      and identical(blocks, given.blocks)
+      and outline == output.outline(kept, known.curators)
+      and seeds == output.seeds(kept.directory)
   }
 
   // A run only counts as clean if it wrote, and no list had a problem.
@@ -65,8 +75,11 @@ fn run(saved: Path, out: Path, alias_file: cli.File?) -> Bool {
     aliases.empty()
   }
 
+  fixes = read_corrections(corrections_file)
+
   refuse_to_overwrite(index_path(saved), out)
   if alias_file is some(file) { refuse_to_overwrite(file.path(), out) }
+  if corrections_file is some(file) { refuse_to_overwrite(file.path(), out) }
   for at, list in lists.lists {
     invariant every earlier in lists.lists[..at] {
       refuse_to_overwrite_copy(saved, earlier.file, out) returned _
@@ -78,15 +91,24 @@ fn run(saved: Path, out: Path, alias_file: cli.File?) -> Bool {
   loaded = library.load(lists, file => io.read(copy_path(saved, file)))
   for problem in loaded.problems { print_message(problem.text()) }
 
-  woven = weave.weave(lists, loaded.copies, known_aliases)
+  merged = weave.weave(lists, loaded.copies, known_aliases)
+  merged_count = merged.directory.sites.size
+  woven = merged.without(fixes.blocks)
   outline = output.outline(woven, lists.curators)
   write(out, outline, output.seeds(woven.directory)) catch cause { fail WriteFailed { cause } }
 
   sites = woven.directory.sites.size.with_noun("site", "sites")
   curators = lists.curators.size.with_noun("curator", "curators")
   problems = loaded.problems.size.with_noun("problem", "problems")
-  print_message("wrote {sites} from {curators}, with {problems}")
+  blocked = (merged_count - woven.directory.sites.size).with_noun("site", "sites")
+  ending = if corrections_file is none { "" } else { ", and blocked {blocked}" }
+  print_message("wrote {sites} from {curators}, with {problems}{ending}")
   loaded.problems.is_empty()
+}
+
+fn read_corrections(given: cli.File?) -> corrections.Corrections {
+  file = given else return corrections.empty()
+  corrections.read(file.text(), io.read(file.path()))
 }
 
 fn index_path(saved: Path) -> Path { "{saved}/{index_name}" }
@@ -153,7 +175,8 @@ fn print_message(message: Str) { Log.line("weave: {system.unquoted_line(message)
 
 fn main() -> u8 {
   options = cli.read<Options>("weave") catch e { return cli.report(e) }
-  is_clean = run(options.saved.path(), options.out.path(), options.aliases) catch failure {
+  (saved, out) = (options.saved.path(), options.out.path())
+  is_clean = run(saved, out, options.aliases, options.corrections) catch failure {
     (exit_code, message): (u8, Text) = match failure {
       Problem(problem) => (2, problem.text())
       io.Error(cause) => (2, cause.unquoted())

@@ -176,9 +176,8 @@ test "whatever fails, each output is the old one or the new one" with scenarios 
   })
 }
 
-// Runs the command on a list of outlines for each curator, and expects no problem. Shows each site
-// with its credits.
-fn credited(lists: [(Str, Text)]) -> List<Text> {
+// Each list is a curator and their outlines.
+fn save_lists(lists: [(Str, Text)]) {
   var rows: Text = ""
   for (curator, outlines) in lists {
     rows.add("https://{curator}.example/l.opml | {curator} | {curator}\n")
@@ -186,6 +185,11 @@ fn credited(lists: [(Str, Text)]) -> List<Text> {
   }
 
   write_file("saved/index.txt", rows)
+}
+
+// Runs the command on these lists, and expects no problem. Shows each site with its credits.
+fn credited(lists: [(Str, Text)]) -> List<Text> {
+  save_lists(lists)
   expect run_command("saved out").exit_code == 0
   sites_written().map(site => "{site.address} by {site.credits}").sorted()
 }
@@ -313,6 +317,92 @@ test "a longer address stops the run in the index, and is skipped in a list" wit
     }
 
     expect read_file("out/seeds.txt") == "https://b.example/\n"
+  })
+}
+
+fn links(pages: [Str]) -> Text {
+  pages.map(page => "<outline type='link' url='{page}'/>").join("")
+}
+
+fn folder(name: Str, inside: Str) -> Text { "<outline text='{name}'>{inside}</outline>" }
+
+fn run_corrected(lines: [Str]) -> CommandResult {
+  write_file("fixes.txt", "# My corrections\n{lines.join("\n")}\n")
+  run_command("saved out --corrections fixes.txt")
+}
+
+fn success(summary: Str) -> CommandResult { CommandResult { stderr: "weave: {summary}\n" } }
+
+test "blocked sites leave both outputs, as does a folder that's left empty" with scenarios {
+  junk = folder("Junk", links(["https://spam.example/", "http://x.spam.example:8080/a"]))
+  anns =
+    links(["https://notspam.example/", "http://www.video.example", "https://video.example/@ann"])
+  bobs =
+    links(["http://www.spam.example", "https://host.example/~mal", "https://host.example/~malcolm"])
+  with_tool(() => {
+    save_lists([("Ann", junk + anns), ("Bob", bobs)])
+    expect run_corrected([
+      "block | *.spam.example",
+      "block | https://video.example/",
+      "block | https://host.example/~mal/*",
+      "block | *.unlisted.example",
+    ]) == success("wrote 3 sites from 2 curators, with 0 problems, and blocked 4 sites")
+
+    left = "https://host.example/~malcolm\nhttps://notspam.example/\nhttps://video.example/@ann\n"
+    expect read_file("out/seeds.txt") == left
+    expect sites_written().map(site => "{site.address}\n").join("") == left
+    expect read_file("out/directory.opml")?.contains("Junk") == false
+  })
+}
+
+test "a blocked feed still joins its site, and no other feed takes its place" with scenarios {
+  with_tool(() => {
+    save_lists([
+      ("Ann", blog("https://a.example/", "https://spam.example/a")),
+      ("Bob", blog("https://a.example/", "https://a.example/rss")),
+      (
+        "Cy",
+        folder("Sky", feed_alone("https://spam.example/a") + feed_alone("https://spam.example/b")),
+      ),
+    ])
+    expect run_corrected(["block | *.spam.example"])
+      == success("wrote 1 site from 3 curators, with 0 problems, and blocked 1 site")
+    expect sites_written() == [
+      model.Site {
+        folder: "Sky/",
+        address: "https://a.example/",
+        feed: "",
+        credits: "Ann | Bob | Cy",
+      },
+    ]
+  })
+}
+
+test "the blocked sites are counted, be they none or all" with scenarios {
+  with_tool(() => {
+    expect run_corrected([])
+      == success("wrote 2 sites from 2 curators, with 0 problems, and blocked 0 sites")
+    expect run_corrected(["block | *.example"])
+      == success("wrote 0 sites from 2 curators, with 0 problems, and blocked 2 sites")
+    expect read_file("out/seeds.txt") == "" and sites_written().is_empty()
+  })
+}
+
+test "nothing is written if the corrections can't be used" with scenarios {
+  with_tool(() => {
+    expect run_command("saved out --corrections x") == refusal("x: no such file or folder")
+    expect run_corrected(["block | *.a/b"]) == refusal(`fixes.txt:2: "a/b" isn't a host`)
+    expect read_file("out/directory.opml") is none and read_file("out/seeds.txt") is none
+  })
+}
+
+test "the corrections are never overwritten" with scenarios {
+  name = each("seeds.txt", "directory.opml")
+  with_tool(() => {
+    write_file("out/{name}", "block | *.spam.example")
+    expect run_command("saved out --corrections out/{name}")
+      == refusal("{name}: this is one of the inputs, so choose another OUT folder")
+    expect read_file("out/{name}") == "block | *.spam.example"
   })
 }
 

@@ -1,4 +1,4 @@
-// The format of the index and the alias list: a row on each line, with | between its fields.
+// The format of the index, aliases and corrections: a row on each line, with | between its fields.
 import unicode
 import ./decoding
 

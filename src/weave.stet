@@ -3,6 +3,7 @@ part proofs/weave
 
 import ./address { Identity }
 import ./aliases { Aliases }
+import ./blocks { Blocks }
 import ./blogroll { Link, Place }
 import ./directory { Directory }
 import ./feeds { Pages, Pairing, is_most_given, pages_by_feed }
@@ -110,6 +111,22 @@ pub fn weave(index: Index, copies: [SavedCopy], aliases: Aliases) -> Woven {
   }
 
   woven
+}
+
+pub fn Woven.without(take self, blocks: Blocks) -> Woven {
+  // No blocked address is left, as a site or as a feed.
+  claim every _, site in result.directory.sites {
+    not blocks.cover(site.link.page.identity())
+      and not (site.link.feed is some(feed) and blocks.cover(feed.identity()))
+  }
+
+  // Nothing else changes.
+  claim result.directory.is_left_of(@directory, blocks) and identical(result.tree, @tree)
+  claim if @is_whole() { result.is_whole() }
+
+  var kept = self
+  kept.directory.remove_blocked(blocks)
+  kept
 }
 
 fn Woven.add_curator(edit self, curator: CuratorId, reached: [Reached], sources: Sources) {
