@@ -95,6 +95,11 @@ fn Address.new(
   Address { is_secure, host, port, path, query }
 }
 
+// `rest` and `query` have to come from another address, so that they're in normal form.
+pub fn Address.followed_by(self, rest: Str, query: Str?) -> Address {
+  Address(@is_secure, @host, @port, "{@path}{rest}", query)
+}
+
 pub fn Refusal.message(self, written: Str) -> Text {
   match self {
     :not_web => "\"{written}\" isn't an http or https address"

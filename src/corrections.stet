@@ -1,22 +1,23 @@
 // Reads the list of corrections.
 import ./address { Address }
 import ./blocks { Block, Blocks }
+import ./moves { Moves }
 import ./patterns { Pattern }
 import ./problem { Problem }
 import ./rows
 
 const not_in_hosts = ascii_set(`#/:?@\`)
 
-pub data Corrections { blocks: Blocks }
+pub data Corrections { moves: Moves, blocks: Blocks }
 
-type Correction = block(Block)
+type Correction = move(Pattern, Address) | block(Block)
 
 data Line { number: Int, correction: Correction }
 data Mistake { message: Text }
 
-pub fn empty() -> Corrections { Corrections { blocks: Blocks.new() } }
+pub fn empty() -> Corrections { Corrections { moves: Moves.new(), blocks: Blocks.new() } }
 
-// Each row is block | ADDRESS.
+// Each row is move | OLD | NEW, or block | ADDRESS.
 pub fn read(file: Str, bytes: [u8]) -> Corrections {
   lines = rows.read(bytes).map(row => {
     correction = parse(row.fields) catch mistake {
@@ -26,7 +27,40 @@ pub fn read(file: Str, bytes: [u8]) -> Corrections {
     Line { number: row.line, correction }
   })
 
-  Corrections { blocks: blocks_in(lines) }
+  Corrections { moves: moves_in(file, lines), blocks: blocks_in(lines) }
+}
+
+fn moves_in(file: Str, lines: [Line]) -> Moves {
+  claim if succeeds {
+    every origin: Pattern {
+      every destination: Address {
+        (result.destinations.get(origin) == destination)
+          == lines.any(line => line.correction == :move(origin, destination))
+      }
+    }
+  }
+
+  var moves = Moves.new(), line_numbers = Map<Pattern, Int>()
+  for line in lines {
+    :move(origin, destination) = line.correction else continue
+    if moves.destinations.has(origin) {
+      message = "this address is already moved on line {line_numbers[origin]}"
+      fail Problem { file, line: line.number, message }
+    }
+
+    moves.add(origin, destination)
+    line_numbers[origin] = line.number
+  }
+
+  for line in lines {
+    :move(_, destination) = line.correction else continue
+    if moves.origin_for(destination.identity()) is some(next) {
+      message = "line {line_numbers[next]} would move this new address again, but moves don't chain"
+      fail Problem { file, line: line.number, message }
+    }
+  }
+
+  moves
 }
 
 fn blocks_in(lines: [Line]) -> Blocks {
@@ -36,8 +70,7 @@ fn blocks_in(lines: [Line]) -> Blocks {
 
   var blocks = Blocks.new()
   for line in lines {
-    :block(block) = line.correction
-    blocks.add(block)
+    if line.correction is :block(block) { blocks.add(block) }
   }
 
   blocks
@@ -45,9 +78,19 @@ fn blocks_in(lines: [Line]) -> Blocks {
 
 fn parse(fields: [Text]) -> Correction {
   match fields {
+    ["move", from, to] => parse_move(from, to)
     ["block", written] => :block(parse_block(written))
-    else => fail Mistake { message: "expected block | ADDRESS" }
+    else => fail Mistake { message: "expected move | OLD | NEW, or block | ADDRESS" }
   }
+}
+
+fn parse_move(from: Str, to: Str) -> Correction {
+  (origin, destination) = (parse_pattern(from), parse_address(to))
+  if origin.has_star != to.has('*') {
+    fail Mistake { message: "a move needs /* on both sides, or on neither" }
+  }
+
+  :move(origin, destination)
 }
 
 fn parse_block(written: Str) -> Block {

@@ -35,8 +35,16 @@ test "comments, blank lines, spacing and a repeated block are no mistake" {
 }
 
 test "a line needs a known word and the right number of fields" {
-  line = each("ban | http://a", "Block | http://a", "block http://a", "block", "block | http://a |")
-  expect mistake_in(line) == "fixes:1: expected block | ADDRESS"
+  line = each(
+    "ban | http://a",
+    "Block | http://a",
+    "block http://a",
+    "block",
+    "block | http://a |",
+    "move | http://a",
+    "move | http://a | http://b | http://c",
+  )
+  expect mistake_in(line) == "fixes:1: expected move | OLD | NEW, or block | ADDRESS"
 }
 
 test "an address has to be whole, and within the limit" {
@@ -59,4 +67,61 @@ test "any other star is refused, even where normalizing would drop it" {
 
 test "a query can't follow a star" {
   expect mistake_in("block | http://a/*?{each("", "p=1")}") == "fixes:1: a query can't follow /*"
+}
+
+const some_moves = """
+  move | https://old.example/blog/*      | https://new.example/*
+  move | https://old.example/blog/shop/* | http://www.shop.example:81/s/*
+  move | https://old.example/blog/shop   | https://shop.example?home
+  move | https://new.example/index.html  | https://new.example/
+  """
+
+fn moved(written: Str) -> Text {
+  read("fixes", some_moves).moves.apply(address.parse(written)).text()
+}
+
+test moved {
+  "http://www.old.example/blog"         => "https://new.example/"
+  "https://old.example/blog?p=1"        => "https://new.example/?p=1"
+  "https://old.example/blog/A/é/?"      => "https://new.example/A/%C3%A9/?"
+  "https://old.example/blog/blog/*"     => "https://new.example/blog/*"
+  "https://old.example/blog//a.example" => "https://new.example//a.example"
+  "http://old.example/blogs"            => "http://old.example/blogs"
+  "https://old.example/blog/shop/x"     => "http://www.shop.example:81/s/x"
+  "https://old.example/blog/shop?p=1"   => "http://www.shop.example:81/s/?p=1"
+  "https://old.example/blog/shop/"      => "https://shop.example/?home"
+}
+
+test "an address moves only once" {
+  expect moved("https://old.example/blog/index.html") == "https://new.example/index.html"
+  expect moved("https://new.example/index.html") == "https://new.example/"
+}
+
+test "a move has a star on both sides or neither, and no domain" {
+  expect mistake_in(each("move | http://a/* | http://b/", "move | http://a/ | http://b/*"))
+    == "fixes:1: a move needs /* on both sides, or on neither"
+  expect mistake_in(each("move | *.a | http://b/*", "move | http://b/* | *.a"))
+    == `fixes:1: "*.a" isn't an http or https address`
+  expect mistake_in("move | http://a/* | http://b/*?c") == "fixes:1: a query can't follow /*"
+}
+
+test "two moves can't have the same OLD, however it's spelled" {
+  star = each("", "/*")
+  again = "move | https://WWW.a.example/%61{star} | http://{each("b", "c")}{star}"
+  expect mistake_in("move | http://a.example/a{star} | http://b{star}\n{again}")
+    == "fixes:2: this address is already moved on line 1"
+  expect mistake_in("move | http://a/a | http://b\nmove | http://a/a/* | http://c/*") == ""
+}
+
+fn chain(from: Int, to: Int) -> Text {
+  "fixes:{from}: line {to} would move this new address again, but moves don't chain"
+}
+
+test "no OLD may match a NEW, not even its own" {
+  expect mistake_in("move | http://a | http://b/c\nmove | http://b/* | http://c/*") == chain(1, 2)
+  expect mistake_in("move | http://b/c | http://c\nmove | http://a/* | http://b/c/*") == chain(2, 1)
+  expect mistake_in("move | http://a | https://a") == chain(1, 1)
+  expect mistake_in("move | http://a/* | http://a/blog/*") == chain(1, 1)
+  expect mistake_in("move | http://a/blog/* | http://a/*") == ""
+  expect mistake_in("move | http://a | http://b\nblock | http://a\nblock | http://b") == ""
 }
