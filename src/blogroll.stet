@@ -1,6 +1,7 @@
 // Reads one saved OPML file into its folders, sites and includes.
 import ./address { Address }
 import ./decoding
+import ./moves { Moves }
 import ./names
 import ./problem { Problem }
 import ./tags { Attributes }
@@ -30,14 +31,15 @@ data OpenOutline { line: Int, place: Place, is_comment: Bool }
 type Reader {
   file: Str,
   base: Address,
+  moves: read Moves,
   open: List<OpenOutline> = [],
   blogroll: Blogroll = Blogroll {},
 }
 
 // `base` is the address that `file` was saved from. Whatever can't be read becomes a problem, and
 // the rest is kept.
-pub fn read(file: Str, base: Address, bytes: [u8]) -> Blogroll {
-  var reader = Reader { file, base }, has_started = false, has_ended = false
+pub fn read(file: Str, base: Address, bytes: [u8], moves: Moves = Moves.new()) -> Blogroll {
+  var reader = Reader { file, base, moves }, has_started = false, has_ended = false
   if decoding.unknown_encoding(bytes) is some(encoding) {
     reader.report(none, "its {encoding} was read as Windows-1252, so convert it to UTF-8")
   }
@@ -145,8 +147,9 @@ fn Reader.feed_as_base(self, attributes: Attributes) -> Address? {
   address.resolve_site(@base, feed) catch _ { return none }
 }
 
+// Only pages and feeds come this way, so an include is never moved.
 fn Reader.resolve_site(edit self, line: Int, written: Str, base: Address? = none) -> Address? {
-  address.resolve_site(base else @base, written) catch refusal {
+  @moves.apply(address.resolve_site(base else @base, written)) catch refusal {
     @report_skipped(line, written, refusal)
     return none
   }

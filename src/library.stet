@@ -3,6 +3,7 @@ import graph { Graph }
 import io
 import ./blogroll { Blogroll, Place }
 import ./index { Index, ListId, SavedList }
+import ./moves { Moves }
 import ./problem { Problem }
 
 // An include whose list was found in the index.
@@ -25,7 +26,7 @@ pub fn is_out_of_reach(failure: io.Error) -> Bool {
 
 // Reads each list once, however many others include it. One that's out of reach is a problem, and
 // doesn't stop the rest. Any other failure does, so that it can't cost a good directory its links.
-pub fn load(index: Index, read_file: fn(Str) -> List<u8> fails io.Error) -> Library {
+pub fn load(index: Index, moves: Moves, read_file: fn(Str) -> List<u8> fails io.Error) -> Library {
   // weave.stet goes by this to tell whose lists an include may take in.
   claim if succeeds {
     result.copies.size == index.lists.size and every list, saved in index.lists {
@@ -53,7 +54,7 @@ pub fn load(index: Index, read_file: fn(Str) -> List<u8> fails io.Error) -> Libr
       continue
     }
 
-    library.store(index, list, blogroll.read(saved.file, saved.address, bytes))
+    library.store(index, list, blogroll.read(saved.file, saved.address, bytes, moves))
     for inclusion in library.copies[list].inclusions { wanted.add(inclusion.list) }
   }
 

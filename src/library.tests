@@ -5,7 +5,7 @@ fn loaded(lists: [(Str, Str)]) -> (List<Text>, List<Text>) {
   for (name, _) in lists { rows.add("http://x.example/{name} | {name}\n") }
 
   var opened = List<Text>()
-  library = load(index.read("index", rows), file => {
+  library = load(index.read("index", rows), Moves.new(), file => {
     opened.push(file)
     (_, included) = lists.first_where(list => list.0 == file) else fail io.error("gone", :missing)
     outlines = included.words().map(name => "<outline type='include' url='{name}'/>\n")
@@ -45,5 +45,8 @@ test "a missing list is reported, and the others are still read" {
 
 test "a failing disk isn't taken for a missing list" {
   lists = index.read("index", "http://x.example/a | a | Ann")
-  expect load(lists, _ => fail io.error("a", :other)) fails io.Error { reason: :other, .. }
+  expect load(lists, Moves.new(), _ => fail io.error("a", :other)) fails io.Error {
+    reason: :other,
+    ..,
+  }
 }

@@ -22,7 +22,7 @@ data Options {
   saved: cli.File,
   out: cli.File,       // the folder to write directory.opml and seeds.txt in
   aliases: cli.File?,  // folder names that mean the same, as lines of NAME | ALIAS | ALIAS
-  // sites to leave out, as lines of block | ADDRESS
+  // moved and unwanted sites, as lines of move | OLD | NEW, or block | ADDRESS
   corrections: cli.File?,
 }
 
@@ -51,13 +51,14 @@ fn run(saved: Path, out: Path, alias_file: cli.File?, corrections_file: cli.File
 
   // What's written is the outline and the seeds of the lists that were loaded, less what's blocked.
   claim before write(_, outline, seeds) {
-    last library.load(known, _) returned loaded
+    last library.load(known, moves, _) returned loaded
       and last weave.weave(used, copies, _) returned woven
       and last weave.Woven.without(whole, blocks) returned kept
       and identical(used, known)
       and identical(copies, loaded.copies)
       and identical(whole, woven)
       and last read_corrections(corrections_file) returned given
+      and identical(moves, given.moves)
       and identical(blocks, given.blocks)
       and outline == output.outline(kept, known.curators)
       and seeds == output.seeds(kept.directory)
@@ -88,7 +89,7 @@ fn run(saved: Path, out: Path, alias_file: cli.File?, corrections_file: cli.File
     refuse_to_overwrite_copy(saved, list.file, out)
   }
 
-  loaded = library.load(lists, file => io.read(copy_path(saved, file)))
+  loaded = library.load(lists, fixes.moves, file => io.read(copy_path(saved, file)))
   for problem in loaded.problems { print_message(problem.text()) }
 
   merged = weave.weave(lists, loaded.copies, known_aliases)

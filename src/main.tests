@@ -191,6 +191,10 @@ fn save_lists(lists: [(Str, Text)]) {
 fn credited(lists: [(Str, Text)]) -> List<Text> {
   save_lists(lists)
   expect run_command("saved out").exit_code == 0
+  credits_written()
+}
+
+fn credits_written() -> List<Text> {
   sites_written().map(site => "{site.address} by {site.credits}").sorted()
 }
 
@@ -378,6 +382,118 @@ test "a blocked feed still joins its site, and no other feed takes its place" wi
   })
 }
 
+test "a moved site's feeds, credits and votes join those of its new address" with scenarios {
+  stale = blog("http://www.old.example/blog", "http://old.example/blog/rss")
+  with_tool(() => {
+    save_lists([
+      ("Ann", folder("Food", stale + links(["https://new.example/"]))),
+      ("Bob", folder("Tech", links(["https://new.example/index.html"]))),
+      ("Cy", folder("Tech", feed_alone("https://new.example/rss"))),
+    ])
+    expect run_corrected([
+      "move | https://old.example/blog/* | https://new.example/*",
+      "move | https://new.example/index.html | https://new.example/",
+    ]) == success("wrote 1 site from 3 curators, with 0 problems, and blocked 0 sites")
+    expect sites_written() == [
+      model.Site {
+        folder: "Tech/",
+        address: "https://new.example/",
+        feed: "https://new.example/rss",
+        credits: "Ann | Bob | Cy",
+      },
+    ]
+  })
+}
+
+test "the closest move applies, and keeps path case and queries apart" with scenarios {
+  paths: List<Str> = ["blog/A", "blog/a", "blog/a?p=1", "blogs", "Blog/a", "blog/shop/x", "blog/me"]
+  with_tool(() => {
+    save_lists([
+      ("Ann", paths.map(path => links(["https://old.example/{path}"])).join("")),
+      ("Bob", links(["https://new.example/a", "https://shop.example/x", "https://me.example/"])),
+    ])
+    expect run_corrected([
+      "move | https://old.example/blog/* | https://new.example/*",
+      "move | https://old.example/blog/shop/* | https://shop.example/*",
+      "move | https://old.example/blog/me | https://me.example/",
+    ]) == success("wrote 7 sites from 2 curators, with 0 problems, and blocked 0 sites")
+    expect credits_written() == [
+      "https://me.example/ by Ann | Bob",
+      "https://new.example/A by Ann",
+      "https://new.example/a by Ann | Bob",
+      "https://new.example/a?p=1 by Ann",
+      "https://old.example/Blog/a by Ann",
+      "https://old.example/blogs by Ann",
+      "https://shop.example/x by Ann | Bob",
+    ]
+  })
+}
+
+test "blocks apply after moving and merging, and not to includes" with scenarios {
+  anns = blog("https://spam.example/", "https://feeds.example/spam")
+    + blog("https://a.example/", "https://spam.example/a.rss")
+    + links(["https://spam.example/kim"])
+  bobs = feed_alone("https://feeds.example/spam")
+    + "<outline text='Club' type='include' url='https://spam.example/l.opml'/>"
+  with_tool(() => {
+    write_file("saved/index.txt", "{saved_index}\nhttps://spam.example/l.opml | spam.opml")
+    write_file("saved/ann.opml", "<opml>{anns}</opml>")
+    write_file("saved/bob.opml", "<opml>{bobs}</opml>")
+    write_file("saved/spam.opml", "<opml>{links(["https://b.example/"])}</opml>")
+    expect run_corrected([
+      "block | *.spam.example",
+      "move | https://spam.example/kim | https://kim.example/",
+    ]) == success("wrote 3 sites from 2 curators, with 0 problems, and blocked 1 site")
+    expect read_file("out/seeds.txt")
+      == "https://a.example/\nhttps://b.example/\nhttps://kim.example/\n"
+    expect sites_written().map(site => site.feed) == ["", "", ""]
+  })
+}
+
+test "a move follows resolving, and neither changes an include nor makes one" with scenarios {
+  with_tool(() => {
+    bobs = blog("/", "https://feeds.example/rss") + links(["/me"])
+    write_file("saved/bob.opml", "<opml>{bobs}</opml>")
+    expect run_corrected([
+      "move | https://ann.example/* | https://gone.example/*",
+      "move | https://bob.example/all.opml | https://gone.example/all.opml",
+      "move | https://bob.example/me | https://me.example/",
+      "move | https://feeds.example/rss | https://other.example/rss",
+      "move | https://bits.example/ | https://bits.example/l.opml",
+    ]).exit_code == 0
+    expect credits_written() == [
+      "https://bits.example/l.opml by Ann",
+      "https://feeds.example/ by Bob",
+      "https://me.example/ by Bob",
+      "https://moon.example/?a=1&b=2 by Ann",
+    ]
+    expect sites_written().any(site => site.feed == "https://other.example/rss")
+  })
+}
+
+test "an address that a move makes too long is skipped and reported" with scenarios {
+  (long, short) = (address_of_size(8000), "https://a.example/")
+  outlines = each(links([long, short]), blog(long, short), blog(short, long))
+  line = "move | https://a.example/* | https://ab.example/*"
+  with_tool(() => {
+    save_lists([("Ann", outlines)])
+    expect run_corrected([line]) == CommandResult {
+      exit_code: 1,
+      stderr: """
+        weave: Ann:1: skipped the address that starts "{address_of_size(100)}", which is too long
+        weave: wrote 1 site from 1 curator, with 1 problem, and blocked 0 sites
+
+        """,
+    }
+
+    expect read_file("out/seeds.txt") == "https://ab.example/\n"
+
+    save_lists([("Ann", links([address_of_size(7999)]))])
+    expect run_corrected([line]).exit_code == 0
+    expect sites_written().map(site => site.address.size) == [8000]
+  })
+}
+
 test "the blocked sites are counted, be they none or all" with scenarios {
   with_tool(() => {
     expect run_corrected([])
@@ -392,6 +508,14 @@ test "nothing is written if the corrections can't be used" with scenarios {
   with_tool(() => {
     expect run_command("saved out --corrections x") == refusal("x: no such file or folder")
     expect run_corrected(["block | *.a/b"]) == refusal(`fixes.txt:2: "a/b" isn't a host`)
+    expect run_corrected([
+      "block | *.spam.example",
+      "move | https://a.example/* | https://b.example/",
+    ]) == refusal("fixes.txt:3: a move needs /* on both sides, or on neither")
+    expect run_corrected([
+      "move | https://a.example/ | https://b.example/ann",
+      "move | http://www.b.example/* | https://c.example/*",
+    ]) == refusal("fixes.txt:2: line 3 would move this new address again, but moves don't chain")
     expect read_file("out/directory.opml") is none and read_file("out/seeds.txt") is none
   })
 }

@@ -1,4 +1,5 @@
 import io
+import ./moves { Moves }
 
 fn shown_path(tree: Tree, folder: FolderId?) -> Text {
   found = tree.folders[folder else return ""]
@@ -9,7 +10,7 @@ fn shown_path(tree: Tree, folder: FolderId?) -> Text {
 fn woven(lists: [(Str, Str, Text)]) -> List<Text> {
   rows = lists.map(((name, curator, _)) => "http://x.example/{name} | {name} | {curator}")
   saved = index.read("index", rows.join("\n"))
-  loaded = library.load(saved, file => {
+  loaded = library.load(saved, Moves.new(), file => {
     (_, _, outlines) = lists.first_where(list => list.0 == file) else fail io.error("x", :missing)
     "<opml>{outlines}</opml>".into_bytes()
   })
