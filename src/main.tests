@@ -3,6 +3,7 @@ import server/scenarios {
   CommandResult, check_concurrent, read_file, remove_file, run_command, write_file,
 }
 import random
+import ./corrections_model { Url, are_refused, draw_rule, draw_url, is_blocked, moved }
 import ./model { Spelling, World }
 
 const saved_index = """
@@ -330,7 +331,7 @@ fn links(pages: [Str]) -> Text {
 
 fn folder(name: Str, inside: Str) -> Text { "<outline text='{name}'>{inside}</outline>" }
 
-fn run_corrected(lines: [Str]) -> CommandResult {
+fn run_corrected(lines: [Text]) -> CommandResult {
   write_file("fixes.txt", "# My corrections\n{lines.join("\n")}\n")
   run_command("saved out --corrections fixes.txt")
 }
@@ -577,4 +578,64 @@ test "neither repeating entries nor the order of curators changes a credit" with
   var changed = World { ..world, entries: world.entries + world.entries[..10] + world.entries[..5] }
   rng.shuffle(edit changed.owners)
   scenarios.run(main, autostart: false, () => { expect credits_in(changed) == credits_in(world) })
+}
+
+// Gives each curator 20 entries, which are pages, feeds or both. Each has its own title.
+fn save_entries(entries: [(Url, Url)]) {
+  outlines = List.filled_by(60, at => {
+    (page, feed) = ("htmlUrl='{entries[at].0.text()}'", "xmlUrl='{entries[at].1.text()}'")
+    addresses = [page, feed, "{page} {feed}"][at % 3]
+    folder("Folder {at % 7}", "<outline text='Site {at}' {addresses}/>")
+  })
+
+  save_lists([
+    ("Ann", outlines[..20].join("")),
+    ("Bob", outlines[20..40].join("")),
+    ("Cy", outlines[40..].join("")),
+  ])
+}
+
+// Returns each site of the outline with its title.
+fn titled_sites() -> List<(Text, model.Site)> {
+  outline = read_file("out/directory.opml") else panic("no outline")
+  (tags, sites) = (outline.lines().filter(line => line.ends_with("/>")), sites_written())
+  List.filled_by(sites.size, at => (copy tags[at].split('"').list()[1], sites[at]))
+}
+
+test "corrections in any order act as if the lists and the outline were mended" with scenarios {
+  var rng = random.new(each(0..150))
+  entries = List.filled_by(60, _ => (draw_url(edit rng), draw_url(edit rng)))
+  var rules = List.filled_by(6, _ => draw_rule(edit rng))
+  scenarios.run(main, autostart: false, () => {
+    save_entries(entries)
+    while are_refused(rules) {
+      expect run_corrected(rules.map(rule => rule.line())).exit_code == 2
+      expect read_file("out/directory.opml") is none and read_file("out/seeds.txt") is none
+      _ = rules.pop()
+    }
+
+    mended = entries.map(((page, feed)) => (moved(page, rules), moved(feed, rules)))
+    save_entries(mended)
+    expect run_command("saved out").exit_code == 0
+    merged = titled_sites()
+    urls = mended.map(entry => entry.0) + mended.map(entry => entry.1)
+    blocked = urls.filter(url => is_blocked(url, rules)).map(url => url.text())
+    var left = merged.filter(((_, site)) => not blocked.has(site.address))
+    for edit titled in left {
+      if blocked.has(titled.1.feed) { titled.1.feed = "" }
+    }
+
+    save_entries(entries)
+    result = run_corrected(rules.map(rule => rule.line()))
+    expect result.exit_code == 0
+      and result.stderr.contains("blocked {merged.size - left.size} site")
+    expect titled_sites() == left
+    expect read_file("out/seeds.txt")
+      == left.map(((_, site)) => "{site.address}\n").sorted().join("")
+
+    outputs = (read_file("out/directory.opml"), read_file("out/seeds.txt"))
+    rng.shuffle(edit rules)
+    expect run_corrected(rules.map(rule => rule.line())) == result
+    expect (read_file("out/directory.opml"), read_file("out/seeds.txt")) == outputs
+  })
 }

@@ -98,7 +98,7 @@ pub fn busy_world(edit rng: Rng) -> World {
   world
 }
 
-fn pick<T: Copy>(edit rng: Rng, choices: [T]) -> T { choices[rng.below(choices.size)] }
+pub fn pick<T: Copy>(edit rng: Rng, choices: [T]) -> T { choices[rng.below(choices.size)] }
 
 // An index needs a curator, so Ann always has a list.
 fn World.all_owners(self) -> List<(ListName, Curator)> { @owners + [(ListName.north, Curator.ann)] }
