@@ -22,9 +22,9 @@ pub type Blocks {
   addresses: Patterns,
   domains: Set<Text> = Set(),
   // Only endings of these sizes are looked up, or a long host would cost the square of its length.
-  domain_sizes: Set<Int> = Set(),
+  is_domain_size: List<Bool> = [],
 }
-  claim every domain in @domains { @domain_sizes.has(domain.size) }
+  claim every domain in @domains { @is_domain_size.get(domain.size) == true }
 
 pub fn Blocks.new() -> Blocks {
   claim every block: Block { not result.has(block) }
@@ -45,7 +45,8 @@ pub fn Blocks.add(edit self, block: Block) {
   match block {
     :address(pattern) => @addresses.add(pattern)
     :domain(domain) => {
-      @domain_sizes.add(domain.size)
+      @is_domain_size.grow_to(domain.size + 1, false)
+      @is_domain_size[domain.size] = true
       @domains.add(domain)
     }
   }
@@ -64,7 +65,7 @@ fn Blocks.cover_host(self, host: Str) -> Bool {
 
   for start in 0..host.size + 1 {
     if (start == 0 or host[start - 1] == '.')
-        and @domain_sizes.has(host.size - start)
+        and @is_domain_size.get(host.size - start) == true
         and @domains.has(host[start..]) {
       return true
     }

@@ -21,10 +21,10 @@ pub spec fn Pattern.beats(self, other: Pattern) -> Bool {
 pub type Patterns {
   pub readonly members: Set<Pattern> = Set(),
   // Only paths of these sizes are looked up, or a deep one would cost the square of its length.
-  starred_sizes: Set<Int> = Set(),
+  is_starred_size: List<Bool> = [],
 }
   claim every pattern in @members {
-    if pattern.has_star { @starred_sizes.has(pattern.site.path.size) }
+    if pattern.has_star { @is_starred_size.get(pattern.site.path.size) == true }
   }
 
 pub fn Patterns.new() -> Patterns {
@@ -38,7 +38,11 @@ pub fn Patterns.add(edit self, pattern: Pattern) {
     @members.has(each) == ((old @members).has(each) or each == pattern)
   }
 
-  if pattern.has_star { @starred_sizes.add(pattern.site.path.size) }
+  if pattern.has_star {
+    @is_starred_size.grow_to(pattern.site.path.size + 1, false)
+    @is_starred_size[pattern.site.path.size] = true
+  }
+
   @members.add(pattern)
 }
 
@@ -50,13 +54,14 @@ pub fn Patterns.best_match(self, site: Identity) -> Pattern? {
     }
   }
 
-  exact = Pattern { site, has_star: false }
-  if @members.has(exact) { return exact }
+  var pattern = Pattern { site, has_star: false }
+  if @members.has(pattern) { return pattern }
 
+  pattern.has_star = true
+  pattern.site.query = none
   for size in reverse 0..site.path.size + 1 {
-    if (size == site.path.size or site.path[size] == '/') and @starred_sizes.has(size) {
-      above = Identity { host: site.host, port: site.port, path: site.path[..size], query: none }
-      pattern = Pattern { site: above, has_star: true }
+    if (size == site.path.size or site.path[size] == '/') and @is_starred_size.get(size) == true {
+      pattern.site.path.truncate(size)
       if @members.has(pattern) { return pattern }
     }
   }

@@ -7,7 +7,7 @@ import xml.etree.ElementTree as ElementTree
 from pathlib import Path
 
 
-def weave(name, lists, exit_code):
+def weave(name, lists, exit_code, corrections=None):
     """Takes a (curator, outlines) pair for each list. Returns the sites' tags and the messages."""
     saved = Path(name)
     saved.mkdir()
@@ -17,8 +17,11 @@ def weave(name, lists, exit_code):
         (saved / f"{number}.opml").write_bytes(f"<opml>{outlines}</opml>".encode("latin-1"))
     (saved / "index.txt").write_text("".join(rows))
 
-    start = time.monotonic()
     command = [os.environ["PROGRAM"], name, f"{name}/out"]
+    if corrections:
+        (saved / "fixes.txt").write_text("\n".join(corrections))
+        command += ["--corrections", f"{name}/fixes.txt"]
+    start = time.monotonic()
     run = subprocess.run(command, capture_output=True, text=True, timeout=60)
     print(f"{name}: {time.monotonic() - start:.1f} s")
     assert run.returncode == exit_code, (name, run.returncode, run.stderr[-500:])
@@ -51,6 +54,41 @@ def many_curators():
     sites, _ = weave("curators", lists, 0)
     assert len(sites) == 100_000
     assert all(tag.get("recommendedBy").count("Curator") == 2 for tag in sites)
+
+
+def processor_seconds(*arguments):
+    before = os.times()
+    subprocess.run([os.environ["PROGRAM"], *arguments], capture_output=True, timeout=60, check=True)
+    after = os.times()
+    return after.children_user - before.children_user + after.children_system - before.children_system
+
+
+def many_corrections():
+    def entry(number):
+        return f'<outline text="Site {number}" url="https://site{number}.example/blog/a"/>\n'
+
+    lists = [
+        (f"Curator {c}", "".join(entry((c * 500 + n) % 100_000) for n in range(500)))
+        for c in range(1_000)
+    ]
+    kinds = [
+        "block | *.site{n}.example",
+        "block | https://site{n}.example/blog/*",
+        "block | https://site{n}.example/blog/a",
+        "move | https://site{n}.example/* | https://new{n}.example/*",
+        "move | https://site{n}.example/blog/a | https://new{n}.example/",
+    ]
+    corrections = [kinds[n % 5].format(n=n) for n in range(50_000)]
+    sites, messages = weave("fixed", lists, 0, corrections)
+    assert len(sites) == 70_000 and messages.endswith("and blocked 30,000 sites\n")
+    assert sum(tag.get("url").startswith("https://new") for tag in sites) == 20_000
+
+    # The best of three turns is taken, since a busy machine slows some runs.
+    plain, corrected = [], []
+    for _ in range(3):
+        plain.append(processor_seconds("fixed", "out"))
+        corrected.append(processor_seconds("fixed", "out", "--corrections", "fixed/fixes.txt"))
+    assert min(corrected) < 2 * min(plain), (plain, corrected)
 
 
 def long_circle():
@@ -115,6 +153,7 @@ def every_byte():
 
 
 many_curators()
+many_corrections()
 long_circle()
 deep_folders()
 hostile_text()
