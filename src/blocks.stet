@@ -55,21 +55,35 @@ pub fn Blocks.add(edit self, block: Block) {
 pub fn Blocks.cover(self, site: Identity) -> Bool {
   claim result == any block: Block { @has(block) and block.matches(site) }
 
-  @addresses.best_match(site) is not none
-    or @cover_host(site.host)
-    or (site.host.has('.') and @domains.has("www.{site.host}"))  // That's the same site.
+  @first_match(site) is not none
 }
 
-fn Blocks.cover_host(self, host: Str) -> Bool {
-  claim result == any domain in @domains { is_in_domain(host, domain) }
+fn Blocks.first_match(self, site: Identity) -> Block? {
+  claim if result is some(block) { @has(block) and block.matches(site) }
+  claim every block: Block {
+    if @has(block) and block.matches(site) { result is not none }
+  }
+
+  if @addresses.best_match(site) is some(pattern) { return :address(pattern) }
+  if @domain_of(site.host) is some(domain) { return :domain(domain) }
+
+  with_www: Text = "www.{site.host}"  // This is the same site, unless the host is a single name.
+  if site.host.has('.') and @domains.has(with_www) { :domain(with_www) } else { none }
+}
+
+fn Blocks.domain_of(self, host: Str) -> Text? {
+  claim if result is some(domain) { @domains.has(domain) and is_in_domain(host, domain) }
+  claim every domain in @domains {
+    if is_in_domain(host, domain) { result is not none }
+  }
 
   for start in 0..host.size + 1 {
     if (start == 0 or host[start - 1] == '.')
         and @is_domain_size.get(host.size - start) == true
         and @domains.has(host[start..]) {
-      return true
+      return host[start..]
     }
   }
 
-  false
+  none
 }

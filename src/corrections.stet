@@ -1,7 +1,7 @@
 // Reads the list of corrections.
-import ./address { Address }
+import ./address { Address, Identity }
 import ./blocks { Block, Blocks }
-import ./moves { Moves }
+import ./moves { Moves, equal_moves_agree }
 import ./patterns { Pattern }
 import ./problem { Problem }
 import ./rows
@@ -40,6 +40,15 @@ fn moves_in(file: Str, lines: [Line]) -> Moves {
     }
   }
 
+  // No OLD matches a NEW.
+  claim if succeeds {
+    every line in lines {
+      if line.correction is :move(_, destination) {
+        result.origin_for(destination.identity()) is none
+      }
+    }
+  }
+
   var moves = Moves.new(), line_numbers = Map<Pattern, Int>()
   for line in lines {
     :move(origin, destination) = line.correction else continue
@@ -74,6 +83,17 @@ fn blocks_in(lines: [Line]) -> Blocks {
   }
 
   blocks
+}
+
+// In any order, the same lines block the same addresses, and choose the same move for each.
+pub proof fn order_is_ignored(file: Str, lines: [Line], reordered: [Line], site: Identity) {
+  require is_permutation(lines, reordered)
+  claim blocks_in(lines).cover(site) == blocks_in(reordered).cover(site)
+  claim if moves_in(file, lines) succeeds and moves_in(file, reordered) succeeds {
+    moves_in(file, lines).agree_with(moves_in(file, reordered), site)
+  } by {
+    equal_moves_agree(moves_in(file, lines), moves_in(file, reordered), site)
+  }
 }
 
 fn parse(fields: [Text]) -> Correction {

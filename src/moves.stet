@@ -64,3 +64,17 @@ spec fn is_rebased(moved: Address, given: Address, from: [u8], destination: Addr
     and moved.path.bytes == destination.path.bytes + rest
     and moved.query == given.query
 }
+
+// Whether both choose the same OLD and NEW for a site, or neither moves it.
+pub spec fn Moves.agree_with(self, other: Moves, site: Identity) -> Bool {
+  @origin_for(site) == other.origin_for(site)
+    and if @origin_for(site) is some(origin) {
+      @destinations.get(origin) == other.destinations.get(origin)
+    }
+}
+
+pub proof fn equal_moves_agree(a: Moves, b: Moves, site: Identity) {
+  require every origin, destination in a.destinations { b.destinations.get(origin) == destination }
+  require every origin, destination in b.destinations { a.destinations.get(origin) == destination }
+  claim a.agree_with(b, site)
+}
