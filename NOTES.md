@@ -1,8 +1,9 @@
 # Notes
 
 ## Open questions
-- **May a move's own OLD match its NEW?** I took "any OLD" to include its own. So a move from http to
-  https is refused, and so is one from `https://a.example/*` to `https://a.example/blog/*`.
+- **Should a feed that's also a site in the outline get a second line?** I took it that it shouldn't,
+  since that would seed the site twice (rule 1). The site's line stands for the feed, and isn't counted
+  as added. It keeps its spelling (rule 15), even if that's http and a feed is spelled with https.
 
 ## Rules that must always hold
 1. Each site that isn't blocked appears once in the outline and once in the seed list.
@@ -21,6 +22,8 @@
 11. No site or feed in either output has an address that I blocked.
 12. A block changes no remaining site's address, title, folder or credits.
 13. The order of my corrections changes neither output.
+14. With `--feeds`, every feed in the outline is in the seed list, in one of its spellings.
+15. `--feeds` changes nothing in the outline, and removes no line from the seed list.
 
 ## Other rules
 Addresses
@@ -79,10 +82,16 @@ Corrections
 - A relative `htmlUrl` starts from its feed as the curator gave it. Then each moves by itself.
 - An address that a move makes too long is reported as the curator wrote it. One that's too long
   already isn't moved.
-- A NEW that an OLD matches is reported on its own line, once no line has any other mistake.
+- A NEW that an OLD matches, even its own, is reported on its own line, once no line has any other
+  mistake.
 - If the feed that a merged site kept is blocked, no other feed takes its place. A curator who gave
   only that feed keeps their credit and vote.
 - A problem in a blocked site's entry is still reported.
+
+Seeding feeds
+- Two spellings are one feed just if they'd be one site. Only those that the outline shows compete.
+- Alphabetical order goes by the bytes of the whole address, for a feed's spellings as for the seeds.
+  So `https://www.z.example/rss` wins over `https://z.example/rss`.
 
 Files
 - Lists are UTF-8, UTF-16 with a byte-order mark, or Windows-1252. A list that declares and needs
