@@ -1,5 +1,5 @@
 // The sites of all the lists, with their duplicates merged.
-import ./address { Identity }
+import ./address { Address, Identity }
 import ./ballot { Ballot }
 import ./blocks { Blocks }
 import ./blogroll { Link }
@@ -79,6 +79,30 @@ pub spec fn Directory.is_left_of(self, whole: Directory, blocks: Blocks) -> Bool
             site.link.feed == before.link.feed
           }
       }
+  }
+}
+
+// Returns one spelling of each feed that isn't a site of the directory too.
+pub fn Directory.extra_feeds(self) -> Map<Identity, Address> {
+  var feeds = Map<Identity, Address>()
+  for _, site in @sites {
+    feed = site.link.feed else continue
+    identity = feed.identity()
+    if @sites.has(identity) { continue }
+
+    edit kept = feeds.get_or_insert(identity, feed)
+    if is_preferred(feed, kept) { kept = feed }
+  }
+
+  feeds
+}
+
+// Of two spellings, https wins, and then the first in alphabetical order.
+fn is_preferred(spelling: Address, rival: Address) -> Bool {
+  if spelling.is_secure == rival.is_secure {
+    spelling.text() < rival.text()
+  } else {
+    spelling.is_secure
   }
 }
 

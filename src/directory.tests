@@ -26,3 +26,19 @@ test "addresses that differ in path case or query are separate entries" {
 
   expect directory.sites.size == 5
 }
+
+test "of a shared feed's spellings, https wins, and then the first in alphabetical order" {
+  best_first: List<Str> = [
+    "https://www.z.example/rss?a",
+    "https://z.example/rss/?a",
+    "https://z.example/rss?a",
+    "http://www.z.example/rss?a",
+    "http://z.example/rss?a",
+  ]
+  (first, second) = (each(0..5), each(0..5))
+  var directory = Directory.new()
+  directory.add(link("", "https://a.example/", best_first[first]), 0, none)
+  directory.add(link("", "https://b.example/", best_first[second]), 0, none)
+
+  expect directory.extra_feeds().map((_, feed) => feed.text()) == [best_first[min(first, second)]]
+}

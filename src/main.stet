@@ -1,4 +1,4 @@
-// weave SAVED OUT [--aliases FILE] [--corrections FILE]
+// weave SAVED OUT [--aliases FILE] [--corrections FILE] [--feeds]
 //
 // This module has all the file access. The others take bytes and return text.
 import cli
@@ -24,6 +24,7 @@ data Options {
   aliases: cli.File?,  // folder names that mean the same, as lines of NAME | ALIAS | ALIAS
   // moved and unwanted sites, as lines of move | OLD | NEW, or block | ADDRESS
   corrections: cli.File?,
+  feeds: Bool,  // put each site's feed in seeds.txt too
 }
 
 Options is cli.Cli {
@@ -37,7 +38,13 @@ claim never uses files except [files.read, write]
 claim never uses write except [run]
 
 // Returns whether every list was read without a problem.
-fn run(saved: Path, out: Path, alias_file: cli.File?, corrections_file: cli.File?) -> Bool {
+fn run(
+  saved: Path,
+  out: Path,
+  alias_file: cli.File?,
+  corrections_file: cli.File?,
+  with_feeds: Bool,
+) -> Bool {
   // Nothing is written until every input has been checked against the outputs.
   claim before write(into, _, _) {
     into == out
@@ -61,7 +68,7 @@ fn run(saved: Path, out: Path, alias_file: cli.File?, corrections_file: cli.File
       and identical(moves, given.moves)
       and identical(blocks, given.blocks)
       and outline == output.outline(kept, known.curators)
-      and seeds == output.seeds(kept.directory)
+      and seeds == output.seeds(kept.directory, with_feeds)
   }
 
   // A run only counts as clean if it wrote, and no list had a problem.
@@ -96,14 +103,21 @@ fn run(saved: Path, out: Path, alias_file: cli.File?, corrections_file: cli.File
   merged_count = merged.directory.sites.size
   woven = merged.without(fixes.blocks)
   outline = output.outline(woven, lists.curators)
-  write(out, outline, output.seeds(woven.directory)) catch cause { fail WriteFailed { cause } }
+  seed_list = output.seeds(woven.directory, with_feeds)
+  write(out, outline, seed_list) catch cause { fail WriteFailed { cause } }
 
-  sites = woven.directory.sites.size.with_noun("site", "sites")
+  site_count = woven.directory.sites.size
+  var written = site_count.with_noun("site", "sites")
+  if with_feeds {
+    feeds = (seed_list.count("\n") - site_count).with_noun("feed", "feeds")
+    written.add(" and {feeds}")
+  }
+
   curators = lists.curators.size.with_noun("curator", "curators")
   problems = loaded.problems.size.with_noun("problem", "problems")
-  blocked = (merged_count - woven.directory.sites.size).with_noun("site", "sites")
+  blocked = (merged_count - site_count).with_noun("site", "sites")
   ending = if corrections_file is none { "" } else { ", and blocked {blocked}" }
-  print_message("wrote {sites} from {curators}, with {problems}{ending}")
+  print_message("wrote {written} from {curators}, with {problems}{ending}")
   loaded.problems.is_empty()
 }
 
@@ -177,7 +191,7 @@ fn print_message(message: Str) { Log.line("weave: {system.unquoted_line(message)
 fn main() -> u8 {
   options = cli.read<Options>("weave") catch e { return cli.report(e) }
   (saved, out) = (options.saved.path(), options.out.path())
-  is_clean = run(saved, out, options.aliases, options.corrections) catch failure {
+  is_clean = run(saved, out, options.aliases, options.corrections, options.feeds) catch failure {
     (exit_code, message): (u8, Text) = match failure {
       Problem(problem) => (2, problem.text())
       io.Error(cause) => (2, cause.unquoted())

@@ -25,7 +25,7 @@ const head = """
 const tail = "  </body>\n</opml>\n"
 
 // Returns one address on each line, in alphabetical order.
-pub fn seeds(directory: Directory) -> Text {
+pub fn seeds(directory: Directory, with_feeds: Bool) -> Text {
   // Each site's address is on exactly one line, and there's no other line.
   claim every _, site in directory.sites {
     result.parts('\n').count_of(site.link.page.spelled()) == 1
@@ -33,7 +33,11 @@ pub fn seeds(directory: Directory) -> Text {
 
   claim result.parts('\n').size == directory.sites.size + 1 and result.parts('\n').last() == ""
 
-  addresses = directory.sites.map((_, site) => site.link.page.text())
+  var addresses = directory.sites.map((_, site) => site.link.page.text())
+  if with_feeds {
+    addresses.append(directory.extra_feeds().map((_, feed) => feed.text()))
+  }
+
   proof addresses_differ(directory, addresses)
   spec unsorted = addresses
   lines = addresses.sorted()
