@@ -43,6 +43,8 @@ pub fn Url.text(self) -> Text {
   "{@start}{@host}{@port}/{@names.join("/")}{slash}{@query}"
 }
 
+pub fn Url.site(self) -> Text { Url { ..self, start: "", has_slash: false }.text() }
+
 fn Url.written(self, has_star: Bool) -> Text {
   if has_star { Url { ..self, has_slash: true, query: "" }.text() + "*" } else { @text() }
 }

@@ -4,7 +4,7 @@ import server/scenarios {
 }
 import random
 import ./corrections_model { Url, are_refused, draw_rule, draw_url, is_blocked, moved }
-import ./model { Spelling, World }
+import ./model { World }
 
 const saved_index = """
   https://ann.example/all.opml | ann.opml | Ann
@@ -641,6 +641,20 @@ test "a feed that's a site too keeps that site's line, and adds none" with scena
   })
 }
 
+// Repeats the last run with --feeds, which has to add the model's lines and change nothing else.
+fn expect_feeds_added(command: Str, plain: CommandResult, site_of: fn(Str) -> Text) {
+  (outline, sites) = (read_file("out/directory.opml"), sites_written())
+  added = model.feed_lines(sites, site_of)
+  feeds = added.size.with_noun("feed", "feeds")
+  (start, some(rest)) = plain.stderr.cut_text(" from ") else panic("no summary")
+
+  expect run_command("{command} --feeds")
+    == CommandResult { ..plain, stderr: "{start} and {feeds} from {rest}" }
+  expect read_file("out/directory.opml") == outline
+  expect read_file("out/seeds.txt")
+    == (sites.map(site => site.address) + added).sorted().map(line => "{line}\n").join("")
+}
+
 fn expect_as_modeled(world: World) {
   scenarios.run(main, autostart: false, () => {
     for (path, text) in world.files() { write_file(path, text) }
@@ -655,6 +669,8 @@ fn expect_as_modeled(world: World) {
     lines = result.stderr.lines()
     expect lines[..lines.size - 1].map(line => copy line).sorted() == problems.sorted()
     expect result.exit_code == if problems.is_empty() { 0 } else { 1 }
+
+    expect_feeds_added("saved out --aliases aliases.txt", result, model.site_of)
   })
 }
 
@@ -675,8 +691,9 @@ fn credits_in(world: World) -> Set<(Text, Text)> {
 
   var credits = Set<(Text, Text)>()
   for site in sites_written() {
-    spelling = Spelling.all.first_where(each => each.normal == site.address) else panic("not given")
-    for curator in site.credits.split_text(" | ") { credits.add((spelling.site, curator)) }
+    for curator in site.credits.split_text(" | ") {
+      credits.add((model.site_of(site.address), curator))
+    }
   }
 
   credits
@@ -747,5 +764,8 @@ test "corrections in any order act as if the lists and the outline were mended" 
     rng.shuffle(edit rules)
     expect run_corrected(rules.map(rule => rule.line())) == result
     expect (read_file("out/directory.opml"), read_file("out/seeds.txt")) == outputs
+
+    sites = Map.of(urls, url => (url.text(), url.site()))
+    expect_feeds_added("saved out --corrections fixes.txt", result, address => sites[address])
   })
 }

@@ -291,6 +291,27 @@ pub fn World.problems(self) -> List<Text> {
   problems
 }
 
+// Returns the lines that --feeds adds for an outline. `site_of` is alike for all of one's
+// spellings.
+pub fn feed_lines(sites: [Site], site_of: fn(Str) -> Text) -> List<Text> {
+  shown = sites.map(site => site.feed).filter(feed => feed != "").sorted()
+  best_first = shown.filter(feed => feed.starts_with("https:"))
+    + shown.filter(feed => feed.starts_with("http:"))
+  var seeded = sites.map(site => site_of(site.address)), lines = List<Text>()
+  for feed in best_first {
+    if not seeded.has(site_of(feed)) {
+      seeded.push(site_of(feed))
+      lines.push(feed)
+    }
+  }
+
+  lines
+}
+
+pub fn site_of(address: Str) -> Text {
+  (Spelling.all.first_where(each => each.normal == address) else panic("not given")).site
+}
+
 // Reads the outline that the command wrote.
 pub fn read_outline(outline: Str) -> List<Site> {
   var path = List<Text>(), sites = List<Site>(), folders = Set<Text>()
