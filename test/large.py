@@ -91,6 +91,32 @@ def many_corrections():
     assert min(corrected) < 2 * min(plain), (plain, corrected)
 
 
+def many_feeds():
+    def feed(number):
+        # Four sites share each feed, and one feed in ten is a site too.
+        start = ["http://", "https://www.", "https://", "http://www."][number % 4]
+        return f"{start}feeds.example/{number // 4}"
+
+    def entry(number):
+        also = f'<outline url="http://feeds.example/{number // 4}/"/>' if number % 40 == 0 else ""
+        return f'<outline htmlUrl="https://site{number}.example/" xmlUrl="{feed(number)}"/>{also}\n'
+
+    lists = [
+        (f"Curator {c}", "".join(entry((c * 500 + n) % 100_000) for n in range(500)))
+        for c in range(1_000)
+    ]
+    weave("feeds", lists, 0)
+    command = [os.environ["PROGRAM"], "--feeds", "feeds", "seeded"]
+    run = subprocess.run(command, capture_output=True, text=True, timeout=60, check=True)
+    assert "wrote 102,500 sites and 22,500 feeds from" in run.stderr, run.stderr
+
+    plain, seeded = Path("feeds/out"), Path("seeded")
+    assert (seeded / "directory.opml").read_bytes() == (plain / "directory.opml").read_bytes()
+    pages = (plain / "seeds.txt").read_text().splitlines()
+    added = [f"https://feeds.example/{n}" for n in range(25_000) if n % 10]
+    assert (seeded / "seeds.txt").read_text().splitlines() == sorted(pages + added)
+
+
 def long_circle():
     # There are 2 ** 5,000 ways around this circle.
     size = 5_000
@@ -154,6 +180,7 @@ def every_byte():
 
 many_curators()
 many_corrections()
+many_feeds()
 long_circle()
 deep_folders()
 hostile_text()
