@@ -82,8 +82,26 @@ pub spec fn Directory.is_left_of(self, whole: Directory, blocks: Blocks) -> Bool
   }
 }
 
+pub spec fn Directory.has_feed(self, feed: Address) -> Bool {
+  any _, site in @sites { site.link.feed == feed }
+}
+
 // Returns one spelling of each feed that isn't a site of the directory too.
 pub fn Directory.extra_feeds(self) -> Map<Identity, Address> {
+  // Each is spelled as some site has it.
+  claim every identity, feed in result {
+    feed.identity() == identity and not @sites.has(identity) and @has_feed(feed)
+  }
+
+  // None is left out, and no site has a spelling that should have won.
+  claim every _, site in @sites {
+    if site.link.feed is some(feed) and not @sites.has(feed.identity()) {
+      result.get(feed.identity()) is some(chosen)
+        and (chosen.is_secure or not feed.is_secure)
+        and (chosen.is_secure != feed.is_secure or not feed.spelled().less(chosen.spelled()))
+    }
+  }
+
   var feeds = Map<Identity, Address>()
   for _, site in @sites {
     feed = site.link.feed else continue

@@ -1,7 +1,7 @@
 // Writes the directory as an OPML outline, and as a list of seed addresses.
 part proofs/output
 
-import ./address
+import ./address { Address }
 import ./directory { Directory, Site }
 import ./layout { Step, open_after, steps_of, title_of }
 import ./weave { Woven }
@@ -26,20 +26,46 @@ const tail = "  </body>\n</opml>\n"
 
 // Returns one address on each line, in alphabetical order.
 pub fn seeds(directory: Directory, with_feeds: Bool) -> Text {
-  // Each site's address is on exactly one line, and there's no other line.
+  // Each site's address is on exactly one line, with feeds or without.
   claim every _, site in directory.sites {
     result.parts('\n').count_of(site.link.page.spelled()) == 1
   }
 
-  claim result.parts('\n').size == directory.sites.size + 1 and result.parts('\n').last() == ""
-
-  var addresses = directory.sites.map((_, site) => site.link.page.text())
-  if with_feeds {
-    addresses.append(directory.extra_feeds().map((_, feed) => feed.text()))
+  // With feeds, so is each extra one. There's no other line.
+  claim every _, feed in directory.extra_feeds() {
+    if with_feeds { result.parts('\n').count_of(feed.spelled()) == 1 }
   }
 
-  proof addresses_differ(directory, addresses)
+  claim result.parts('\n').size
+      == directory.sites.size + (if with_feeds { directory.extra_feeds().size } else { 0 }) + 1
+    and result.parts('\n').last() == ""
+
+  // No feed is missing, and nothing is seeded in two spellings.
+  claim every _, site in directory.sites {
+    if with_feeds and site.link.feed is some(feed) {
+      any seed: Address {
+        has_line(result, seed) and seed.identity() == feed.identity()
+      }
+    }
+  }
+
+  claim every a: Address {
+    every b: Address {
+      if has_line(result, a) and has_line(result, b) and a.identity() == b.identity() { a == b }
+    }
+  }
+
+  feeds = if with_feeds { directory.extra_feeds().values() } else { List<Address>() }
+  addresses =
+    directory.sites.map((_, site) => site.link.page.text()) + feeds.map(feed => feed.text())
+  spec seeded = directory.sites.values().map(site => site.link.page) + feeds
   spec unsorted = addresses
+  prove every at, text in unsorted { text.bytes == seeded[at].spelled() }
+  prove every a in 0..seeded.size {
+    every b in 0..seeded.size { a == b or seeded[a].identity() != seeded[b].identity() }
+  }
+
+  proof addresses_differ(seeded, addresses)
   lines = addresses.sorted()
   var text: Text = ""
   for at, line in lines {
@@ -52,14 +78,18 @@ pub fn seeds(directory: Directory, with_feeds: Bool) -> Text {
     proof one_more_line(before, line, text, lines[..at].map(each => each.bytes))
   }
 
-  prove every _, site in directory.sites {
-    text.parts('\n').count_of(site.link.page.spelled()) == 1
-  } by {
-    is_on_one_line(unsorted, lines, site.link.page.spelled())
+  prove every seed in seeded { text.parts('\n').count_of(seed.spelled()) == 1 } by {
+    is_on_one_line(unsorted, lines, seed.spelled())
+  }
+
+  prove every seed: Address { has_line(text, seed) == seeded.has(seed) } by {
+    is_only_line(seeded, unsorted, lines, seed)
   }
 
   text
 }
+
+spec fn has_line(seeds: [u8], seed: Address) -> Bool { seeds.parts('\n').has(seed.spelled()) }
 
 pub fn outline(woven: Woven, curators: [Text]) -> Text {
   proved require woven.is_whole()
