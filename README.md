@@ -41,6 +41,18 @@ This has a limit: an entry that gives another page keeps it. So a wrong page is 
 directory, with that feed, credited to those who gave it. And if nobody gives a different page, one
 list is enough to draw the feed to its own.
 
+## Seeding feeds
+With `--feeds`, seeds.txt also gets the feed that the outline shows for each site, after merging and
+corrections. Pages and feeds are sorted together, and the outline is the same as without the flag.
+
+A feed that several sites share gets one line. Of their spellings, https wins, and then the first in
+alphabetical order. A feed that's also a site in the outline, such as a lone feed that joined no page,
+already has that site's line. It gets no other, and that line keeps its spelling, even if it's http.
+
+The last message counts the lines that the flag added:
+
+    weave: wrote 3 sites and 1 feed from 2 curators, with 0 problems
+
 ## Corrections
 `--corrections FILE` mends moved sites and leaves out unwanted ones. Comments, blank lines and
 spacing are as in the alias list, and the order of the lines doesn't matter.
@@ -93,7 +105,8 @@ folders and includes. They cover the runs that get to the end, and don't rule ou
 | A curator has one vote on a site, for the first folder that those lists put it in. An included list goes under an include that really leads to it. No two folders have the same path, so votes for one can't be split. | The order in which a curator's lists count, and which names are the same by case or by alias. |
 | No folder has more votes for a site than the one that's chosen, and one is chosen if anyone voted. | Settling ties. |
 | The outline has exactly one line for each site that isn't blocked, inside its chosen folder. Each folder appears at most once, inside its parent, and is closed. | What each line says, including its feed and the names of those credited. The order of the lines, and leaving out empty folders. |
-| The seed list has the address of each site that isn't blocked on exactly one line, and no other lines. | Their order, and which of a site's spellings is used. |
+| The seed list has the address of each site that isn't blocked on exactly one line. Without `--feeds` it has no other lines. With it or without, no two lines are spellings of one site or feed. | Their order, and which of a site's spellings is used. |
+| With `--feeds`, each of those sites' feeds is in the seed list in some spelling. The only lines added are one for each feed that isn't a site too. Of the spellings that the sites have for it, https wins, and then the first in alphabetical order. The outline doesn't depend on the flag. | Reading the flag. That the outline's lines show those same feeds. The count in the last message. |
 | No site's or feed's address is longer than 8,000 bytes, so no seed is. | That the outline gives those addresses unchanged, apart from XML escaping. That every address within the limit is kept, and the others are reported. |
 | No site or feed that's written matches a block, and a site is left out only if it matches one. The others keep their address, title, votes and credits, and their feed unless it matches a block. | Reading each line as a block. The count in the last message. |
 | Of the moves that match an address, an exact one is chosen, and otherwise the one with the longest path. The result is its NEW, with the rest of the path and the query if it has `/*`. An address that no move matches is unchanged. No OLD matches a NEW, less its `*`. | Reading each line as a move. That each page and feed is moved once, and no include is. That a moved address is skipped only if it's too long. The other mistakes that stop a run, and that good corrections don't. |
@@ -107,7 +120,8 @@ punctuation. A slip that leaves a sound tag for another address can't be noticed
 The whole command is compared with a plain model (src/model.tests) on generated lists, and run with
 a failing disk. It's also run on 100,000 sites from 1,000 curators, which takes about a second and
 170 MB. Corrections are compared with a model of their own (src/corrections_model.tests), and a
-script checks that 50,000 of them don't double the time of a run on 500,000 entries.
+script checks that 50,000 of them don't double the time of a run on 500,000 entries. Both comparisons
+are repeated with `--feeds`, which is also run on 500,000 entries.
 
 Checked at run time: it reads only the saved folder, the alias list and the corrections, and writes
 only in the output folder. Each address is checked, as it's parsed or moved, to hold no line break
