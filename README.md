@@ -95,27 +95,36 @@ These stop the run, with their file and line:
 | 3 | Writing failed. Each file is whole, but one may be from an earlier run. |
 
 ## What's proved, and what's tested
-The proofs start from the lists as they were read: their parsed addresses, once moved, and their
-folders and includes. They cover the runs that get to the end, and don't rule out a crash.
+The proofs cover the middle of a run, from the lists as they were read to the contents of the
+outputs. They don't rule out a crash. Both ends are only tested:
 
-| Proved | Where the proof stops, and tests take over |
-|-|-|
-| No two entries of the directory are the same site. Two parsed addresses are only the same site if their hosts, ports, paths and queries are equal, apart from a leading `www.` and a trailing slash. If they differ only by http and https, they are the same. | That a parsed address has the host, the path case and the query that its list gave, and that the other usual spellings of one site count as the same. |
-| A curator is credited for a site if and only if it's in a list of their own, or in one with no curator that their includes lead to, circle or not. A feed that's alone, or given as its own page, counts for a page if and only if more curators give that page beside it than any other. | Reading the index, and each list that's included. Telling an include from a site, and finding it in the index. Which of an entry's addresses is its feed, and where a relative one starts. That repeating entries or reordering curators changes no credit. |
-| A curator has one vote on a site, for the first folder that those lists put it in. An included list goes under an include that really leads to it. No two folders have the same path, so votes for one can't be split. | The order in which a curator's lists count, and which names are the same by case or by alias. |
-| No folder has more votes for a site than the one that's chosen, and one is chosen if anyone voted. | Settling ties. |
-| The outline has exactly one line for each site that isn't blocked, inside its chosen folder. Each folder appears at most once, inside its parent, and is closed. | What each line says, including its feed and the names of those credited. The order of the lines, and leaving out empty folders. |
-| The seed list has the address of each site that isn't blocked on exactly one line. Without `--feeds` it has no other lines. With it or without, no two lines are spellings of one site or feed. | Their order, and which of a site's spellings is used. |
-| With `--feeds`, each of those sites' feeds is in the seed list in some spelling. The only lines added are one for each feed that isn't a site too. Of the spellings that the sites have for it, https wins, and then the first in alphabetical order. The outline doesn't depend on the flag. | Reading the flag. That the outline's lines show those same feeds. The count in the last message. |
-| No site's or feed's address is longer than 8,000 bytes, so no seed is. | That the outline gives those addresses unchanged, apart from XML escaping. That every address within the limit is kept, and the others are reported. |
-| No site or feed that's written matches a block, and a site is left out only if it matches one. The others keep their address, title, votes and credits, and their feed unless it matches a block. | Reading each line as a block. The count in the last message. |
-| Of the moves that match an address, an exact one is chosen, and otherwise the one with the longest path. The result is its NEW, with the rest of the path and the query if it has `/*`. An address that no move matches is unchanged. No OLD matches a NEW, less its `*`. | Reading each line as a move. That each page and feed is moved once, and no include is. That a moved address is skipped only if it's too long. The other mistakes that stop a run, and that good corrections don't. |
-| In any order, corrections that are accepted block the same addresses, and choose the same move for each. | That they're accepted in every order, and that the outputs are then the same byte for byte. |
-| The only files saved are the two outputs, with that outline and those seeds, and a run that succeeds has saved both. First, the index, the alias list and the corrections are found to be neither of them. So is each saved copy, unless neither output exists yet. | That a run isn't refused needlessly, and the exit codes. Files that another program changes during the run aren't covered at all. |
+- **Reading.** That's the flags, the index, the aliases, the corrections and the lists, down to each
+  address, and finding the list that an include means. A link that's misread or missed here is wrong
+  or missing in spite of every proof below. [REVIEWS.md](REVIEWS.md) has known cases.
+- **The outline's text.** Which sites and folders it has, and how they nest, is proved. Writing them
+  as well-formed XML, with the right names, addresses and credits, is only tested.
 
-Also only tested: reporting circles and missing or damaged lists, and carrying on past them. A
-damaged tag's own link is kept right or reported, for generated titles and for single slips of
-punctuation. A slip that leaves a sound tag for another address can't be noticed.
+| Rule | Proved | Only tested |
+|-|-|-|
+| Each site once | Each site that isn't blocked is in the outline once, and on one line of the seeds. Without `--feeds`, the seeds have no other lines. | The order of both files, and which title and spelling a site keeps. |
+| Same site | Addresses with different hosts, ports, paths or queries are different sites, apart from a leading `www.` and a trailing slash. http and https are the same site. | That other spellings, such as a host in capitals, are the same site. |
+| Credits | A curator is credited for exactly the sites in their own lists, and in the lists with no curator that their includes lead to, circle or not. | That repeating entries or reordering curators changes no credit. |
+| Lone feeds | A feed that's given alone, or as its own page, joins a page exactly when more curators give that page for it than any other. | |
+| Votes | A curator has one vote on a site, for the first folder that they file it in. An included list goes under an include that leads to it. | Which of a curator's lists counts first. |
+| Folders | If anyone voted, a site is in a folder with the most votes. No folder appears twice, and each is inside its parent. | Settling ties, matching names by case or alias, and leaving out empty folders. |
+| `--feeds` | The feed that a site kept is in the seeds once, in some spelling. Every site's line stays, and only those feeds are added. Of an added feed's spellings, https wins, and then the first in alphabetical order. | That a site keeps the first feed given for it, or any at all. That the flag leaves the outline unchanged. |
+| Length | No site's or feed's address is longer than 8,000 bytes. | That every address within the limit is kept, even after a move. |
+| Blocks | No site or feed that's written matches a block, and a block leaves out only what it matches. The other sites keep their address, title, votes and credits. | |
+| Moves | An exact OLD wins, and otherwise the one with the longest path. The address becomes NEW, with the rest of its path and its query after `/*`. One that no OLD matches is unchanged. Moves aren't accepted if an OLD matches a NEW. | That every page and feed is moved once, and no include is. The other mistakes that stop a run, and that good corrections don't. |
+| Order of corrections | In any order, accepted corrections block the same addresses, and choose the same move for each. | That they're accepted in every order, and give the same files byte for byte. |
+| Your files | Only the two outputs are saved, and a run that succeeds has saved both. Nothing is saved if that would replace the index, the alias list, the corrections or a saved copy. | That a run isn't refused needlessly. |
+
+Files that another program changes during a run aren't covered at all.
+
+The exit codes, the messages and their counts are only tested. So is carrying on past a circle, or a
+missing or damaged list. Tests check that a tag's link is kept right or reported when its title is
+odd, or one mark of its punctuation is missing, doubled or turned into a straight quote. Other
+damage can lose or change a link with no report.
 
 The whole command is compared with a plain model (src/model.tests) on generated lists, and run with
 a failing disk. It's also run on 100,000 sites from 1,000 curators, which takes about a second and
