@@ -87,3 +87,116 @@ I saw each of these. Most follow README.md or NOTES.md, but could hurt. Only the
    `The "Best`.
 9. **A bare `<outline>` in a value costs the link.** With `description="Why <outline> tags rock"`
    before its `url`, a site is skipped, and the next folder goes inside that site's folder.
+
+## 2027-01-07, second review, of 81751f2
+The code is as it was above, so those findings stand, and aren't repeated. I tried includes among a
+curator's own lists, entries with several addresses, about 160 more odd addresses, tags and files,
+30 corrections, slips in the index and the alias list, and ways to write the arguments.
+
+20,000 international hosts and 20,000 relative addresses agreed with Python's. 60,000 lists with
+random damage gave no panic, and each outline was well formed. 100,000 curators of one list, 200,000
+aliases, 200,000 problems and 300,000 damaged tags each took under 2 s. The slowest run took 15 s,
+for 500 curators who reach 500 lists that all include each other.
+
+### Bugs, worst first
+Bugs 1 to 6 end with exit code 0 and "0 problems".
+
+**1. An include loses its folder, and its curator's vote, if the index names her for both lists.**
+
+    https://ann.example/ann.opml | ann.opml | Ann
+    https://ann.example/sky.opml | sky.opml | Ann
+
+ann.opml has `<outline text="Astronomy" type="include" url="sky.opml"/>`, and sky.opml has a.example
+outside any folder. Bob, next in the index, files it under `Misc`, and Cy under `Astronomy`.
+
+- Right: `Astronomy`, by two votes to one (rule 3). NOTES.md says that an include's text is the folder
+  for what it includes. Its exception is for a list that's included twice, and this one isn't.
+- Seen: `Misc`. With Ann alone, the site is at the top level and there's no `Astronomy`. Taking her
+  name off the second line gives the right answer.
+
+**2. An address that's quoted in a description becomes the site.**
+
+    <outline text="Bob" type="rss" description="[soundcloud url="https://sound.example/1" width="300"]" xmlUrl="https://bob.example/rss"/>
+
+- Right: Bob's feed as the site, or a report that the address is in doubt (NOTES.md, Files).
+  README.md allows stray quotes, and nobody recommended sound.example (rule 4).
+- Seen: the site "Bob" is `https://sound.example/1`. A second curator who gives only Bob's feed is
+  credited for it too.
+
+**3. An emoji that's escaped as two UTF-16 halves is destroyed, which can change a site's folder.**
+Ann files a.example under `Misc`, Bob under `&#55357;&#56507; Tech`, and Cy under `💻 Tech`, which is
+what Bob's exporter meant.
+
+- Right: `💻 Tech`, as SPEC.md tolerates common escaping mistakes, or else a report.
+- Seen: `Misc`. Each half is read as U+FFFD, so different emoji also become the same. The folders
+  `&#55357;&#56507;` and `&#55356;&#57269;` merge. Links to `https://bob.example/&#55357;&#56832;` and
+  `https://bob.example/&#55357;&#56507;` become one site, `/%EF%BF%BD%EF%BF%BD`, against rule 5.
+
+**4. Some stray punctuation after a host makes another host.**
+The input is `url="https://bob.example、"`, with the comma of Chinese and Japanese.
+
+- Right: a report. NOTES.md says that a host with stray punctuation is reported.
+- Seen: `https://bob.xn--example-4o3f/`. The same goes for `—`, `•`, the Arabic `،` and the Hindi `।`.
+
+**5. An address with a second scheme is seeded with that scheme as its host.**
+The input is `url="http://feed://bob.example/rss"`, as when a form puts `http://` before what's typed.
+
+- Right: Bob's address, or a report, as `http://https://bob.example/` gets.
+- Seen: `http://feed//bob.example/rss`. Likewise `http://gemini://bob.example/` gives
+  `http://gemini//bob.example/`, and `http://www.http://bob.example` gives `http://www.http//bob.example`.
+
+**6. A file that's cut short isn't reported if a whole document comes before the cut.**
+The file is two lists joined by `cat`. The second stops between two links, outside any folder.
+
+- Right: "the file ends before </opml>" and exit code 1, as the second list gets by itself.
+- Seen: the links before the cut, and no report.
+
+**7. A good `url` is lost if the entry's `htmlUrl` is filler.**
+
+    <outline text="Bob" type="link" htmlUrl="N/A" url="https://bob.example/"/>
+
+- Right: `N/A` is reported, and Bob's site is kept. By NOTES.md a site's address is its `htmlUrl`, or
+  else its `url`, or else its feed's, and a bad `htmlUrl` does give way to a feed.
+- Seen: `N/A` is reported, and no site is written. If the entry has a feed too, that's the site.
+
+**8. A word with no value at the end of a tag costs it a link that's plain to see.**
+
+    <outline text="Bob" url="https://bob.example/" selected/>
+
+- Right: the site is kept (NOTES.md, Files).
+- Seen: no site, and a report that "this tag never ends". Before another attribute such a word is
+  not reported, and spoils a name: `<outline text="Tech" open title="T">` is the folder `Tech" open`.
+
+**9. A missing copy with a very long name stops every run but the first.**
+The index names a file of 265 bytes, which couldn't be saved as that's too long for the disk.
+
+- Right: it's reported, and the other links are written (rule 6), as happens while OUT is empty.
+- Seen: the next run writes nothing, and exits with 2: "this may lead to one of OUT's files".
+
+**10. An OUT that ends in `/.` is refused.**
+The command is `weave saved out/.`, and `out` exists.
+
+- Right: both files, as for `out`, `out/` and `.`. SAVED may be written that way.
+- Seen: exit code 3, and "can't write the output: (an invalid path, …".
+
+### For the owner to decide
+I saw each of these. They don't break README.md or NOTES.md, but could hurt. Only 3 is reported.
+
+1. **A move can undo a block.** With `move | https://old.example/* | https://new.example/*`, the line
+   `block | https://old.example/~mal/*` matches nothing, and Mal is seeded at new.example.
+2. **A slip in the index drops a curator.** `https://bob.example/ | bob.opml Bob` lacks its second
+   bar, so it names a list with no curator. No such file exists, but nothing looks for it.
+3. **A run that can read no list empties both outputs.** It exits with 1, as it does for one bad link,
+   so a script can't tell that the earlier seeds are gone.
+4. **A block can look right and match nothing.** One that's copied from directory.opml with its
+   `&amp;` does so, as does one with two addresses on a line. `https://m.example/@mal/*` lets
+   `https://m.example/%40mal` through.
+5. **One page can be two sites.** `/A_(b)` and `/A_%28b%29` are, and so are `?q=é` and `?q=%c3%a9`.
+   A zero-width space that's pasted at the end of a path is seeded as `%E2%80%8B`.
+6. **Folders that look alike can split a vote.** `Tech` with a zero-width space after it isn't `Tech`,
+   so one curator's `Misc` beat the two. `❤` and `❤️` differ too, as do `Ann's` and `Ann’s`.
+7. **A note at the end of a line is taken for data.** `Technology | Tech | Computers # the usual`
+   doesn't merge `Computers`. A NEW of `https://b.example/ (since 2020)` is seeded with its note.
+8. **A folder with an `htmlUrl` isn't a folder.** It's seeded as a site, and its sites lose that vote.
+9. **A link with no `type` can vanish.** `<outline text="Bob" href="https://bob.example/"/>` and
+   `<outline text="https://bob.example/"/>` are taken for empty folders.
