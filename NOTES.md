@@ -1,9 +1,7 @@
 # Notes
 
 ## Open questions
-- **Should a feed that's also a site in the outline get a second line?** I took it that it shouldn't,
-  since that would seed the site twice (rule 1). The site's line stands for the feed, and isn't counted
-  as added. It keeps its spelling (rule 15), even if that's http and a feed is spelled with https.
+None.
 
 ## Rules that must always hold
 1. Each site that isn't blocked appears once in the outline and once in the seed list.
