@@ -769,3 +769,78 @@ test "corrections in any order act as if the lists and the outline were mended" 
     expect_feeds_added("saved out --corrections fixes.txt", result, address => sites[address])
   })
 }
+
+// Saves each file with these outlines. The index has a line for each row, which is FILE | CURATOR.
+fn save_index(rows: [Str], files: [(Str, Text)]) {
+  lines = rows.map(row => "https://lists.example/{row.cut(' ').0} | {row}\n")
+  write_file("saved/index.txt", lines.join(""))
+  for (file, outlines) in files {
+    write_file("saved/{file}", "<opml version=\"2.0\"><body>\n{outlines}\n</body></opml>\n")
+  }
+}
+
+fn include(name: Str, file: Str) -> Text { "<outline text='{name}' type='include' url='{file}'/>" }
+
+// Shows each site of the outline with its folder and credits.
+fn filed() -> List<Text> {
+  sites_written().map(site => "{site.folder} {site.address} by {site.credits}")
+}
+
+test "an include keeps its folder though its curator is named for both lists" with scenarios {
+  site = links(["https://a.example/"])
+  with_tool(() => {
+    save_index(
+      ["ann | Ann", "sky | Ann", "bob | Bob", "cy | Cy"],
+      [
+        ("ann", include("Astronomy", "sky")),
+        ("sky", site),
+        ("bob", folder("Misc", site)),
+        ("cy", folder("Astronomy", site)),
+      ],
+    )
+    expect run_command("saved out") == success("wrote 1 site from 3 curators, with 0 problems")
+    expect filed() == ["Astronomy/ https://a.example/ by Ann | Bob | Cy"]
+  })
+}
+
+test "a curator's list counts after the one that includes it, but only for them" with scenarios {
+  with_tool(() => {
+    save_index(
+      ["sky | Ann", "ann | Ann", "sky | Bob", "cy | Cy"],
+      [
+        ("ann", include("Astronomy", "sky") + folder("Food", links(["https://b.example/"]))),
+        (
+          "sky",
+          folder("Maps", links(["https://a.example/", "https://b.example/", "https://c.example/"])),
+        ),
+        ("cy", folder("Maps", links(["https://c.example/"]))),
+      ],
+    )
+    expect run_command("saved out") == success("wrote 3 sites from 3 curators, with 0 problems")
+    expect filed() == [
+      "Astronomy/Maps/ https://a.example/ by Ann | Bob",
+      "Food/ https://b.example/ by Ann | Bob",
+      "Maps/ https://c.example/ by Ann | Bob | Cy",
+    ]
+  })
+}
+
+// Runs the command, and expects it to report problems and end with this summary.
+fn expect_problems(summary: Str) {
+  result = run_command("saved out")
+  expect result.exit_code == 1 and result.stderr.lines().last() == "weave: {summary}"
+}
+
+test "a circle of a curator's lists starts from the first of them in the index" with scenarios {
+  with_tool(() => {
+    save_index(
+      ["ann | Ann", "sky | Ann"],
+      [
+        ("ann", include("Astronomy", "sky") + links(["https://b.example/"])),
+        ("sky", links(["https://a.example/"]) + include("Home", "ann")),
+      ],
+    )
+    expect_problems("wrote 2 sites from 1 curator, with 2 problems")
+    expect filed() == ["Astronomy/ https://a.example/ by Ann", " https://b.example/ by Ann"]
+  })
+}
