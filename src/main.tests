@@ -707,6 +707,30 @@ test "neither repeating entries nor the order of curators changes a credit" with
   scenarios.run(main, autostart: false, () => { expect credits_in(changed) == credits_in(world) })
 }
 
+// Runs the command, and returns each site with its folder and credits.
+fn filings_in(world: World) -> List<(Text, Text, Text)> {
+  for (path, text) in world.files() { write_file(path, text) }
+  expect run_command("saved out").exit_code == if world.problems().is_empty() { 0 } else { 1 }
+  sites_written().map(site => (model.site_of(site.address), site.folder, site.credits)).sorted()
+}
+
+test "naming a curator for a list that only they include changes no folder or credit"
+    with scenarios {
+  var rng = random.new(each(0..100))
+  var world = model.busy_world(edit rng)
+
+  // Includes only lead to lists that are declared later, so none is circular.
+  world.entries.retain(entry => {
+    :include(next, _, _) = entry.target else return true
+    Int(entry.list) < Int(next)
+  })
+
+  scenarios.run(main, autostart: false, () => {
+    before = filings_in(world)
+    for named in world.with_a_curator_named_again() { expect filings_in(named) == before }
+  })
+}
+
 // Gives each curator 20 entries, which are pages, feeds or both. Each has its own title.
 fn save_entries(entries: [(Url, Url)]) {
   outlines = List.filled_by(60, at => {

@@ -153,16 +153,60 @@ fn inside(path: Str, folder: FolderName) -> Text {
   if path.ends_with(folder.merged) { path } else { "{path}{folder.merged}" }
 }
 
-// Returns a curator's listings, in the order that they count.
-fn World.listings_of(self, curator: Str) -> List<Listing> {
-  owners = @all_owners()
-  var lists = List<(ListName, Text)>(), listings = List<Listing>()
-  for list in @lists_in_order() {
-    if owners.any(owner => owner.0 == list and owner.1.shown == curator) { lists.push((list, "")) }
+fn World.includes(self, from: ListName, to: ListName) -> Bool {
+  @entries_of(from).any(entry => entry.target is :include(next, _, _) and next == to)
+}
+
+fn World.is_unnamed(self, list: ListName) -> Bool { @all_owners().all(owner => owner.0 != list) }
+
+fn World.own_lists(self, curator: Str) -> List<ListName> {
+  @lists_in_order().filter(list => {
+    @all_owners().any(owner => owner.0 == list and owner.1.shown == curator)
+  })
+}
+
+fn World.credited_lists(self, curator: Str) -> List<ListName> {
+  var lists = @own_lists(curator)
+  for _ in ListName.all {
+    lists = ListName.all.filter(list => {
+      lists.has(list) or (@is_unnamed(list) and lists.any(from => @includes(from, list)))
+    })
   }
 
-  for turn in 0..ListName.all.size {
-    (list, top) = copy lists.get(turn) else break
+  lists
+}
+
+// Returns each world that names a curator again, below their first line, for a list that only they
+// include.
+pub fn World.with_a_curator_named_again(self) -> List<World> {
+  owners = @all_owners()
+  var worlds = List<World>()
+  for list in ListName.all.filter(list => @is_unnamed(list)) {
+    [name] = @curators_in_order().filter(each => @credited_lists(each).has(list)) else continue
+    first = owners.find_where(owner => owner.1.shown == name) else panic("no line")
+    for at in first + 1..=owners.size {
+      worlds.push(World { ..self, owners: owners[..at] + [(list, owners[first].1)] + owners[at..] })
+    }
+  }
+
+  worlds
+}
+
+// Returns a curator's listings, in the order that they count.
+fn World.listings_of(self, curator: Str) -> List<Listing> {
+  (own, credited) = (@own_lists(curator), @credited_lists(curator))
+  var lists = List<(ListName, Text)>(), listings = List<Listing>()
+  for list in own {
+    if not credited.any(from => @includes(from, list)) { lists.push((list, "")) }
+  }
+
+  for turn in 0..credited.size {
+    if turn == lists.size {
+      unreached = own.first_where(list => lists.all(each => each.0 != list)) else panic("none left")
+      lists.push((unreached, ""))
+    }
+
+    (list, top) = copy lists[turn]
     for entry in @entries_of(list) {
       folder = inside(inside(top, entry.outer), entry.inner)
       (page, feed): (Spelling, Feed?) = match entry.target {
@@ -170,7 +214,7 @@ fn World.listings_of(self, curator: Str) -> List<Listing> {
         :feed(given) => (given.spelling, given)
         :page_and_feed(given, beside) => (given, beside)
         :include(next, name, _) => {
-          if owners.all(owner => owner.0 != next) and lists.all(each => each.0 != next) {
+          if credited.has(next) and lists.all(each => each.0 != next) {
             lists.push((next, inside(folder, name)))
           }
 

@@ -53,6 +53,11 @@ pub fn lists_reached(copies: [SavedCopy], own: [ListId]) -> Map<ListId, Via?> {
   // Each list is their own, or comes after a list that really includes it.
   claim are_explained(copies, own, result.entry_list())
 
+  // Only a circle can keep a list that they include out of every include's folder.
+  claim if has_no_circle(copies, own) {
+    every list, via in result { (via is not none) == is_included(copies, own, list) }
+  }
+
   var reached = Map<ListId, Via?>(), done = 0
   for at, list in own {
     invariant every earlier in own[..at] { reached.has(earlier) }
@@ -104,6 +109,35 @@ spec fn is_within(copies: [SavedCopy], own: [ListId], list: ListId, steps: Size)
       copies[from].inclusions.any(inclusion => inclusion.list == list)
         and is_within(copies, own, from, steps - 1)
     })
+}
+
+// Whether any list that the curator is credited for includes `list`.
+spec fn is_included(copies: [SavedCopy], own: [ListId], list: ListId) -> Bool {
+  any from in 0..copies.size {
+    is_reachable(copies, own, from) and includes(copies, from, list)
+  }
+}
+
+spec fn includes(copies: [SavedCopy], from: ListId, list: ListId) -> Bool {
+  from < copies.size and copies[from].inclusions.any(inclusion => inclusion.list == list)
+}
+
+// Whether the curator's lists can be given depths, so that each is deeper than any that includes
+// it.
+spec fn has_no_circle(copies: [SavedCopy], own: [ListId]) -> Bool {
+  any depths: [Size] { are_depths(copies, own, depths) }
+}
+
+spec fn are_depths(copies: [SavedCopy], own: [ListId], depths: [Size]) -> Bool {
+  depths.size == copies.size and every from in 0..copies.size {
+    every list in 0..copies.size {
+      if is_reachable(copies, own, from)
+          and is_reachable(copies, own, list)
+          and includes(copies, from, list) {
+        depths[from] < depths[list]
+      }
+    }
+  }
 }
 
 pub spec fn are_explained(
