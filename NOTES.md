@@ -22,6 +22,8 @@ None.
 13. The order of my corrections changes neither output.
 14. With `--feeds`, every feed in the outline is in the seed list, in one of its spellings.
 15. `--feeds` changes nothing in the outline, and removes no line from the seed list.
+16. Naming a curator again, below their first line, for a list that only they include changes no
+    folder or credit, if no includes are circular.
 
 ## Other rules
 Addresses
@@ -54,8 +56,10 @@ Includes
 - Its text is the folder for what it includes. Its `htmlUrl` isn't a site.
 - If the index names a curator for an included list, that curator alone recommends its sites.
   Otherwise each curator who includes it does.
-- A curator's own lists count first, in the order of each list's first line in the index, and then
-  those that they include, nearest first.
+- Those of a curator's lists that nothing they're credited for includes count first, in the order of
+  each list's first line in the index. Then come those that they include, their own too, nearest first.
+- If a circle leaves some of their lists unreached, the first of those in the index is next, at the
+  top level, and then what it includes. A list that includes itself is such a circle.
 - A list that they include twice counts only where it's first reached, even outside every folder.
 - Every include that lies on a circle is reported, with its file and line.
 

@@ -110,7 +110,7 @@ outputs. They don't rule out a crash. Both ends are only tested:
 | Same site | Addresses with different hosts, ports, paths or queries are different sites, apart from a leading `www.` and a trailing slash. http and https are the same site. | That other spellings, such as a host in capitals, are the same site. |
 | Credits | A curator is credited for exactly the sites in their own lists, and in the lists with no curator that their includes lead to, circle or not. | That repeating entries or reordering curators changes no credit. |
 | Lone feeds | A feed that's given alone, or as its own page, joins a page exactly when more curators give that page for it than any other. | |
-| Votes | A curator has one vote on a site, for the first folder that they file it in. An included list goes under an include that leads to it. | Which of a curator's lists counts first. |
+| Votes | A curator has one vote on a site, for the first folder that they file it in. If there's no circle among the lists that they're credited for, each that's included by one of those goes under such an include, and the rest at the top level. | Which of a curator's lists counts first, and where a circle starts. That naming a curator again for a list that only they include changes nothing. |
 | Folders | If anyone voted, a site is in a folder with the most votes. No folder appears twice, and each is inside its parent. | Settling ties, matching names by case or alias, and leaving out empty folders. |
 | `--feeds` | The feed that a site kept is in the seeds once, in some spelling. Every site's line stays, and only those feeds are added. Of an added feed's spellings, https wins, and then the first in alphabetical order. | That a site keeps the first feed given for it, or any at all. That the flag leaves the outline unchanged. |
 | Length | No site's or feed's address is longer than 8,000 bytes. | That every address within the limit is kept, even after a move. |

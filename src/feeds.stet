@@ -3,7 +3,7 @@ import ./address { Address, Identity }
 import ./blogroll { Link, Listing }
 import ./index { ListId }
 import ./library { SavedCopy }
-import ./reach { is_reachable, lists_reached }
+import ./reach { is_reachable, lists_credited }
 
 // A feed, and another address that's given as its page.
 pub data Pairing { feed: Identity, page: Identity }
@@ -71,7 +71,7 @@ fn count_curators(copies: [SavedCopy], owns: [List<ListId>]) -> Map<Pairing, Int
 fn pairings_given(copies: [SavedCopy], own: [ListId]) -> Set<Pairing> {
   claim every pairing: Pairing { result.has(pairing) == gives(copies, own, pairing) }
 
-  lists = lists_reached(copies, own).keys()
+  lists = lists_credited(copies, own)
   var pairings = Set<Pairing>()
   for done, list in lists {
     for at, listing in copies[list].blogroll.listings {

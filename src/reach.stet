@@ -37,15 +37,22 @@ spec fn is_own(index: Index, curator: CuratorId, list: ListId) -> Bool {
   index.lists.get(list) is some(saved) and saved.curators.has(curator)
 }
 
-// Returns the lists that a curator is credited for: their own, and then those that they include,
-// nearest first. A list that has a curator speaks only for that curator.
+// Returns the lists that a curator is credited for: their own, and those that they include. A list
+// that has a curator speaks only for that curator.
+pub fn lists_credited(copies: [SavedCopy], own: [ListId]) -> List<ListId> {
+  claim every list: ListId { result.has(list) == is_reachable(copies, own, list) }
+
+  walk(copies, own, own).keys()
+}
+
+// Returns the same lists in the order that they count, each with the include that it goes under.
 pub fn lists_reached(copies: [SavedCopy], own: [ListId]) -> Map<ListId, Via?> {
   // Circle or no circle, no included list is left out.
   claim every list in own { result.has(list) }
-  claim every list, _ in result { are_followed(copies, list, result) }
+  claim every list, _ in result { are_followed(copies, own, list, result) }
 
   // Nobody is credited for another curator's list.
-  claim every list, _ in result { own.has(list) or has_no_curator(copies, list) }
+  claim every list, _ in result { may_credit(copies, own, list) }
 
   // Nor for a list that they never include.
   claim every list: ListId { result.has(list) == is_reachable(copies, own, list) }
@@ -58,25 +65,90 @@ pub fn lists_reached(copies: [SavedCopy], own: [ListId]) -> Map<ListId, Via?> {
     every list, via in result { (via is not none) == is_included(copies, own, list) }
   }
 
-  var reached = Map<ListId, Via?>(), done = 0
-  for at, list in own {
-    invariant every earlier in own[..at] { reached.has(earlier) }
+  // Most curators include none of their own lists, and need no second walk.
+  from_all = walk(copies, own, own)
+  starts = outermost(copies, own, from_all.keys())
+  if starts == own { from_all } else { walk(copies, own, starts) }
+}
+
+// Returns those of a curator's own lists that none of the `credited` ones includes.
+fn outermost(copies: [SavedCopy], own: [ListId], credited: [ListId]) -> List<ListId> {
+  proved require every list: ListId { credited.has(list) == is_reachable(copies, own, list) }
+  claim every list: ListId {
+    result.has(list) == (own.has(list) and not is_included(copies, own, list))
+  }
+
+  var left = Set.of(own)
+  for done, from in credited {
+    for seen, inclusion in copies[from].inclusions {
+      invariant every list: ListId {
+        left.has(list)
+          == (own.has(list)
+            and not credited[..done].any(earlier => includes(copies, earlier, list))
+            and not copies[from].inclusions[..seen].any(earlier => earlier.list == list))
+      }
+
+      _ = left.swap_remove(inclusion.list)
+    }
+  }
+
+  own.filter(list => left.has(list))
+}
+
+// Goes from `starts` through the lists that they include, nearest first. If that leaves some of
+// `own` unreached, it goes on from the first of those.
+fn walk(copies: [SavedCopy], own: [ListId], starts: [ListId]) -> Map<ListId, Via?> {
+  proved require every list in starts { own.has(list) }
+  claim every list in own { result.has(list) }
+  claim every list, _ in result { are_followed(copies, own, list, result) }
+  claim every list, _ in result { may_credit(copies, own, list) }
+  claim every list: ListId { result.has(list) == is_reachable(copies, own, list) }
+  claim are_explained(copies, own, result.entry_list())
+  claim every list, via in result {
+    via is none or any from, _ in result { includes(copies, from, list) }
+  }
+
+  claim if are_enough(copies, own, starts) {
+    every list, via in result { via is not none or starts.has(list) }
+  }
+
+  own_set = Set.of(own)
+  var reached = Map<ListId, Via?>(), done = 0, checked = 0
+  for at, list in starts {
+    invariant every earlier in starts[..at] { reached.has(earlier) }
+    invariant every each, via in reached { via is none and starts.has(each) }
     invariant are_explained(copies, own, reached.entry_list())
 
     if not reached.has(list) { reached[list] = none }
   }
 
-  while done < reached.size {
+  while done < reached.size or checked < own.size {
+    invariant done <= reached.size and checked <= own.size
+    invariant every each in starts { reached.has(each) }
+    invariant every each in own[..checked] { reached.has(each) }
+    invariant every at in 0..done { are_followed(copies, own, reached.key_at(at), reached) }
+    invariant are_explained(copies, own, reached.entry_list())
+    invariant if are_enough(copies, own, starts) {
+      every each, via in reached { via is not none or starts.has(each) }
+    }
+
+    if done == reached.size {
+      proof only_circles_are_left(copies, own, starts, reached)
+      if not reached.has(own[checked]) { reached[own[checked]] = none }
+      checked += 1
+      continue
+    }
+
     list = copy reached.key_at(done)
     for seen, inclusion in copies[list].inclusions {
-      invariant every each in own { reached.has(each) }
       invariant done < reached.size and reached.key_at(done) == list
-      invariant every at in 0..done { are_followed(copies, reached.key_at(at), reached) }
+      invariant every at in 0..done { are_followed(copies, own, reached.key_at(at), reached) }
       invariant every earlier in copies[list].inclusions[..seen] {
-        reached.has(earlier.list) or not has_no_curator(copies, earlier.list)
+        reached.has(earlier.list) or not may_credit(copies, own, earlier.list)
       }
 
-      if not copies[inclusion.list].has_curator and not reached.has(inclusion.list) {
+      if not reached.has(inclusion.list)
+          and (not copies[inclusion.list].has_curator or own_set.has(inclusion.list)) {
         spec before = reached.entry_list()
         prove before[done].key == list
         reached[inclusion.list] = Via { list, place: inclusion.place }
@@ -149,8 +221,7 @@ pub spec fn are_explained(
   before = reached[..reached.size - 1]
   are_explained(copies, own, before)
     and if last.value is some(via) {
-      not own.has(last.key)
-        and has_no_curator(copies, last.key)
+      may_credit(copies, own, last.key)
         and before.any(earlier => earlier.key == via.list)
         and via.list < copies.size
         and copies[via.list].inclusions.any(
@@ -165,9 +236,18 @@ spec fn has_no_curator(copies: [SavedCopy], list: ListId) -> Bool {
   list < copies.size and not copies[list].has_curator
 }
 
-// Whether all that `list` includes is reached, apart from lists that have a curator.
-spec fn are_followed(copies: [SavedCopy], list: ListId, reached: Map<ListId, Via?>) -> Bool {
+spec fn may_credit(copies: [SavedCopy], own: [ListId], list: ListId) -> Bool {
+  own.has(list) or has_no_curator(copies, list)
+}
+
+// Whether all that `list` includes is reached, apart from other curators' lists.
+spec fn are_followed(
+  copies: [SavedCopy],
+  own: [ListId],
+  list: ListId,
+  reached: Map<ListId, Via?>,
+) -> Bool {
   list < copies.size and every inclusion in copies[list].inclusions {
-    reached.has(inclusion.list) or not has_no_curator(copies, inclusion.list)
+    reached.has(inclusion.list) or not may_credit(copies, own, inclusion.list)
   }
 }

@@ -3,7 +3,7 @@ part of reach
 
 proof fn reaches_exactly(copies: [SavedCopy], own: [ListId], reached: Map<ListId, Via?>) {
   require every list in own { reached.has(list) }
-  require every list, _ in reached { are_followed(copies, list, reached) }
+  require every list, _ in reached { are_followed(copies, own, list, reached) }
   require are_explained(copies, own, reached.entry_list())
   claim every list: ListId { reached.has(list) == is_reachable(copies, own, list) }
 
@@ -41,7 +41,7 @@ proof fn chain_is_followed(
   steps: Size,
 ) {
   require every each in own { reached.has(each) }
-  require every each, _ in reached { are_followed(copies, each, reached) }
+  require every each, _ in reached { are_followed(copies, own, each, reached) }
   claim if is_within(copies, own, list, steps) { reached.has(list) }
   decreases steps
 
@@ -51,5 +51,58 @@ proof fn chain_is_followed(
     } by {
       chain_is_followed(copies, own, reached, from, steps - 1)
     }
+  }
+}
+
+// Whether a walk from `starts` is sure to reach all of a curator's lists.
+spec fn are_enough(copies: [SavedCopy], own: [ListId], starts: [ListId]) -> Bool {
+  has_no_circle(copies, own) and every list in own {
+    list < copies.size and (starts.has(list) or is_included(copies, own, list))
+  }
+}
+
+proof fn only_circles_are_left(
+  copies: [SavedCopy],
+  own: [ListId],
+  starts: [ListId],
+  reached: Map<ListId, Via?>,
+) {
+  require every each in starts { reached.has(each) }
+  require every each, _ in reached { are_followed(copies, own, each, reached) }
+  claim every list in own {
+    if are_enough(copies, own, starts) { reached.has(list) }
+  }
+
+  prove every depths: [Size] {
+    every list in own {
+      if are_depths(copies, own, depths) and are_enough(copies, own, starts) { reached.has(list) }
+    }
+  } by {
+    prove is_within(copies, own, list, 0)
+    is_reached_from_above(copies, own, starts, reached, depths, list)
+  }
+}
+
+proof fn is_reached_from_above(
+  copies: [SavedCopy],
+  own: [ListId],
+  starts: [ListId],
+  reached: Map<ListId, Via?>,
+  depths: [Size],
+  list: ListId,
+) {
+  require every each in starts { reached.has(each) }
+  require every each, _ in reached { are_followed(copies, own, each, reached) }
+  require are_depths(copies, own, depths), are_enough(copies, own, starts)
+  require list < copies.size, is_reachable(copies, own, list)
+  claim reached.has(list)
+  decreases depths.get(list) else 0
+
+  if starts.has(list) { return }
+  prove may_credit(copies, own, list) and is_included(copies, own, list)
+  prove every from in 0..copies.size {
+    if is_reachable(copies, own, from) and includes(copies, from, list) { reached.has(from) }
+  } by {
+    is_reached_from_above(copies, own, starts, reached, depths, from)
   }
 }
