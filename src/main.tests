@@ -868,3 +868,38 @@ test "a circle of a curator's lists starts from the first of them in the index" 
     expect filed() == ["Astronomy/ https://a.example/ by Ann", " https://b.example/ by Ann"]
   })
 }
+
+test "an address that's quoted in a description is reported, and isn't the site" with scenarios {
+  player = `description="[player url="https://sound.example/1" width="300"]"`
+  with_tool(() => {
+    save_lists([
+      ("Ann", "<outline text=\"Blog\" type=\"rss\" {player} xmlUrl=\"https://a.example/rss\"/>"),
+      ("Bob", feed_alone("https://a.example/rss")),
+      ("Cy", links(["https://sound.example/1"])),
+    ])
+    expect run_command("saved out") == CommandResult {
+      exit_code: 1,
+      stderr: """
+        weave: Ann:1: skipped this entry's url, as its tag is too damaged
+        weave: wrote 2 sites from 3 curators, with 1 problem
+
+        """,
+    }
+
+    expect credits_written()
+      == ["https://a.example/rss by Ann | Bob", "https://sound.example/1 by Cy"]
+  })
+}
+
+// Shows each site of the outline with its folder and title.
+fn titles_written() -> List<Text> {
+  titled_sites().map(((title, site)) => "{site.folder}{title}: {site.address}")
+}
+
+test "a title is whole though a quote in it comes before a >" with scenarios {
+  with_tool(() => {
+    save_lists([("Ann", `<outline text="say "a" > b" url="https://b.example/"/>`)])
+    expect run_command("saved out") == success("wrote 1 site from 1 curator, with 0 problems")
+    expect titles_written() == ["say &quot;a&quot; &gt; b: https://b.example/"]
+  })
+}
