@@ -472,3 +472,51 @@ test "an address that's too long costs its entry what any bad one does" {
   expect found.last()
     == "ann.opml:1: skipped the address that starts \"{long.first_chars(100)}\", which is too long"
 }
+
+// What free text may hold. Each piece's quotes come in pairs.
+table Phrase | text: Str                                  | is_address: Bool {
+  word       | " Ann's"                                   | false
+  quotation  | ` "a"`                                     | false
+  sentence   | ` "(a) b, c?"`                             | false
+  greater    | " >"                                       | false
+  tag_end    | "/>"                                       | false
+  html       | ` <a href="/x" id="">y</a>`                | false
+  comment    | "<!--more-->"                              | false
+  bracket    | " [player"                                 | false
+  end        | "]"                                        | false
+  width      | ` width="300"`                             | false
+  nested     | ` name="The "Best" Song"`                  | false
+  url        | ` url="https://sound.example/1"`           | true
+  page       | ` htmlUrl="https://sound.example/?id=a=="` | true
+  feed       | ` xmlUrl="/rss"`                           | true
+}
+
+test "free text whose quotes pair up means what it would if they were escaped" (
+  phrases: List<Phrase>,
+  kind: LinkKind,
+) {
+  raw = phrases.map(phrase => phrase.text).join("").trim_start()
+  link = kind.attributes.replace("|", " ")
+  for tag in [
+    "<outline text=\"*\" {link}/>",
+    "<outline {link} text=\"*\"/>",
+    "<outline text=\"A\" description=\"*\" {link}/>",
+    "<outline text=\"A\" {link} description=\"*\"></outline>",
+    "<outline text=\"*\"><outline {link}/></outline>",
+  ] {
+    meant = body(tag.replace("*", raw.replace(`"`, "&quot;")))
+    found = body(tag.replace("*", raw))
+    expect found.filter(line => not line.starts_with("ann.opml:1: ")) == meant
+    expect (found != meant) == phrases.any(phrase => phrase.is_address)
+  }
+}
+
+test "a tag that lacks a title's closing quote keeps its link, whatever else is quoted" {
+  link = each(LinkKind.all).attributes.replace("|", " ")
+  other = each("", ` id=""`, ` id=" a "`, ` description="The "Best" Song"`, ` description="Ann's"`)
+  quote = each(`"`, "'")
+  for rest in [" {link}{other}/>", "{other} {link}/>"] {
+    expect body("<outline text=\"Blog{rest}".replace(`"`, quote))
+      == body("<outline text=\"Blog\" {link}/>")
+  }
+}
