@@ -103,6 +103,7 @@ Files
 - A damaged tag's link is kept if it's plain to see. If its address or type is in doubt, that
   attribute is skipped and reported, and so is an address that's outside the head and any outline tag.
   That includes a `url` on another element in the body, even one with a namespace prefix.
+- An address that's quoted in a title or a description is reported even if the entry has its own.
 - A title or folder name with no quotes runs on to the next attribute. One that's lost is reported.
 - Saved copies have to be inside the saved folder, even by way of a link. A link out of it is
   reported and not followed, and if either output already exists, nothing is written.

@@ -29,6 +29,17 @@ In both files, a line that starts with `#` is a comment. The lists themselves ma
 `<`, stray or missing quotes, HTML entities and double escaping. [NOTES.md](NOTES.md) has the finer
 rules, such as how ties are settled.
 
+Quotes inside a title or a description are paired off like brackets, and the value runs to the first
+one that's left over and that the rest of the tag can follow. An address that's quoted there is
+skipped and reported, as in `description="[player url="https://sound.example/1"]"`. If no quote is
+left over, the value is taken to lack its last one, so `text="Blog url="https://a.example/"` keeps
+its link.
+
+This has a limit: quotes that don't pair up can mislead it. If a description quotes an address, and
+also lacks its own last quote or has an odd one, that address may become the site with no report.
+And if a tag lacks a quote and has a spare one further on, a link between the two is skipped and
+reported.
+
 An address of more than 8,000 bytes, once it's normalized, is too long. Like any bad address, it's
 skipped and reported in a list, and stops the run in the index.
 

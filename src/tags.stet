@@ -36,6 +36,8 @@ const name_end = ascii_set(" \t\r\n=<>/\"'")
 const name_part = ascii_set_where(c => c is 'a'..='z' | 'A'..='Z' | '0'..='9' | ':' | '-' | '_')
 const unquoted_end = ascii_set(" \t\r\n>")
 const markup = ascii_set(" \t\r\n<>\"")
+const before_quotation = ascii_set(" \t\r\n([\{>,:\"'")
+const after_quotation = ascii_set(" \t\r\n)]}<>/,.\"'")
 
 pub fn find_all(text: Str) -> List<Located> {
   lines = scan.LineIndex.new(text)
@@ -162,6 +164,7 @@ fn names_given(text: Str, names: [Text]) -> List<(Size, Text)> {
 
 // Moves `source` past what it reads. Of two attributes with one name, the first counts.
 fn read_attributes(edit source: Str, edit attributes: Attributes, edit lost: Set<Text>) -> Ending {
+  paired = paired_values(source)
   loop {
     source = source.trim_start()
     if tag_ending(source) is some((ending, rest)) {
@@ -173,7 +176,13 @@ fn read_attributes(edit source: Str, edit attributes: Attributes, edit lost: Set
     if after_name.trim_start().strip_prefix("=") is some(after_equals) {
       written = after_equals.trim_start()
       key = name.lower_ascii()
-      (value, rest) = split_value(written, title_names.has(key)) else return :broken
+      (value, rest) = if paired.get(written.size) is some(size) and not link_names.has(key) {
+        lost.extend(addresses_quoted(written[1..size + 1], written[0]))
+        (written[1..size + 1], written[size + 2..])
+      } else {
+        split_value(written, title_names.has(key)) else return :broken
+      }
+
       meaning = decoded(key, value)
       is_doubtful =
         not is_whole(written, value, rest) or (attributes.get(key) else meaning) != meaning
@@ -188,6 +197,60 @@ fn read_attributes(edit source: Str, edit attributes: Attributes, edit lost: Set
       source = source[max(name.size, 1)..]  // This is a stray word, quote or slash.
     }
   }
+}
+
+// Finds the values in which quotes pair up, as brackets do. Such a value ends at the first quote
+// that's left over and that the rest of the tag can follow. Returns each one's size, by how much of
+// `source` is left at its opening quote. Going backward finds them all in one pass.
+fn paired_values(source: Str) -> Map<Size, Size> {
+  var sizes = Map<Size, Size>()
+  for quote in `"'`.bytes {
+    // For each closing quote that has no partner yet, where a value that gets that far would end.
+    var ends = List<Size?>()
+    for at, byte in reverse source.bytes {
+      if byte != quote { continue }
+
+      (before, after) = (source[..at], source[at + 1..])
+      later = ends.last() else none
+      if later is some(end) { sizes[source.size - at] = end - at - 1 }
+      if opens_quotation(before, after) {
+        _ = ends.pop()
+      } else if tag_ending(after.trim_start()) is not none {
+        ends.push(later else at)  // If a quote is left over beyond it, this > is only text.
+      } else if can_follow_value(after) {
+        ends.push(at)
+      } else if quote == '"' or not after[0].is_letter() {  // That would be an apostrophe.
+        ends.push(later)
+      }
+    }
+  }
+
+  sizes
+}
+
+// Whether a quote between these looks like the start of an attribute's value or of quoted words.
+fn opens_quotation(before: Str, after: Str) -> Bool {
+  if before.strip_suffix("=") is some(named) {
+    start = named.trim_end_chars(name_part)
+    return start.size < named.size and may_precede_quotation(start)
+  }
+
+  may_precede_quotation(before)
+    and after.get(0) is some(next)
+    and not after_quotation.has(next)
+    and not can_follow_value(after)
+}
+
+fn may_precede_quotation(text: Str) -> Bool {
+  text.bytes.last() is some(last) and before_quotation.has(last)
+}
+
+// Returns the names of the addresses that a value gives between quotes like its own.
+fn addresses_quoted(value: Str, quote: u8) -> List<Text> {
+  names_given(value, address_names).filter_map(((at, name)) => {
+    given = try value[at + name.size..].trim_start().strip_prefix("=")
+    if given.trim_start().get(0) == quote { name } else { none }
+  })
 }
 
 // Whether the `value` that was split from `written` is surely all of the value, and no more. Unless

@@ -137,7 +137,7 @@ def hostile_text():
     # A careless reader would take quadratic time over each of these.
     runs = ['"', '" ', "<", "<a", "&", "&amp;", "amp;", "=", " a=", ' a="', "<outline ", "\u00e9"]
     lists = [("Ann", f'<outline text="{run * 200_000}{site(n)}') for n, run in enumerate(runs)]
-    runs = ["url ", "url=", "' type", " a='b'"]
+    runs = ["url ", "url=", "' type", " a='b'", ' a="b', ' a="b"c', ' a="b">', ' url="b"]"']
     lists += [("Ann", f'<outline {run * 200_000}/>{run * 200_000}') for run in runs]
     lists += [("Ann", f"<outline text={run * 200_000}/>") for run in ["a ", "/ ", "< "]]
     runs = ["../", "a/", "%", "%2e/", "@", "\u00e9."]
