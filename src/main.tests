@@ -903,3 +903,41 @@ test "a title is whole though a quote in it comes before a >" with scenarios {
     expect titles_written() == ["say &quot;a&quot; &gt; b: https://b.example/"]
   })
 }
+
+test "no-break spaces or a comma before an attribute count as a space" with scenarios {
+  outlines = """
+    <outline ·text="Tech">
+    <outline text="Blog"·type="link"·url="https://a.example/"/>
+    <outline text="Blog",url="https://b.example/"/>
+    <outline type="rss" xmlUrl="https://c.example/rss" text="Blog"·htmlUrl="https://c.example/"/>
+    <outline text="Blog"
+    ··htmlUrl="https://d.example/"
+    ··xmlUrl="https://d.example/rss"/>
+    </outline>
+    """
+  with_tool(() => {
+    save_lists([("Ann", outlines.replace("·", "\u{a0}"))])
+    expect run_command("saved out") == success("wrote 4 sites from 1 curator, with 0 problems")
+    expect titles_written()
+      == ["a", "b", "c", "d"].map(name => "Tech/Blog: https://{name}.example/")
+  })
+}
+
+test "a missing or stray quote costs no link that's plain to see" with scenarios {
+  outlines = """
+    <outline text="Blog" url="https://a.example/ />
+    <outline text="say "a" > b" url="https://b.example/"/>
+    <outline text="Blog url="https://c.example/"/>
+    <outline text="Blog" type="link" url="https://d.example/"/>
+    """
+  with_tool(() => {
+    save_lists([("Ann", outlines)])
+    expect run_command("saved out") == success("wrote 4 sites from 1 curator, with 0 problems")
+    expect titles_written() == [
+      "Blog: https://a.example/",
+      "Blog: https://c.example/",
+      "Blog: https://d.example/",
+      "say &quot;a&quot; &gt; b: https://b.example/",
+    ]
+  })
+}
