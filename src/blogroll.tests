@@ -520,3 +520,43 @@ test "a tag that lacks a title's closing quote keeps its link, whatever else is 
       == body("<outline text=\"Blog\" {link}/>")
   }
 }
+
+test "whatever parts a tag's attributes, it means what it does with spaces" {
+  gap = each("\u{a0}", "\u{a0}\u{a0}", "\n\u{a0}", "\u{202f}", ",", ", ", " ,", ",\u{a0}")
+  link = each(LinkKind.all).attributes
+  title = each(`text="A, b"`, `text="a "b" > c"`, `text="A b`, "text=A, b", `text='A's'`, "id=1")
+  for tag in [
+    "<outline|{title}|{link}/>",
+    "<outline|{link}|{title}|id='2'/>",
+    "<outline|{title}|{link.replace(`"`, "")}/>",
+    "<outline|{title}|id=\"2\"><outline|{link}/></outline>",
+    "<outline {link}|<outline|{title}|{link}/>",
+    "<outlin|{link}/>",
+  ] {
+    expect body(tag.replace("|", gap)) == body(tag.replace("|", " "))
+  }
+}
+
+test "a comma that's part of a value stays in it" {
+  quote = each(`"`, "'", "")
+  path = each("a,b", "a,,b", "w=1,h=2", "?at=1,2&b=,")
+  expect body("<outline text={quote}A,b{quote} url={quote}https://a.example/{path}c{quote} id=1/>")
+    == ["A,b: https://a.example/{path}c"]
+}
+
+test "an address that lacks only its closing quote means what it would with it" {
+  quote = each(`"`, "'")
+  name = each("url", "xmlUrl", "type='include' url", "xmlUrl='b.example' htmlUrl")
+  start = "<outline text='A' {name}={quote}https://a.example/{each("", "a/", "?a=1,b&amp;c=")}"
+  for ending in [" />", "/>", " ></outline>", "\n/>", " id={quote}1{quote}/>"] {
+    for next in ["", "\n<outline url='c.example'/>", " <!-- was url={quote}d.example{quote} -->"] {
+      expect body("{start}{ending}{next}") == body("{start}{quote}{ending}{next}")
+    }
+  }
+}
+
+test "a last address that may hold more than itself is still reported" {
+  more = each("”", "’", "&quot;", "'", " new", " text=A", "?a>b")
+  found = body("<outline url=\"https://a.example/a{more} />")
+  expect not found.is_empty() and found.all(line => line.starts_with("ann.opml:1: "))
+}
