@@ -104,6 +104,11 @@ Files
   attribute is skipped and reported, and so is an address that's outside the head and any outline tag.
   That includes a `url` on another element in the body, even one with a namespace prefix.
 - An address that's quoted in a title or a description is reported even if the entry has its own.
+- Commas and any kind of space, such as a no-break one, count as a space before an attribute. In a
+  value with no quotes, a comma with no space beside it only does so if that attribute is quoted, or
+  is one that the program reads. So `url=https://a.example/w=1,h=2` is whole.
+- An address or a type that's last in its tag needs no closing quote, if it's one word and doesn't end
+  in a curly quote. If a title or a description lacks one there, the tag is reported.
 - A title or folder name with no quotes runs on to the next attribute. One that's lost is reported.
 - Saved copies have to be inside the saved folder, even by way of a link. A link out of it is
   reported and not followed, and if either output already exists, nothing is written.

@@ -26,8 +26,8 @@ Names after `-` aren't folders at all, so their contents move up a level.
     - | Subscriptions | Blogroll
 
 In both files, a line that starts with `#` is a comment. The lists themselves may have bare `&` and
-`<`, stray or missing quotes, HTML entities and double escaping. [NOTES.md](NOTES.md) has the finer
-rules, such as how ties are settled.
+`<`, stray or missing quotes, no-break spaces or commas between attributes, HTML entities and double
+escaping. [NOTES.md](NOTES.md) has the finer rules, such as how ties are settled.
 
 Quotes inside a title or a description are paired off like brackets, and the value runs to the first
 one that's left over and that the rest of the tag can follow. An address that's quoted there is

@@ -530,10 +530,11 @@ test "whatever parts a tag's attributes, it means what it does with spaces" {
     "<outline|{link}|{title}|id='2'/>",
     "<outline|{title}|{link.replace(`"`, "")}/>",
     "<outline|{title}|id=\"2\"><outline|{link}/></outline>",
-    "<outline {link}|<outline|{title}|{link}/>",
+    "<outline {link} <outline|{title}|{link}/>",
     "<outlin|{link}/>",
   ] {
-    expect body(tag.replace("|", gap)) == body(tag.replace("|", " "))
+    spaces = if gap.has('\n') { "\n" } else { " " }  // A problem has to stay on its line.
+    expect body(tag.replace("|", gap)) == body(tag.replace("|", spaces))
   }
 }
 

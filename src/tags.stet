@@ -3,6 +3,7 @@
 // No tag is allowed to run past the start of the next outline tag, so a mistake in one entry can't
 // swallow the entries after it. One that leaves the entry's own link in doubt is reported.
 import scan
+import unicode
 import ./decoding
 
 // An outline's attributes, by their names in lower case, with their references decoded.
@@ -28,16 +29,17 @@ const address_names: List<Text> = ["url", "htmlurl", "xmlurl"]
 const link_names: List<Text> = address_names + ["type", "iscomment"]
 
 const title_names: List<Text> = ["text", "title"]
+const known_names: List<Text> = link_names + title_names
 
 const quotes = ascii_set(`"'`)
 
-const spaces = ascii_set(" \t\r\n")
-const name_end = ascii_set(" \t\r\n=<>/\"'")
+// An address that ends in one of these has a wrong closing quote, and not a missing one.
+const false_quotes: List<Text> = ["“", "”", "‘", "’", "»", "\u{2033}", "&quot;"]
+
 const name_part = ascii_set_where(c => c is 'a'..='z' | 'A'..='Z' | '0'..='9' | ':' | '-' | '_')
-const unquoted_end = ascii_set(" \t\r\n>")
 const markup = ascii_set(" \t\r\n<>\"")
-const before_quotation = ascii_set(" \t\r\n([\{>,:\"'")
-const after_quotation = ascii_set(" \t\r\n)]}<>/,.\"'")
+const before_quotation = ascii_set("([\{>:\"'")
+const after_quotation = ascii_set(")]}<>/.\"'")
 
 pub fn find_all(text: Str) -> List<Located> {
   lines = scan.LineIndex.new(text)
@@ -71,7 +73,9 @@ fn read_tag(edit input: scan.Scanner, edit lost: Set<Text>, edit is_in_head: Boo
   }
 
   is_end = input.eat("/")
-  name = input.eat_until_one_of(name_end).lower_ascii()
+  written = split_name(input.rest).0
+  _ = input.eat(written)
+  name = written.lower_ascii()
   if name is "head" | "body" | "outline" {
     is_in_head = name == "head" and not is_end and input.rest.starts_with(">")
   }
@@ -101,7 +105,7 @@ fn before_next_outline(text: Str) -> Str {
     start = input.offset()
     if not input.eat("<") { return text }
     _ = input.eat("/")
-    if input.eat_until_one_of(name_end).equals_no_case_ascii("outline") { return text[..start] }
+    if split_name(input.rest).0.equals_no_case_ascii("outline") { return text[..start] }
   }
 }
 
@@ -110,7 +114,7 @@ fn before_next_outline(text: Str) -> Str {
 fn read_sound(source: Str) -> (Tag, Size)? {
   var rest = source, attributes = Attributes()
   loop {
-    trimmed = rest.trim_start()
+    trimmed = skip_gap(rest)
     if tag_ending(trimmed) is some((ending, after)) and ending is not :broken {
       return (:outline(attributes, ending), source.size - after.size)
     }
@@ -119,7 +123,7 @@ fn read_sound(source: Str) -> (Tag, Size)? {
     key = name.lower_ascii()
     if trimmed.size == rest.size or key.is_empty() or attributes.has(key) { return none }
 
-    quoted = (try after_name.trim_start().strip_prefix("=")).trim_start()
+    quoted = try after_equals(after_name)
     quote = try quoted.get(0)
     if quote is not '"' | '\'' { return none }
     (value, after_value) = quoted[1..].cut(quote)
@@ -137,7 +141,7 @@ fn read_damaged(source: Str, edit lost: Set<Text>) -> (Tag, Size) {
   // One value may have swallowed another. A tag that never ends is reported for that.
   if ending is not :broken {
     has_title = title_names.any(name => attributes.has(name))
-    needed = if has_title { link_names } else { link_names + title_names }
+    needed = if has_title { link_names } else { known_names }
     for (_, name) in names_given(source[..size], needed) {
       if not attributes.has(name) { lost.add(name) }
     }
@@ -148,15 +152,15 @@ fn read_damaged(source: Str, edit lost: Set<Text>) -> (Tag, Size) {
 
 // Returns where `text` seems to give a value to one of `names`, and to which.
 fn names_given(text: Str, names: [Text]) -> List<(Size, Text)> {
-  var given = List<(Size, Text)>(), rest = text.trim_start()
+  var given = List<(Size, Text)>(), rest = skip_gap(text)
   while not rest.is_empty() {
     (word, after) = split_name(rest)
     if names.first_where(name => name.equals_no_case_ascii(word)) is some(name)
-        and after.trim_start().get(0) is some('=' | '"' | '\'') {
+        and skip_spaces(after).get(0) is some('=' | '"' | '\'') {
       given.push((text.size - rest.size, name))
     }
 
-    rest = rest[max(word.size, 1)..]
+    rest = skip_gap(rest[max(word.size, 1)..])
   }
 
   given
@@ -166,21 +170,20 @@ fn names_given(text: Str, names: [Text]) -> List<(Size, Text)> {
 fn read_attributes(edit source: Str, edit attributes: Attributes, edit lost: Set<Text>) -> Ending {
   paired = paired_values(source)
   loop {
-    source = source.trim_start()
+    source = skip_gap(source)
     if tag_ending(source) is some((ending, rest)) {
       source = rest
       return ending
     }
 
     (name, after_name) = split_name(source)
-    if after_name.trim_start().strip_prefix("=") is some(after_equals) {
-      written = after_equals.trim_start()
+    if after_equals(after_name) is some(written) {
       key = name.lower_ascii()
       (value, rest) = if paired.get(written.size) is some(size) and not link_names.has(key) {
         lost.extend(addresses_quoted(written[1..size + 1], written[0]))
         (written[1..size + 1], written[size + 2..])
       } else {
-        split_value(written, title_names.has(key)) else return :broken
+        split_value(written, key) else return :broken
       }
 
       meaning = decoded(key, value)
@@ -215,10 +218,9 @@ fn paired_values(source: Str) -> Map<Size, Size> {
       if later is some(end) { sizes[source.size - at] = end - at - 1 }
       if opens_quotation(before, after) {
         _ = ends.pop()
-      } else if tag_ending(after.trim_start()) is not none {
-        ends.push(later else at)  // If a quote is left over beyond it, this > is only text.
       } else if can_follow_value(after) {
-        ends.push(at)
+        // A > is only text if a quote is left over beyond it.
+        ends.push(if tag_ending(skip_spaces(after)) is none { at } else { later else at })
       } else if quote == '"' or not after[0].is_letter() {  // That would be an apostrophe.
         ends.push(later)
       }
@@ -238,18 +240,19 @@ fn opens_quotation(before: Str, after: Str) -> Bool {
   may_precede_quotation(before)
     and after.get(0) is some(next)
     and not after_quotation.has(next)
+    and skip_gap(after).size == after.size
     and not can_follow_value(after)
 }
 
 fn may_precede_quotation(text: Str) -> Bool {
-  text.bytes.last() is some(last) and before_quotation.has(last)
+  before_gap(text).size < text.size
+    or (text.bytes.last() is some(last) and before_quotation.has(last))
 }
 
 // Returns the names of the addresses that a value gives between quotes like its own.
 fn addresses_quoted(value: Str, quote: u8) -> List<Text> {
   names_given(value, address_names).filter_map(((at, name)) => {
-    given = try value[at + name.size..].trim_start().strip_prefix("=")
-    if given.trim_start().get(0) == quote { name } else { none }
+    if after_equals(value[at + name.size..])?.get(0) == quote { name } else { none }
   })
 }
 
@@ -280,25 +283,77 @@ fn tag_ending(source: Str) -> (Ending, Str)? {
   none
 }
 
+// What may come before an attribute. Text that's pasted from a web page has no-break spaces.
+fn is_gap(c: Char) -> Bool { c.is_space() or c == ',' }
+
+fn skip_spaces(text: Str) -> Str { unicode.split_prefix_where(text, c => c.is_space()).1 }
+fn skip_gap(text: Str) -> Str { unicode.split_prefix_where(text, c => is_gap(c)).1 }
+fn before_gap(text: Str) -> Str { unicode.split_suffix_where(text, c => is_gap(c)).0 }
+
 fn split_name(source: Str) -> (Str, Str) {
-  name = source.cut_in(name_end).0
-  (name, source[name.size..])
+  unicode.split_prefix_where(
+    source,
+    c => not is_gap(c) and c is not '=' | '<' | '>' | '/' | '"' | '\'',
+  )
+}
+
+// Returns the text from the start of a value on, if what follows a name gives it one.
+fn after_equals(after_name: Str) -> Str? {
+  skip_spaces(try skip_spaces(after_name).strip_prefix("="))
 }
 
 // Returns the value at the start of `source` and what follows it, or none if it never ends.
-fn split_value(source: Str, is_title: Bool) -> (Str, Str)? {
+fn split_value(source: Str, name: Str) -> (Str, Str)? {
+  from source
+
   first = try source.get(0)
-  if first is '"' | '\'' { return split_quoted(source[1..], first) }
+  if first is '"' | '\'' {
+    if link_names.has(name) and split_unclosed(source[1..], first) is some(split) { return split }
+    return split_quoted(source[1..], first)
+  }
 
   // Without quotes a value is one word, but a title runs on until the rest of the tag can follow.
-  var end = try source.find_in(unquoted_end)
-  while is_title and not can_follow_value(source[end..]) {
-    next = source[end..].trim_start()
-    end = source.size - next.size + (try next.find_in(unquoted_end))
+  var end = try word_end(source)
+  while title_names.has(name) and not can_follow_value(source[end..]) {
+    next = skip_gap(source[end..])
+    end = source.size - next.size + (try word_end(next))
   }
 
   value = if source[end] == '>' { source[..end].trim_suffix("/") } else { source[..end] }
   (value.trim_suffix(`"`).trim_suffix("'"), source[value.size..])  // It may lack its first quote.
+}
+
+// Addresses often hold commas, so one only ends a word if a space or another attribute plainly
+// follows.
+fn word_end(source: Str) -> Size? {
+  var rest = source
+  loop {
+    rest = unicode.split_prefix_where(rest, c => not is_gap(c) and c != '>').1
+    if rest.is_empty() { return none }
+
+    after_commas = rest.trim_start_chars(",")
+    (name, after_name) = split_name(after_commas)
+    is_attribute = after_equals(after_name) is some(value)
+      and (value.get(0) is some('"' | '\'') or known_names.has(name.lower_ascii()))
+    if rest[0] != ',' or is_attribute or skip_gap(after_commas).size < after_commas.size {
+      return source.size - rest.size
+    }
+
+    rest = after_commas
+  }
+}
+
+// Splits off a value that has no closing quote, if its tag plainly ends right after it.
+fn split_unclosed(source: Str, quote: u8) -> (Str, Str)? {
+  (unquoted, after_quote) = source.cut(quote)
+  (in_tag, some(_)) = unquoted.cut('>') else return none
+  next = source[in_tag.size + 1..].trim_start()
+  if not (next.is_empty() or next.starts_with("<")) { return none }
+  if after_quote is some(rest) and can_follow_value(rest) { return none }
+
+  value = in_tag.trim_suffix("/").trim_end()
+  if false_quotes.any(mark => value.ends_with(mark)) { return none }
+  (value, source[value.size..])
 }
 
 // A quote only ends a value if the rest of the tag can follow it, so quotes that should have been
@@ -327,13 +382,14 @@ fn split_quoted(source: Str, quote: u8) -> (Str, Str)? {
 }
 
 fn can_follow_value(rest: Str) -> Bool {
-  trimmed = rest.trim_start()
-  if trimmed.starts_with("<") { return trimmed.starts_with("</body") }
-  if tag_ending(trimmed) is not none { return true }
+  next = skip_spaces(rest)
+  if next.starts_with("<") { return next.starts_with("</body") }
+  if tag_ending(next) is not none { return true }
 
+  trimmed = skip_gap(next)
   (name, after_name) = split_name(trimmed)
-  value = after_name.trim_start().strip_prefix("=") else return false
-  is_quoted = value.trim_start().get(0) is some('"' | '\'')
+  value = after_equals(after_name) else return false
+  is_quoted = value.get(0) is some('"' | '\'')
   is_name = not name.is_empty() and name.bytes.all(byte => name_part.has(byte))
   is_name and (is_quoted or trimmed.size < rest.size)
 }
@@ -341,6 +397,7 @@ fn can_follow_value(rest: Str) -> Bool {
 // If `value` ends like the start of another attribute, as `Ann url=` does, returns where that is.
 fn last_attribute_start(value: Str) -> Size? {
   before_equals = try value.strip_suffix("=")
-  start = try before_equals.bytes.find_last_where(byte => not name_part.has(byte))
-  if spaces.has(value[start]) and start + 1 < before_equals.size { start } else { none }
+  before_name = before_equals.trim_end_chars(name_part)
+  start = before_gap(before_name).size
+  if start < before_name.size < before_equals.size { start } else { none }
 }

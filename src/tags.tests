@@ -28,6 +28,8 @@ test outlines {
   `<outline text='Ann's blog' url='u'/>`            => `text=[Ann's blog] url=[u] closed`
   `<outline a="<a href="x" id="">y</a>" url="u"/>`  => `a=[<a href="x" id="">y</a>] url=[u] closed`
   `<outline text="Ann url="u"/>`                    => `text=[Ann] url=[u] closed`
+  `<outline text="12" <3 url="u"/>`                 => `text=[12" <3] url=[u] closed`
+  `<outline text="12" or 7" > a" url="u"/>`         => `text=[12" or 7" > a] url=[u] closed`
   `<outline text="a"url="u"/>`                      => `text=[a] url=[u] closed`
   `<outline new text="a" type=rss url=http://u/a/>` => `text=[a] type=[rss] url=[http://u/a] closed`
   `<outline url="u" <outline url="v"/>`             => `url=[u] broken, url=[v] closed`

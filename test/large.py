@@ -140,6 +140,8 @@ def hostile_text():
     runs = ["url ", "url=", "' type", " a='b'", ' a="b', ' a="b"c', ' a="b">', ' url="b"]"']
     lists += [("Ann", f'<outline {run * 200_000}/>{run * 200_000}') for run in runs]
     lists += [("Ann", f"<outline text={run * 200_000}/>") for run in ["a ", "/ ", "< "]]
+    runs = [",", "a,", ",a=", "\u00a0", "a\u00a0", ',url="a', ' url="a>']
+    lists += [("Ann", f"<outline {start}{run * 200_000}/>") for run in runs for start in ["", "text="]]
     runs = ["../", "a/", "%", "%2e/", "@", "\u00e9."]
     lists += [("Ann", f'<outline url="{run * 200_000}"/>') for run in runs]
     sites, _ = weave("hostile", lists, 1)
