@@ -941,3 +941,20 @@ test "a missing or stray quote costs no link that's plain to see" with scenarios
     ]
   })
 }
+
+test "a list that declares Windows-1252 doesn't split a vote" with scenarios {
+  site = links(["https://a.example/"])
+  start = `<?xml version="1.0" encoding="windows-1252"?><opml><body><outline text="`
+  with_tool(() => {
+    save_lists([("Ann", folder("Sport", site)), ("Bob", ""), ("Cy", folder("„Spaß“", site))])
+    write_file("saved/Bob", concat([
+      start,
+      [0x84],
+      "Spa",
+      [0xdf, 0x93],
+      "\">{site}</outline></body></opml>",
+    ]))
+    expect run_command("saved out") == success("wrote 1 site from 3 curators, with 0 problems")
+    expect filed() == ["„Spaß“/ https://a.example/ by Ann | Bob | Cy"]
+  })
+}
