@@ -561,3 +561,53 @@ test "a last address that may hold more than itself is still reported" {
   found = body("<outline url=\"https://a.example/a{more} />")
   expect not found.is_empty() and found.all(line => line.starts_with("ann.opml:1: "))
 }
+
+// Characters of Windows-1252 whose bytes would start, continue or break a character of UTF-8.
+table Windows | text: Str | byte: u8 {
+  letter      | "a"       | 'a'
+  euro        | "€"       | 0x80
+  low_quote   | "„"       | 0x84
+  high_quote  | "“"       | 0x93
+  no_break    | "\u{a0}"  | 0xa0
+  copyright   | "©"       | 0xa9
+  guillemet   | "»"       | 0xbb
+  a_tilde     | "Ã"       | 0xc3
+  sharp_s     | "ß"       | 0xdf
+  e_acute     | "é"       | 0xe9
+  eth         | "ð"       | 0xf0
+}
+
+// Returns a list that has `name` as a folder, as a title and in an address.
+fn list_with(start: Str, name: [u8]) -> List<u8> {
+  concat([
+    "{start}<opml><outline text='",
+    name,
+    "'><outline text='",
+    name,
+    "' url='https://a.example/",
+    name,
+    "'/></outline></opml>",
+  ])
+}
+
+test "a list that declares Windows-1252 reads as its UTF-8 copy, unless it's UTF-8 too" (
+  name: List<Windows>,
+) {
+  (bytes, text) = (name.map(each => each.byte), name.map(each => each.text).join(""))
+  for start in [
+    `<?xml version="1.0" encoding="windows-1252"?>`,
+    "<?xml version='1.0' encoding='Windows-1252' standalone='yes'?>",
+    "<?xml version='1.0'\nencoding\n=\t'ISO-8859-1'?>",
+    "\n<?xml encoding='latin1'?>",
+    "\u{feff}<?xml encoding='windows-1252'?>",
+  ] {
+    expect contents(list_with(start, bytes)) == contents(list_with("", bytes.utf8() else text))
+    expect contents(list_with(start, text)) == contents(list_with("", text))
+  }
+}
+
+test "any other list may mix UTF-8 with Windows-1252" {
+  start =
+    each("", "<?xml version='1.0'?>", "<?xml encoding='UTF-8'?>", "<!-- encoding='latin1' -->")
+  expect contents(list_with(start, concat(["é ", [0xe9]]))) == contents(list_with("", "é é"))
+}
