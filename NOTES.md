@@ -24,6 +24,8 @@ None.
 15. `--feeds` changes nothing in the outline, and removes no line from the seed list.
 16. Naming a curator again, below their first line, for a list that only they include changes no
     folder or credit, if no includes are circular.
+17. A well-formed list that declares Windows-1252 gives the same directory as its UTF-8 copy, unless
+    it's also valid UTF-8.
 
 ## Other rules
 Addresses
@@ -97,7 +99,9 @@ Seeding feeds
 
 Files
 - Lists are UTF-8, UTF-16 with a byte-order mark, or Windows-1252. A list that declares and needs
-  another encoding is read as Windows-1252, and reported.
+  another encoding is read as one that declares none, and reported.
+- Windows-1252 is declared as `windows-1252`, `iso-8859-1` or `latin1`, in any case. That outranks a
+  byte-order mark for UTF-8, but not one for UTF-16.
 - A reference needs its semicolon, unless it's a number that's escaped just once. Outside an address,
   one that's escaped twice is fully decoded, so `&amp;lt;` is `<`.
 - A damaged tag's link is kept if it's plain to see. If its address or type is in doubt, that

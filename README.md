@@ -40,6 +40,11 @@ also lacks its own last quote or has an odd one, that address may become the sit
 And if a tag lacks a quote and has a spare one further on, a link between the two is skipped and
 reported.
 
+A list that declares Windows-1252 or ISO-8859-1 is read wholly as Windows-1252. This has a limit: if
+the whole file is valid UTF-8, it's read as that. So if its only characters beyond ASCII are the last
+two of `Spaß“`, they're misread as one. In any other list, only the bytes that aren't UTF-8 are read
+as Windows-1252, unless a byte-order mark says that it's UTF-16.
+
 An address of more than 8,000 bytes, once it's normalized, is too long. Like any bad address, it's
 skipped and reported in a list, and stops the run in the index.
 
