@@ -958,3 +958,36 @@ test "a list that declares Windows-1252 doesn't split a vote" with scenarios {
     expect filed() == ["„Spaß“/ https://a.example/ by Ann | Bob | Cy"]
   })
 }
+
+test "an emoji that's escaped as two halves is the same folder, and the same site" with scenarios {
+  site = links(["https://a.example/"])
+  anns = links([
+    "https://b.example/&#55357;&#56832;",
+    "https://b.example/&#xD83D;&#xDCBB;",
+    "https://b.example/&#55356;&#57269;",
+  ])
+  bobs = links(["https://b.example/&amp;#55357;&amp;#56507;"])
+  with_tool(() => {
+    save_lists([
+      ("Ann", folder("Misc", site) + anns),
+      ("Bob", folder("&#55357;&#56507; Tech", site) + bobs),
+      ("Cy", folder("💻 Tech", site) + links(["https://b.example/😀"])),
+    ])
+    expect run_command("saved out") == success("wrote 4 sites from 3 curators, with 0 problems")
+    expect filed().sorted() == [
+      " https://b.example/%F0%9F%8E%B5 by Ann",
+      " https://b.example/%F0%9F%92%BB by Ann | Bob",
+      " https://b.example/%F0%9F%98%80 by Ann | Cy",
+      "💻 Tech/ https://a.example/ by Ann | Bob | Cy",
+    ]
+  })
+}
+
+test "half of an emoji makes an address bad, but only marks a title" with scenarios {
+  titled = `<outline text="Blog &#55357;" type="link" url="https://b.example/"/>`
+  with_tool(() => {
+    save_lists([("Ann", links(["https://a.example/&#55357;"]) + titled)])
+    expect_problems("wrote 1 site from 1 curator, with 1 problem")
+    expect titles_written() == ["Blog \u{fffd}: https://b.example/"]
+  })
+}
