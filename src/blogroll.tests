@@ -611,3 +611,74 @@ test "any other list may mix UTF-8 with Windows-1252" {
     each("", "<?xml version='1.0'?>", "<?xml encoding='UTF-8'?>", "<!-- encoding='latin1' -->")
   expect contents(list_with(start, concat(["é ", [0xe9]]))) == contents(list_with("", "é é"))
 }
+
+// The ways to write a character's number.
+table Escape | start: Str | radix: Int | end: Str {
+  decimal    | "&#"       | 10         | ";"
+  padded     | "&#00"     | 10         | ";"
+  hex        | "&#x"      | 16         | ";"
+  capital    | "&#X"      | 16         | ";"
+  unended    | "&#"       | 10         | ""
+  twice      | "&amp;#"   | 10         | ";"
+  twice_hex  | "&#38;#x"  | 16         | ";"
+}
+
+fn Escape.of(self, code: Int) -> Text { "{@start}{code.to_radix(@radix, 0)}{@end}" }
+
+// Each emoji is a pair of these.
+type HighHalf = Int where 0xd800 <= it <= 0xdbff
+type LowHalf = Int where 0xdc00 <= it <= 0xdfff
+
+test "a character reads the same whether it's escaped whole, as two halves, or not at all" (
+  characters: List<(HighHalf, Escape, LowHalf, Escape)>,
+) {
+  var plain = "", whole = "", halves = ""
+  for (high, first, low, second) in characters {
+    code = 0x10000 + (high - 0xd800) * 0x400 + (low - 0xdc00)
+    plain.push_char(Char.of(u32(code)) else panic("not a character"))
+    whole.add(first.of(code))
+    halves.add(first.of(high) + second.of(low))
+  }
+
+  expect contents(list_with("", whole)) == contents(list_with("", plain))
+  expect contents(list_with("", halves)) == contents(list_with("", plain))
+}
+
+test "a lone half is a mark in a name, and costs an address what any bad one does" (
+  high: HighHalf,
+  low: LowHalf,
+  escape: Escape,
+) {
+  (first, second) = (escape.of(high), escape.of(low))
+  for (written, name) in [
+    (first, "?"),
+    (second, "?"),
+    (second + first, "??"),
+    ("{first}-{second}", "?-?"),
+    ("{first}&#45;{second}", "?-?"),
+    ("{first}&#55357;&#56507;{second}", "?💻?"),
+  ] {
+    expect body("<outline text='{written}' url='a.example'/>")
+      == ["{name.replace("?", "\u{fffd}")}: http://a.example/"]
+
+    for entry in [
+      "url='*'",
+      "url='*#top'",
+      "url='*.opml'",
+      "type='include' url='*'",
+      "htmlUrl='*' xmlUrl='a.example'",
+      "htmlUrl='/' xmlUrl='*'",
+    ] {
+      outline = "<outline text='A' {entry}><outline url='b.example'/></outline>"
+      found = body(outline.replace("*", "https://a.example/{written}"))
+      bad = body(outline.replace("*", "x:"))
+      expect found.size == bad.size and found[..found.size - 1] == bad[..bad.size - 1]
+      expect found[found.size - 1].starts_with(`ann.opml:1: skipped "https://a.example/`)
+    }
+  }
+}
+
+test "an address may hold the replacement character itself" {
+  expect body("<outline url='a.example/{each("\u{fffd}", "&#xFFFD;", "%EF%BF%BD")}'/>")
+    == [": http://a.example/%EF%BF%BD"]
+}
