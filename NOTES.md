@@ -26,6 +26,7 @@ None.
     folder or credit, if no includes are circular.
 17. A well-formed list that declares Windows-1252 gives the same directory as its UTF-8 copy, unless
     it's also valid UTF-8.
+18. Escaping an emoji, whole or as two halves, changes neither output.
 
 ## Other rules
 Addresses
@@ -104,6 +105,8 @@ Files
   byte-order mark for UTF-8, but not one for UTF-16.
 - A reference needs its semicolon, unless it's a number that's escaped just once. Outside an address,
   one that's escaped twice is fully decoded, so `&amp;lt;` is `<`.
+- References to the two halves of a UTF-16 pair, side by side, are their character. A lone half is `�`
+  in a name, and makes an address bad, even in its fragment.
 - A damaged tag's link is kept if it's plain to see. If its address or type is in doubt, that
   attribute is skipped and reported, and so is an address that's outside the head and any outline tag.
   That includes a `url` on another element in the body, even one with a namespace prefix.

@@ -61,34 +61,75 @@ fn windows_character(byte: u8) -> Char {
 }
 
 // Decodes the references of XML and HTML, even ones that were escaped twice, as in &amp;eacute;.
-// An ampersand that starts no reference stands for itself.
-pub fn unescape(value: Str) -> Text { unescape_where(value, _ => true) }
+// An ampersand that starts no reference stands for itself. Two halves of a UTF-16 pair are their
+// character, and a lone one is U+FFFD.
+pub fn unescape(value: Str) -> Text {
+  unescape_where(value, _ => true, halves => Text.from_utf16(halves))
+}
 
 // Like `unescape`, but a query may really hold a name such as &copy;, and decoding that would make
 // it another site's. So only an ampersand or a character's number is taken to be escaped twice.
+// U+FFFD would make another site too, so a lone half stays a reference, for `has_lone_half` to
+// find.
 pub fn unescape_address(value: Str) -> Text {
-  unescape_where(value, reference => reference.starts_with("amp;") or reference.starts_with("#"))
+  unescape_where(
+    value,
+    reference => reference.starts_with("amp;") or reference.starts_with("#"),
+    halves => {
+      text = Text.from_utf16(halves)
+      if text.contains("\u{fffd}") { halves.map(half => "&#{half};").join("") } else { text }
+    },
+  )
+}
+
+// Whether an address from `unescape_address` has half of a character in it.
+pub fn has_lone_half(address: Str) -> Bool {
+  escaped = address.cut('&').1 else return false
+  escaped.split('&')
+    .any(piece => piece.cut(';') is (name, some(_)) and half_named(name) is not none)
 }
 
 // `may_decode_again` is given the text that follows an ampersand which was itself escaped.
-fn unescape_where(value: Str, may_decode_again: fn(Str) -> Bool) -> Text {
+// `join_halves` is given each run of references to halves.
+fn unescape_where(
+  value: Str,
+  may_decode_again: fn(Str) -> Bool,
+  join_halves: fn([u16]) -> Text,
+) -> Text {
   (start, some(escaped)) = value.cut('&') else return value
-  var text: Text = start
+  var text: Text = start, halves = List<u16>()
   for piece in escaped.split('&') {
-    var meaning: Text = "&", rest = piece
+    var meaning: Text = "&", rest = piece, half: u16? = none
     var next = leading_number(rest) else leading_reference(rest)
     while next is some((decoded, after)) {
       meaning = decoded
+      half = half_named(rest[..rest.size - after.size].trim_suffix(";"))
       rest = after
       if meaning != "&" or not may_decode_again(rest) { break }
       next = leading_reference(rest)
     }
 
-    text.add(meaning)
+    if half is some(unit) {
+      halves.push(unit)
+      if rest.is_empty() { continue }
+    }
+
+    text.add(join_halves(halves))
+    halves.clear()
+    if half is none { text.add(meaning) }
     text.add(rest)
   }
 
+  text.add(join_halves(halves))
   text
+}
+
+// Returns the half of a UTF-16 pair that a name such as #55357 or #xD83D stands for.
+fn half_named(name: Str) -> u16? {
+  digits = try name.strip_prefix("#")
+  is_hex = digits.get(0) is some('x' | 'X')
+  code = try if is_hex { digits[1..].parse_digits(16) } else { digits.parse_digits(10) }
+  if code is 0xd800..=0xdfff { u16(code) } else { none }
 }
 
 // Returns the meaning of the reference that follows an ampersand, and the text after it. Unlike a

@@ -142,7 +142,7 @@ def hostile_text():
     lists += [("Ann", f"<outline text={run * 200_000}/>") for run in ["a ", "/ ", "< "]]
     runs = [",", "a,", ",a=", "\u00a0", "a\u00a0", ',url="a', ' url="a>']
     lists += [("Ann", f"<outline {start}{run * 200_000}/>") for run in runs for start in ["", "text="]]
-    runs = ["../", "a/", "%", "%2e/", "@", "\u00e9."]
+    runs = ["../", "a/", "%", "%2e/", "@", "\u00e9.", "&#55357;", "&#55357;&#56507;"]
     lists += [("Ann", f'<outline url="{run * 200_000}"/>') for run in runs]
     sites, _ = weave("hostile", lists, 1)
     assert sum(tag.get("url").startswith("https://site") for tag in sites) == 12
