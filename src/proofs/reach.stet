@@ -78,7 +78,6 @@ proof fn only_circles_are_left(
       if are_depths(copies, own, depths) and are_enough(copies, own, starts) { reached.has(list) }
     }
   } by {
-    prove is_within(copies, own, list, 0)
     is_reached_from_above(copies, own, starts, reached, depths, list)
   }
 }
