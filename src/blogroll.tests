@@ -488,6 +488,7 @@ table Phrase | text: Str                                  | is_address: Bool {
   nested     | ` name="The "Best" Song"`                  | false
   url        | ` url="https://sound.example/1"`           | true
   page       | ` htmlUrl="https://sound.example/?id=a=="` | true
+  forum      | ` [url="https://sound.example/1"]`         | true
   feed       | ` xmlUrl="/rss"`                           | true
 }
 

@@ -251,8 +251,11 @@ fn may_precede_quotation(text: Str) -> Bool {
 
 // Returns the names of the addresses that a value gives between quotes like its own.
 fn addresses_quoted(value: Str, quote: u8) -> List<Text> {
-  names_given(value, address_names).filter_map(((at, name)) => {
-    if after_equals(value[at + name.size..])?.get(0) == quote { name } else { none }
+  (before_last, some(_)) = value.cut_last(quote) else return []
+  before_last.split(quote).filter_map(piece => {
+    named = (try piece.trim_end().strip_suffix("=")).trim_end()
+    name = named[named.trim_end_chars(name_part).size..].lower_ascii()
+    if address_names.has(name) { name } else { none }
   })
 }
 
