@@ -139,8 +139,10 @@ Files that another program changes during a run aren't covered at all.
 
 The exit codes, the messages and their counts are only tested. So is carrying on past a circle, or a
 missing or damaged list. Tests check that a tag's link is kept right or reported when its title is
-odd, or one mark of its punctuation is missing, doubled or turned into a straight quote. Other
-damage can lose or change a link with no report.
+odd, or one mark of its punctuation is missing, doubled or turned into a straight quote. They also
+compare a tag with its sound copy when it has paired quotes in a value, commas or no-break spaces
+between attributes, or an address with no closing quote. Other damage can lose or change a link with
+no report. Windows-1252 and escaped emoji are only tested too, against the same text in UTF-8.
 
 The whole command is compared with a plain model (src/model.tests) on generated lists, and run with
 a failing disk. It's also run on 100,000 sites from 1,000 curators, which takes about a second and

@@ -1,4 +1,6 @@
 # Reviews
+Since fixed: the first review's bugs 1 and 2 and its case 8, and the second review's bugs 1 to 3. The
+owner chose to keep the first review's case 6, and to leave the other findings as they are.
 
 ## 2027-01-07, of fecf9f8
 I ran the built program on about 70 odd addresses, 70 odd or damaged tags, five encodings, and its
