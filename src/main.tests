@@ -25,7 +25,9 @@ const bob =
 const sky = `<opml><outline text="Moon" url="https://moon.example/?a=1&b=2"/></opml>`
 const all_seeds = "https://bits.example/\nhttps://moon.example/?a=1&b=2\n"
 
-fn with_tool(scene: fn()) {
+fn with_empty_disk(scene: fn()) { scenarios.run(main, autostart: false, scene) }
+
+fn with_sample_lists(scene: fn()) {
   files: List<(Str, [u8])> = [
     ("saved/index.txt", saved_index),
     ("saved/ann.opml", ann),
@@ -38,7 +40,7 @@ fn with_tool(scene: fn()) {
 }
 
 test "the lists are woven into an outline and seeds" with scenarios {
-  with_tool(() => {
+  with_sample_lists(() => {
     expect run_command("saved out --aliases aliases.txt")
       == CommandResult { stderr: "weave: wrote 2 sites from 2 curators, with 0 problems\n" }
     expect read_file("out/seeds.txt") == all_seeds
@@ -63,7 +65,7 @@ test "the lists are woven into an outline and seeds" with scenarios {
 }
 
 test "a circle and a missing copy are reported, and the other links are written" with scenarios {
-  with_tool(() => {
+  with_sample_lists(() => {
     remove_file("saved/bob.opml")
     write_file("saved/more/sky.opml", sky.replace("<opml>", "<opml><outline url='all.opml'/>"))
     expect run_command("saved out") == CommandResult {
@@ -83,7 +85,7 @@ test "a circle and a missing copy are reported, and the other links are written"
 
 test "a copy that isn't there doesn't stop a run from replacing earlier output" with scenarios {
   file = each("gone.opml", "gone/cy.opml", "ann.opml/cy.opml", "more")
-  with_tool(() => {
+  with_sample_lists(() => {
     write_file("saved/index.txt", "{saved_index}\nhttps://cy.example/ | {file} | Cy")
     write_file("out/seeds.txt", "old")
     expect run_command("saved out").exit_code == 1
@@ -92,7 +94,7 @@ test "a copy that isn't there doesn't stop a run from replacing earlier output" 
 }
 
 test "including a curator's list by its old address doesn't take their credit" with scenarios {
-  with_tool(() => {
+  with_sample_lists(() => {
     write_file("saved/index.txt", "{saved_index}\nhttps://old.example/bob.opml | bob.opml")
     write_file("saved/ann.opml", "<opml><outline url='https://old.example/bob.opml'/></opml>")
     expect run_command("saved out").exit_code == 0
@@ -102,7 +104,7 @@ test "including a curator's list by its old address doesn't take their credit" w
 }
 
 test "a list can't send control characters to the terminal" with scenarios {
-  with_tool(() => {
+  with_sample_lists(() => {
     write_file("saved/bob.opml", "<opml><outline url='x:\u{1b}[2J\nweave: ok'/></opml>")
     lines = run_command("saved out").stderr.lines().map(line => copy line)
     expect lines.size == 2 and not lines[0].has_controls()
@@ -114,7 +116,7 @@ fn refusal(message: Str) -> CommandResult {
 }
 
 test "nothing is written if the index or the alias list can't be used" with scenarios {
-  with_tool(() => {
+  with_sample_lists(() => {
     expect run_command("nowhere out") == refusal("nowhere/index.txt: no such file or folder")
     expect run_command("saved out --aliases x") == refusal("x: no such file or folder")
     write_file("aliases.txt", "Tech |")
@@ -128,7 +130,7 @@ test "nothing is written if the index or the alias list can't be used" with scen
 }
 
 test "output that can't be written is exit code 3" with scenarios {
-  with_tool(() => {
+  with_sample_lists(() => {
     write_file("out/directory.opml/in the way", "")
     stderr = "weave: can't write the output: out/directory.opml: it's a folder\n"
     expect run_command("saved out") == CommandResult { exit_code: 3, stderr }
@@ -136,7 +138,7 @@ test "output that can't be written is exit code 3" with scenarios {
 }
 
 test "an input is never overwritten" with scenarios {
-  with_tool(() => {
+  with_sample_lists(() => {
     write_file("out/seeds.txt", "Sky | Space")
     expect run_command("saved out --aliases ./out/seeds.txt")
       == refusal("seeds.txt: this is one of the inputs, so choose another OUT folder")
@@ -155,7 +157,7 @@ test "an input is never overwritten" with scenarios {
 }
 
 test "two runs at once leave both files from one of them" with scenarios {
-  with_tool(() => {
+  with_sample_lists(() => {
     write_file("other/index.txt", "https://cy.example/ | cy.opml | Cy")
     write_file("other/cy.opml", sky)
     check_concurrent("saved out", "other out")
@@ -163,7 +165,7 @@ test "two runs at once leave both files from one of them" with scenarios {
 }
 
 test "whatever fails, each output is the old one or the new one" with scenarios {
-  with_tool(() => {
+  with_sample_lists(() => {
     expect run_command("saved whole").exit_code == 0
     write_file("out/directory.opml", "old")
     write_file("out/seeds.txt", "old")
@@ -177,15 +179,15 @@ test "whatever fails, each output is the old one or the new one" with scenarios 
   })
 }
 
-// Each list is a curator and their outlines.
-fn save_lists(lists: [(Str, Text)]) {
-  var rows: Text = ""
-  for (curator, outlines) in lists {
-    rows.add("https://{curator}.example/l.opml | {curator} | {curator}\n")
-    write_file("saved/{curator}", "<opml><body>{outlines}</body></opml>")
+// Each list is a file's name and its outlines. Unless the lines of an `index` are given, a file has
+// its curator's name, and Ann's comes from https://ann.example/l.opml.
+fn save_lists(lists: [(Str, Text)], index: [Text] = []) {
+  for (file, outlines) in lists {
+    write_file("saved/{file}", "<opml version=\"2.0\"><body>{outlines}\n</body></opml>\n")
   }
 
-  write_file("saved/index.txt", rows)
+  usual = lists.map(((name, _)) => "https://{name}.example/l.opml | {name} | {name}")
+  write_file("saved/index.txt", if index.is_empty() { usual.join("\n") } else { index.join("\n") })
 }
 
 // Runs the command on these lists, and expects no problem. Shows each site with its credits.
@@ -207,7 +209,7 @@ fn blog(page: Str, feed: Str) -> Text { "<outline type='rss' htmlUrl='{page}' xm
 fn feed_alone(feed: Str) -> Text { "<outline type='rss' xmlUrl='{feed}'/>" }
 
 test "a feed alone joins the page that most curators give beside it" with scenarios {
-  with_tool(() => {
+  with_sample_lists(() => {
     expect credited([
       ("Mal", blog("https://spam.example/", "https://a.example/rss")),
       ("Ann", blog("https://a.example/", "http://a.example/rss")),
@@ -219,7 +221,7 @@ test "a feed alone joins the page that most curators give beside it" with scenar
 }
 
 test "a feed whose pages tie is a site of its own, however often one is given" with scenarios {
-  with_tool(() => {
+  with_sample_lists(() => {
     expect credited([
       ("Mal", blog("https://spam.example/", "https://a.example/rss").repeat(3)),
       ("Ann", blog("https://a.example/", "https://a.example/rss")),
@@ -237,7 +239,7 @@ test "blogs whose pages are relative to their feeds stay apart" with scenarios {
   outlines = blog("/", "https://a.example/rss")
     + blog("/", "https://b.example/rss")
     + blog("./notes/", "./feeds/notes.xml")
-  with_tool(() => {
+  with_sample_lists(() => {
     expect credited([("Ann", outlines)]).size == 3
     expect read_file("out/seeds.txt")
       == "https://a.example/\nhttps://ann.example/notes/\nhttps://b.example/\n"
@@ -245,7 +247,7 @@ test "blogs whose pages are relative to their feeds stay apart" with scenarios {
 }
 
 test "a feed that's given as a url joins its site" with scenarios {
-  with_tool(() => {
+  with_sample_lists(() => {
     expect credited([
       ("Ann", blog("https://a.example/", "https://a.example/rss")),
       ("Bob", "<outline type='rss' url='https://a.example/rss'/>"),
@@ -254,38 +256,28 @@ test "a feed that's given as a url joins its site" with scenarios {
   })
 }
 
-// Ann's list and the club's have these links, and the club's address has a query.
-fn run_with_club(anns: [Str], clubs: [Str]) -> CommandResult {
-  write_file(
-    "saved/index.txt",
-    "https://ann.example/l.opml | ann | Ann\nhttps://club.example/list.opml?raw=1 | club",
-  )
-  for (file, links) in [("ann", anns), ("club", clubs)] {
-    outlines = links.map(link => "<outline type='link' url='{link}'/>").join("")
-    write_file("saved/{file}", "<opml>{outlines}</opml>")
-  }
-
-  run_command("saved out")
-}
+// The club's address has a query.
+const club_index: List<Text> = [
+  "https://ann.example/l.opml | ann | Ann",
+  "https://club.example/list.opml?raw=1 | club",
+]
 
 test "a link to a list is read though it has a query" with scenarios {
-  with_tool(() => {
-    expect run_with_club(
-      ["https://club.example/list.opml?raw=1", "https://view.example/?u=list.opml"],
-      ["https://a.example/", "https://b.example/"],
-    ) == CommandResult { stderr: "weave: wrote 3 sites from 1 curator, with 0 problems\n" }
+  anns = links(["https://club.example/list.opml?raw=1", "https://view.example/?u=list.opml"])
+  clubs = links(["https://a.example/", "https://b.example/"])
+  with_empty_disk(() => {
+    save_lists([("ann", anns), ("club", clubs)], club_index)
+    expect run_command("saved out") == success("wrote 3 sites from 1 curator, with 0 problems")
     expect read_file("out/seeds.txt")
       == "https://a.example/\nhttps://b.example/\nhttps://view.example/?u=list.opml\n"
   })
 }
 
 test "a link to a list is reported if the index has it only with another query" with scenarios {
-  with_tool(() => {
-    result = run_with_club(
-      ["https://club.example/list.opml?raw=2", "https://a.example/"],
-      ["https://b.example/"],
-    )
-    expect result == CommandResult {
+  anns = links(["https://club.example/list.opml?raw=2", "https://a.example/"])
+  with_empty_disk(() => {
+    save_lists([("ann", anns), ("club", links(["https://b.example/"]))], club_index)
+    expect run_command("saved out") == CommandResult {
       exit_code: 1,
       stderr: """
         weave: ann:1: the included list https://club.example/list.opml?raw=2 isn't in the index
@@ -299,20 +291,22 @@ test "a link to a list is reported if the index has it only with another query" 
 fn address_of_size(size: Size) -> Text { "https://a.example/".pad_end(size, 'x') }
 
 test "an address of 8,000 bytes is kept, even with a fragment on top" with scenarios {
-  with_tool(() => {
-    expect run_with_club(["{address_of_size(8000)}#top"], []).exit_code == 0
+  with_empty_disk(() => {
+    save_lists([("Ann", links(["{address_of_size(8000)}#top"]))])
+    expect run_command("saved out").exit_code == 0
     expect read_file("out/seeds.txt") == "{address_of_size(8000)}\n"
   })
 }
 
 test "a longer address stops the run in the index, and is skipped in a list" with scenarios {
   shown = "the address that starts \"{address_of_size(100)}\""
-  with_tool(() => {
+  with_sample_lists(() => {
     write_file("saved/index.txt", "{saved_index}\n{address_of_size(8001)} | unused.opml")
     expect run_command("saved out") == refusal("index.txt:4: {shown} is too long")
     expect read_file("out/seeds.txt") is none
 
-    expect run_with_club([address_of_size(8001), "https://b.example/"], []) == CommandResult {
+    save_lists([("ann", links([address_of_size(8001), "https://b.example/"]))])
+    expect run_command("saved out") == CommandResult {
       exit_code: 1,
       stderr: """
         weave: ann:1: skipped {shown}, which is too long
@@ -344,7 +338,7 @@ test "blocked sites leave both outputs, as does a folder that's left empty" with
     links(["https://notspam.example/", "http://www.video.example", "https://video.example/@ann"])
   bobs =
     links(["http://www.spam.example", "https://host.example/~mal", "https://host.example/~malcolm"])
-  with_tool(() => {
+  with_empty_disk(() => {
     save_lists([("Ann", junk + anns), ("Bob", bobs)])
     expect run_corrected([
       "block | *.spam.example",
@@ -361,7 +355,7 @@ test "blocked sites leave both outputs, as does a folder that's left empty" with
 }
 
 test "a blocked feed still joins its site, and no other feed takes its place" with scenarios {
-  with_tool(() => {
+  with_empty_disk(() => {
     save_lists([
       ("Ann", blog("https://a.example/", "https://spam.example/a")),
       ("Bob", blog("https://a.example/", "https://a.example/rss")),
@@ -385,7 +379,7 @@ test "a blocked feed still joins its site, and no other feed takes its place" wi
 
 test "a moved site's feeds, credits and votes join those of its new address" with scenarios {
   stale = blog("http://www.old.example/blog", "http://old.example/blog/rss")
-  with_tool(() => {
+  with_empty_disk(() => {
     save_lists([
       ("Ann", folder("Food", stale + links(["https://new.example/"]))),
       ("Bob", folder("Tech", links(["https://new.example/index.html"]))),
@@ -408,7 +402,7 @@ test "a moved site's feeds, credits and votes join those of its new address" wit
 
 test "the closest move applies, and keeps path case and queries apart" with scenarios {
   paths: List<Str> = ["blog/A", "blog/a", "blog/a?p=1", "blogs", "Blog/a", "blog/shop/x", "blog/me"]
-  with_tool(() => {
+  with_empty_disk(() => {
     save_lists([
       ("Ann", paths.map(path => links(["https://old.example/{path}"])).join("")),
       ("Bob", links(["https://new.example/a", "https://shop.example/x", "https://me.example/"])),
@@ -436,11 +430,15 @@ test "blocks apply after moving and merging, and not to includes" with scenarios
     + links(["https://spam.example/kim"])
   bobs = feed_alone("https://feeds.example/spam")
     + "<outline text='Club' type='include' url='https://spam.example/l.opml'/>"
-  with_tool(() => {
-    write_file("saved/index.txt", "{saved_index}\nhttps://spam.example/l.opml | spam.opml")
-    write_file("saved/ann.opml", "<opml>{anns}</opml>")
-    write_file("saved/bob.opml", "<opml>{bobs}</opml>")
-    write_file("saved/spam.opml", "<opml>{links(["https://b.example/"])}</opml>")
+  with_empty_disk(() => {
+    save_lists(
+      [("ann", anns), ("bob", bobs), ("spam", links(["https://b.example/"]))],
+      [
+        "https://ann.example/all.opml | ann | Ann",
+        "https://bob.example/all.opml | bob | Bob",
+        "https://spam.example/l.opml | spam",
+      ],
+    )
     expect run_corrected([
       "block | *.spam.example",
       "move | https://spam.example/kim | https://kim.example/",
@@ -452,7 +450,7 @@ test "blocks apply after moving and merging, and not to includes" with scenarios
 }
 
 test "a move follows resolving, and neither changes an include nor makes one" with scenarios {
-  with_tool(() => {
+  with_sample_lists(() => {
     bobs = blog("/", "https://feeds.example/rss") + links(["/me"])
     write_file("saved/bob.opml", "<opml>{bobs}</opml>")
     expect run_corrected([
@@ -476,7 +474,7 @@ test "an address that a move makes too long is skipped and reported" with scenar
   (long, short) = (address_of_size(8000), "https://a.example/")
   outlines = each(links([long, short]), blog(long, short), blog(short, long))
   line = "move | https://a.example/* | https://ab.example/*"
-  with_tool(() => {
+  with_empty_disk(() => {
     save_lists([("Ann", outlines)])
     expect run_corrected([line]) == CommandResult {
       exit_code: 1,
@@ -496,7 +494,7 @@ test "an address that a move makes too long is skipped and reported" with scenar
 }
 
 test "the blocked sites are counted, be they none or all" with scenarios {
-  with_tool(() => {
+  with_sample_lists(() => {
     expect run_corrected([])
       == success("wrote 2 sites from 2 curators, with 0 problems, and blocked 0 sites")
     expect run_corrected(["block | *.example"])
@@ -506,7 +504,7 @@ test "the blocked sites are counted, be they none or all" with scenarios {
 }
 
 test "nothing is written if the corrections can't be used" with scenarios {
-  with_tool(() => {
+  with_sample_lists(() => {
     expect run_command("saved out --corrections x") == refusal("x: no such file or folder")
     expect run_corrected(["block | *.a/b"]) == refusal(`fixes.txt:2: "a/b" isn't a host`)
     expect run_corrected([
@@ -523,7 +521,7 @@ test "nothing is written if the corrections can't be used" with scenarios {
 
 test "the corrections are never overwritten" with scenarios {
   name = each("seeds.txt", "directory.opml")
-  with_tool(() => {
+  with_sample_lists(() => {
     write_file("out/{name}", "block | *.spam.example")
     expect run_command("saved out --corrections out/{name}")
       == refusal("{name}: this is one of the inputs, so choose another OUT folder")
@@ -539,7 +537,7 @@ fn seeds_written() -> List<Text> {
 
 test "feeds are sorted among the pages, but only with --feeds" with scenarios {
   anns = blog("https://z.example/", "https://feeds.example/z") + links(["https://b.example/"])
-  with_tool(() => {
+  with_empty_disk(() => {
     save_lists([
       ("Ann", folder("Tech", anns)),
       ("Bob", blog("https://a.example/", "https://a.example/rss")),
@@ -557,7 +555,7 @@ test "feeds are sorted among the pages, but only with --feeds" with scenarios {
 }
 
 test "only the feed that a merged site keeps is seeded" with scenarios {
-  with_tool(() => {
+  with_empty_disk(() => {
     save_lists([
       ("Ann", blog("https://a.example/", "http://a.example/rss")),
       ("Bob", blog("https://a.example/", "https://a.example/atom")),
@@ -572,7 +570,7 @@ test "only the feed that a merged site keeps is seeded" with scenarios {
 test "a feed that several sites share gets one line" with scenarios {
   anns = blog("https://a.example/ann", "http://a.example/rss")
     + blog("https://a.example/bob", "https://www.a.example/rss/")
-  with_tool(() => {
+  with_empty_disk(() => {
     save_lists([("Ann", anns), ("Bob", blog("https://a.example/cy", "https://a.example/rss"))])
     expect run_command("saved out --feeds")
       == success("wrote 3 sites and 1 feed from 2 curators, with 0 problems")
@@ -584,7 +582,7 @@ test "feeds that differ in path case or query each get a line" with scenarios {
   anns = blog("https://a.example/ann", "https://a.example/rss")
     + blog("https://a.example/bob", "https://a.example/RSS")
     + blog("https://a.example/cy", "https://a.example/rss?by=cy")
-  with_tool(() => {
+  with_empty_disk(() => {
     save_lists([("Ann", anns)])
     expect run_command("saved out --feeds")
       == success("wrote 3 sites and 3 feeds from 1 curator, with 0 problems")
@@ -599,7 +597,7 @@ test "a feed is seeded as it's moved, unless it or its site is blocked" with sce
   anns = blog("https://old.example/", "https://old.example/rss")
     + blog("https://b.example/", "https://ads.example/b")
     + blog("https://spam.example/", "https://feeds.example/spam")
-  with_tool(() => {
+  with_empty_disk(() => {
     save_lists([("Ann", anns)])
     write_file(
       "fixes.txt",
@@ -616,7 +614,7 @@ test "a feed is seeded as it's moved, unless it or its site is blocked" with sce
 }
 
 test "the feeds are counted even if none is added" with scenarios {
-  with_tool(() => {
+  with_empty_disk(() => {
     save_lists([
       ("Ann", blog("https://a.example/", "ftp://a.example/rss") + links(["https://b.example/"])),
     ])
@@ -630,7 +628,7 @@ test "the feeds are counted even if none is added" with scenarios {
 
 test "a feed that's a site too keeps that site's line, and adds none" with scenarios {
   bobs = blog("https://b.example/", "https://b.example/rss")
-  with_tool(() => {
+  with_empty_disk(() => {
     save_lists([
       ("Ann", feed_alone("https://a.example/rss") + links(["http://www.b.example/rss/"])),
       ("Bob", bobs),
@@ -656,7 +654,7 @@ fn expect_feeds_added(command: Str, plain: CommandResult, site_of: fn(Str) -> Te
 }
 
 fn expect_as_modeled(world: World) {
-  scenarios.run(main, autostart: false, () => {
+  with_empty_disk(() => {
     for (path, text) in world.files() { write_file(path, text) }
     result = run_command("saved out --aliases aliases.txt")
 
@@ -704,7 +702,7 @@ test "neither repeating entries nor the order of curators changes a credit" with
   world = model.busy_world(edit rng)
   var changed = World { ..world, entries: world.entries + world.entries[..10] + world.entries[..5] }
   rng.shuffle(edit changed.owners)
-  scenarios.run(main, autostart: false, () => { expect credits_in(changed) == credits_in(world) })
+  with_empty_disk(() => { expect credits_in(changed) == credits_in(world) })
 }
 
 // Runs the command, and returns each site with its folder and credits.
@@ -725,7 +723,7 @@ test "naming a curator for a list that only they include changes no folder or cr
     Int(entry.list) < Int(next)
   })
 
-  scenarios.run(main, autostart: false, () => {
+  with_empty_disk(() => {
     before = filings_in(world)
     for named in world.with_a_curator_named_again() { expect filings_in(named) == before }
   })
@@ -757,7 +755,7 @@ test "corrections in any order act as if the lists and the outline were mended" 
   var rng = random.new(each(0..150))
   entries = List.filled_by(60, _ => (draw_url(edit rng), draw_url(edit rng)))
   var rules = List.filled_by(6, _ => draw_rule(edit rng))
-  scenarios.run(main, autostart: false, () => {
+  with_empty_disk(() => {
     save_entries(entries)
     while are_refused(rules) {
       expect run_corrected(rules.map(rule => rule.line())).exit_code == 2
@@ -794,13 +792,10 @@ test "corrections in any order act as if the lists and the outline were mended" 
   })
 }
 
-// Saves each file with these outlines. The index has a line for each row, which is FILE | CURATOR.
-fn save_index(rows: [Str], files: [(Str, Text)]) {
-  lines = rows.map(row => "https://lists.example/{row.cut(' ').0} | {row}\n")
-  write_file("saved/index.txt", lines.join(""))
-  for (file, outlines) in files {
-    write_file("saved/{file}", "<opml version=\"2.0\"><body>\n{outlines}\n</body></opml>\n")
-  }
+// Each row is FILE | CURATOR. The lists are side by side, so one includes another by its file's
+// name.
+fn index_of(rows: [Str]) -> List<Text> {
+  rows.map(row => "https://lists.example/{row.cut(' ').0} | {row}")
 }
 
 fn include(name: Str, file: Str) -> Text { "<outline text='{name}' type='include' url='{file}'/>" }
@@ -812,15 +807,15 @@ fn filed() -> List<Text> {
 
 test "an include keeps its folder though its curator is named for both lists" with scenarios {
   site = links(["https://a.example/"])
-  with_tool(() => {
-    save_index(
-      ["ann | Ann", "sky | Ann", "bob | Bob", "cy | Cy"],
+  with_empty_disk(() => {
+    save_lists(
       [
         ("ann", include("Astronomy", "sky")),
         ("sky", site),
         ("bob", folder("Misc", site)),
         ("cy", folder("Astronomy", site)),
       ],
+      index_of(["ann | Ann", "sky | Ann", "bob | Bob", "cy | Cy"]),
     )
     expect run_command("saved out") == success("wrote 1 site from 3 curators, with 0 problems")
     expect filed() == ["Astronomy/ https://a.example/ by Ann | Bob | Cy"]
@@ -828,9 +823,8 @@ test "an include keeps its folder though its curator is named for both lists" wi
 }
 
 test "a curator's list counts after the one that includes it, but only for them" with scenarios {
-  with_tool(() => {
-    save_index(
-      ["sky | Ann", "ann | Ann", "sky | Bob", "cy | Cy"],
+  with_empty_disk(() => {
+    save_lists(
       [
         ("ann", include("Astronomy", "sky") + folder("Food", links(["https://b.example/"]))),
         (
@@ -839,6 +833,7 @@ test "a curator's list counts after the one that includes it, but only for them"
         ),
         ("cy", folder("Maps", links(["https://c.example/"]))),
       ],
+      index_of(["sky | Ann", "ann | Ann", "sky | Bob", "cy | Cy"]),
     )
     expect run_command("saved out") == success("wrote 3 sites from 3 curators, with 0 problems")
     expect filed() == [
@@ -856,13 +851,13 @@ fn expect_problems(summary: Str) {
 }
 
 test "a circle of a curator's lists starts from the first of them in the index" with scenarios {
-  with_tool(() => {
-    save_index(
-      ["ann | Ann", "sky | Ann"],
+  with_empty_disk(() => {
+    save_lists(
       [
         ("ann", include("Astronomy", "sky") + links(["https://b.example/"])),
         ("sky", links(["https://a.example/"]) + include("Home", "ann")),
       ],
+      index_of(["ann | Ann", "sky | Ann"]),
     )
     expect_problems("wrote 2 sites from 1 curator, with 2 problems")
     expect filed() == ["Astronomy/ https://a.example/ by Ann", " https://b.example/ by Ann"]
@@ -871,7 +866,7 @@ test "a circle of a curator's lists starts from the first of them in the index" 
 
 test "an address that's quoted in a description is reported, and isn't the site" with scenarios {
   player = `description="[player url="https://sound.example/1" width="300"]"`
-  with_tool(() => {
+  with_empty_disk(() => {
     save_lists([
       ("Ann", "<outline text=\"Blog\" type=\"rss\" {player} xmlUrl=\"https://a.example/rss\"/>"),
       ("Bob", feed_alone("https://a.example/rss")),
@@ -897,7 +892,7 @@ fn titles_written() -> List<Text> {
 }
 
 test "a title is whole though a quote in it comes before a >" with scenarios {
-  with_tool(() => {
+  with_empty_disk(() => {
     save_lists([("Ann", `<outline text="say "a" > b" url="https://b.example/"/>`)])
     expect run_command("saved out") == success("wrote 1 site from 1 curator, with 0 problems")
     expect titles_written() == ["say &quot;a&quot; &gt; b: https://b.example/"]
@@ -915,7 +910,7 @@ test "no-break spaces or a comma before an attribute count as a space" with scen
     ··xmlUrl="https://d.example/rss"/>
     </outline>
     """
-  with_tool(() => {
+  with_empty_disk(() => {
     save_lists([("Ann", outlines.replace("·", "\u{a0}"))])
     expect run_command("saved out") == success("wrote 4 sites from 1 curator, with 0 problems")
     expect titles_written()
@@ -930,7 +925,7 @@ test "a missing or stray quote costs no link that's plain to see" with scenarios
     <outline text="Blog url="https://c.example/"/>
     <outline text="Blog" type="link" url="https://d.example/"/>
     """
-  with_tool(() => {
+  with_empty_disk(() => {
     save_lists([("Ann", outlines)])
     expect run_command("saved out") == success("wrote 4 sites from 1 curator, with 0 problems")
     expect titles_written() == [
@@ -945,7 +940,7 @@ test "a missing or stray quote costs no link that's plain to see" with scenarios
 test "a list that declares Windows-1252 doesn't split a vote" with scenarios {
   site = links(["https://a.example/"])
   start = `<?xml version="1.0" encoding="windows-1252"?><opml><body><outline text="`
-  with_tool(() => {
+  with_empty_disk(() => {
     save_lists([("Ann", folder("Sport", site)), ("Bob", ""), ("Cy", folder("„Spaß“", site))])
     write_file("saved/Bob", concat([
       start,
@@ -967,7 +962,7 @@ test "an emoji that's escaped as two halves is the same folder, and the same sit
     "https://b.example/&#55356;&#57269;",
   ])
   bobs = links(["https://b.example/&amp;#55357;&amp;#56507;"])
-  with_tool(() => {
+  with_empty_disk(() => {
     save_lists([
       ("Ann", folder("Misc", site) + anns),
       ("Bob", folder("&#55357;&#56507; Tech", site) + bobs),
@@ -985,7 +980,7 @@ test "an emoji that's escaped as two halves is the same folder, and the same sit
 
 test "half of an emoji makes an address bad, but only marks a title" with scenarios {
   titled = `<outline text="Blog &#55357;" type="link" url="https://b.example/"/>`
-  with_tool(() => {
+  with_empty_disk(() => {
     save_lists([("Ann", links(["https://a.example/&#55357;"]) + titled)])
     expect_problems("wrote 1 site from 1 curator, with 1 problem")
     expect titles_written() == ["Blog \u{fffd}: https://b.example/"]
