@@ -98,8 +98,7 @@ test "including a curator's list by its old address doesn't take their credit" w
     write_file("saved/index.txt", "{saved_index}\nhttps://old.example/bob.opml | bob.opml")
     write_file("saved/ann.opml", "<opml><outline url='https://old.example/bob.opml'/></opml>")
     expect run_command("saved out").exit_code == 0
-    outline = read_file("out/directory.opml") else panic("no outline")
-    expect model.read_outline(outline).map(site => site.credits) == ["Bob"]
+    expect sites_written().map(site => site.credits) == ["Bob"]
   })
 }
 
@@ -190,19 +189,20 @@ fn save_lists(lists: [(Str, Text)], index: [Text] = []) {
   write_file("saved/index.txt", if index.is_empty() { usual.join("\n") } else { index.join("\n") })
 }
 
-// Runs the command on these lists, and expects no problem. Shows each site with its credits.
-fn credited(lists: [(Str, Text)]) -> List<Text> {
-  save_lists(lists)
-  expect run_command("saved out").exit_code == 0
-  credits_written()
-}
-
-fn credits_written() -> List<Text> {
-  sites_written().map(site => "{site.address} by {site.credits}").sorted()
-}
-
-fn sites_written() -> List<model.Site> {
+fn titled_sites() -> List<model.TitledSite> {
   model.read_outline(read_file("out/directory.opml") else panic("no outline"))
+}
+
+fn sites_written() -> List<model.Site> { titled_sites().map(each => each.site) }
+
+// Shows each site, in the outline's order, as in "Tech/ Blog: https://a.example/ by Ann | Bob". A
+// title that's only the site's address is left out.
+fn sites_shown() -> List<Text> {
+  titled_sites().map(each => {
+    site = each.site
+    title = if each.title == site.address { "" } else { " {each.title}:" }
+    copy "{site.folder}{title} {site.address} by {site.credits}".trim_start()
+  })
 }
 
 fn blog(page: Str, feed: Str) -> Text { "<outline type='rss' htmlUrl='{page}' xmlUrl='{feed}'/>" }
@@ -210,28 +210,31 @@ fn feed_alone(feed: Str) -> Text { "<outline type='rss' xmlUrl='{feed}'/>" }
 
 test "a feed alone joins the page that most curators give beside it" with scenarios {
   with_sample_lists(() => {
-    expect credited([
+    save_lists([
       ("Mal", blog("https://spam.example/", "https://a.example/rss")),
       ("Ann", blog("https://a.example/", "http://a.example/rss")),
       ("Bob", blog("https://a.example/", "https://a.example/rss")),
       ("Cy", feed_alone("https://a.example/rss")),
-    ]) == ["https://a.example/ by Ann | Bob | Cy", "https://spam.example/ by Mal"]
+    ])
+    expect run_command("saved out").exit_code == 0
+    expect sites_shown() == ["https://a.example/ by Ann | Bob | Cy", "https://spam.example/ by Mal"]
     expect sites_written().all(site => site.feed == "https://a.example/rss")
   })
 }
 
 test "a feed whose pages tie is a site of its own, however often one is given" with scenarios {
   with_sample_lists(() => {
-    expect credited([
+    save_lists([
       ("Mal", blog("https://spam.example/", "https://a.example/rss").repeat(3)),
       ("Ann", blog("https://a.example/", "https://a.example/rss")),
       ("Cy", feed_alone("https://a.example/rss")),
     ])
-      == [
-        "https://a.example/ by Ann",
-        "https://a.example/rss by Cy",
-        "https://spam.example/ by Mal",
-      ]
+    expect run_command("saved out").exit_code == 0
+    expect sites_shown() == [
+      "https://a.example/ by Ann",
+      "https://a.example/rss by Cy",
+      "https://spam.example/ by Mal",
+    ]
   })
 }
 
@@ -240,7 +243,9 @@ test "blogs whose pages are relative to their feeds stay apart" with scenarios {
     + blog("/", "https://b.example/rss")
     + blog("./notes/", "./feeds/notes.xml")
   with_sample_lists(() => {
-    expect credited([("Ann", outlines)]).size == 3
+    save_lists([("Ann", outlines)])
+    expect run_command("saved out").exit_code == 0
+    expect sites_written().size == 3
     expect read_file("out/seeds.txt")
       == "https://a.example/\nhttps://ann.example/notes/\nhttps://b.example/\n"
   })
@@ -248,11 +253,13 @@ test "blogs whose pages are relative to their feeds stay apart" with scenarios {
 
 test "a feed that's given as a url joins its site" with scenarios {
   with_sample_lists(() => {
-    expect credited([
+    save_lists([
       ("Ann", blog("https://a.example/", "https://a.example/rss")),
       ("Bob", "<outline type='rss' url='https://a.example/rss'/>"),
       ("Cy", "<outline type='atom' url='https://a.example/rss'/>"),
-    ]) == ["https://a.example/ by Ann | Bob | Cy"]
+    ])
+    expect run_command("saved out").exit_code == 0
+    expect sites_shown() == ["https://a.example/ by Ann | Bob | Cy"]
   })
 }
 
@@ -412,7 +419,7 @@ test "the closest move applies, and keeps path case and queries apart" with scen
       "move | https://old.example/blog/shop/* | https://shop.example/*",
       "move | https://old.example/blog/me | https://me.example/",
     ]) == success("wrote 7 sites from 2 curators, with 0 problems, and blocked 0 sites")
-    expect credits_written() == [
+    expect sites_shown() == [
       "https://me.example/ by Ann | Bob",
       "https://new.example/A by Ann",
       "https://new.example/a by Ann | Bob",
@@ -460,11 +467,11 @@ test "a move follows resolving, and neither changes an include nor makes one" wi
       "move | https://feeds.example/rss | https://other.example/rss",
       "move | https://bits.example/ | https://bits.example/l.opml",
     ]).exit_code == 0
-    expect credits_written() == [
-      "https://bits.example/l.opml by Ann",
+    expect sites_shown() == [
+      "Sky/ Moon: https://moon.example/?a=1&b=2 by Ann",
+      "Tech/ Bits & Bytes: https://bits.example/l.opml by Ann",
       "https://feeds.example/ by Bob",
       "https://me.example/ by Bob",
-      "https://moon.example/?a=1&b=2 by Ann",
     ]
     expect sites_written().any(site => site.feed == "https://other.example/rss")
   })
@@ -659,8 +666,7 @@ fn expect_as_modeled(world: World) {
     result = run_command("saved out --aliases aliases.txt")
 
     sites = world.sites()
-    outline = read_file("out/directory.opml") else panic("no outline")
-    expect model.read_outline(outline).sorted() == sites.sorted()
+    expect sites_written().sorted() == sites.sorted()
     expect read_file("out/seeds.txt") == sites.map(site => "{site.address}\n").sorted().join("")
 
     problems = world.problems()
@@ -682,19 +688,18 @@ test "the whole command agrees with the model where many listings overlap" with 
   expect_as_modeled(model.busy_world(edit rng))
 }
 
-// Runs the command, and returns each site with each curator who is credited for it.
-fn credits_in(world: World) -> Set<(Text, Text)> {
+// Runs the command, and returns each site with its folder and credits.
+fn filings_in(world: World) -> List<(Text, Text, Text)> {
   for (path, text) in world.files() { write_file(path, text) }
   expect run_command("saved out").exit_code == if world.problems().is_empty() { 0 } else { 1 }
+  sites_written().map(site => (model.site_of(site.address), site.folder, site.credits)).sorted()
+}
 
-  var credits = Set<(Text, Text)>()
-  for site in sites_written() {
-    for curator in site.credits.split_text(" | ") {
-      credits.add((model.site_of(site.address), curator))
-    }
-  }
-
-  credits
+// Returns each site with its curators, in no order, since theirs follows the index.
+fn credits_in(world: World) -> List<(Text, Set<Text>)> {
+  filings_in(world).map(((site, _, credits)) => {
+    (site, Set.of(credits.split_text(" | ").map(name => copy name)))
+  })
 }
 
 test "neither repeating entries nor the order of curators changes a credit" with scenarios {
@@ -703,13 +708,6 @@ test "neither repeating entries nor the order of curators changes a credit" with
   var changed = World { ..world, entries: world.entries + world.entries[..10] + world.entries[..5] }
   rng.shuffle(edit changed.owners)
   with_empty_disk(() => { expect credits_in(changed) == credits_in(world) })
-}
-
-// Runs the command, and returns each site with its folder and credits.
-fn filings_in(world: World) -> List<(Text, Text, Text)> {
-  for (path, text) in world.files() { write_file(path, text) }
-  expect run_command("saved out").exit_code == if world.problems().is_empty() { 0 } else { 1 }
-  sites_written().map(site => (model.site_of(site.address), site.folder, site.credits)).sorted()
 }
 
 test "naming a curator for a list that only they include changes no folder or credit"
@@ -744,13 +742,6 @@ fn save_entries(entries: [(Url, Url)]) {
   ])
 }
 
-// Returns each site of the outline with its title.
-fn titled_sites() -> List<(Text, model.Site)> {
-  outline = read_file("out/directory.opml") else panic("no outline")
-  (tags, sites) = (outline.lines().filter(line => line.ends_with("/>")), sites_written())
-  List.filled_by(sites.size, at => (copy tags[at].split('"').list()[1], sites[at]))
-}
-
 test "corrections in any order act as if the lists and the outline were mended" with scenarios {
   var rng = random.new(each(0..150))
   entries = List.filled_by(60, _ => (draw_url(edit rng), draw_url(edit rng)))
@@ -769,9 +760,9 @@ test "corrections in any order act as if the lists and the outline were mended" 
     merged = titled_sites()
     urls = mended.map(entry => entry.0) + mended.map(entry => entry.1)
     blocked = urls.filter(url => is_blocked(url, rules)).map(url => url.text())
-    var left = merged.filter(((_, site)) => not blocked.has(site.address))
+    var left = merged.filter(each => not blocked.has(each.site.address))
     for edit titled in left {
-      if blocked.has(titled.1.feed) { titled.1.feed = "" }
+      if blocked.has(titled.site.feed) { titled.site.feed = "" }
     }
 
     save_entries(entries)
@@ -779,8 +770,7 @@ test "corrections in any order act as if the lists and the outline were mended" 
     expect result.exit_code == 0
       and result.stderr.contains("blocked {merged.size - left.size} site")
     expect titled_sites() == left
-    expect read_file("out/seeds.txt")
-      == left.map(((_, site)) => "{site.address}\n").sorted().join("")
+    expect read_file("out/seeds.txt") == left.map(each => "{each.site.address}\n").sorted().join("")
 
     outputs = (read_file("out/directory.opml"), read_file("out/seeds.txt"))
     rng.shuffle(edit rules)
@@ -800,11 +790,6 @@ fn index_of(rows: [Str]) -> List<Text> {
 
 fn include(name: Str, file: Str) -> Text { "<outline text='{name}' type='include' url='{file}'/>" }
 
-// Shows each site of the outline with its folder and credits.
-fn filed() -> List<Text> {
-  sites_written().map(site => "{site.folder} {site.address} by {site.credits}")
-}
-
 test "an include keeps its folder though its curator is named for both lists" with scenarios {
   site = links(["https://a.example/"])
   with_empty_disk(() => {
@@ -818,7 +803,7 @@ test "an include keeps its folder though its curator is named for both lists" wi
       index_of(["ann | Ann", "sky | Ann", "bob | Bob", "cy | Cy"]),
     )
     expect run_command("saved out") == success("wrote 1 site from 3 curators, with 0 problems")
-    expect filed() == ["Astronomy/ https://a.example/ by Ann | Bob | Cy"]
+    expect sites_shown() == ["Astronomy/ https://a.example/ by Ann | Bob | Cy"]
   })
 }
 
@@ -836,7 +821,7 @@ test "a curator's list counts after the one that includes it, but only for them"
       index_of(["sky | Ann", "ann | Ann", "sky | Bob", "cy | Cy"]),
     )
     expect run_command("saved out") == success("wrote 3 sites from 3 curators, with 0 problems")
-    expect filed() == [
+    expect sites_shown() == [
       "Astronomy/Maps/ https://a.example/ by Ann | Bob",
       "Food/ https://b.example/ by Ann | Bob",
       "Maps/ https://c.example/ by Ann | Bob | Cy",
@@ -860,7 +845,7 @@ test "a circle of a curator's lists starts from the first of them in the index" 
       index_of(["ann | Ann", "sky | Ann"]),
     )
     expect_problems("wrote 2 sites from 1 curator, with 2 problems")
-    expect filed() == ["Astronomy/ https://a.example/ by Ann", " https://b.example/ by Ann"]
+    expect sites_shown() == ["Astronomy/ https://a.example/ by Ann", "https://b.example/ by Ann"]
   })
 }
 
@@ -881,21 +866,16 @@ test "an address that's quoted in a description is reported, and isn't the site"
         """,
     }
 
-    expect credits_written()
-      == ["https://a.example/rss by Ann | Bob", "https://sound.example/1 by Cy"]
+    expect sites_shown()
+      == ["Blog: https://a.example/rss by Ann | Bob", "https://sound.example/1 by Cy"]
   })
-}
-
-// Shows each site of the outline with its folder and title.
-fn titles_written() -> List<Text> {
-  titled_sites().map(((title, site)) => "{site.folder}{title}: {site.address}")
 }
 
 test "a title is whole though a quote in it comes before a >" with scenarios {
   with_empty_disk(() => {
     save_lists([("Ann", `<outline text="say "a" > b" url="https://b.example/"/>`)])
     expect run_command("saved out") == success("wrote 1 site from 1 curator, with 0 problems")
-    expect titles_written() == ["say &quot;a&quot; &gt; b: https://b.example/"]
+    expect sites_shown() == ["say &quot;a&quot; &gt; b: https://b.example/ by Ann"]
   })
 }
 
@@ -913,8 +893,8 @@ test "no-break spaces or a comma before an attribute count as a space" with scen
   with_empty_disk(() => {
     save_lists([("Ann", outlines.replace("·", "\u{a0}"))])
     expect run_command("saved out") == success("wrote 4 sites from 1 curator, with 0 problems")
-    expect titles_written()
-      == ["a", "b", "c", "d"].map(name => "Tech/Blog: https://{name}.example/")
+    expect sites_shown()
+      == ["a", "b", "c", "d"].map(name => "Tech/ Blog: https://{name}.example/ by Ann")
   })
 }
 
@@ -928,11 +908,11 @@ test "a missing or stray quote costs no link that's plain to see" with scenarios
   with_empty_disk(() => {
     save_lists([("Ann", outlines)])
     expect run_command("saved out") == success("wrote 4 sites from 1 curator, with 0 problems")
-    expect titles_written() == [
-      "Blog: https://a.example/",
-      "Blog: https://c.example/",
-      "Blog: https://d.example/",
-      "say &quot;a&quot; &gt; b: https://b.example/",
+    expect sites_shown() == [
+      "Blog: https://a.example/ by Ann",
+      "Blog: https://c.example/ by Ann",
+      "Blog: https://d.example/ by Ann",
+      "say &quot;a&quot; &gt; b: https://b.example/ by Ann",
     ]
   })
 }
@@ -950,7 +930,7 @@ test "a list that declares Windows-1252 doesn't split a vote" with scenarios {
       "\">{site}</outline></body></opml>",
     ]))
     expect run_command("saved out") == success("wrote 1 site from 3 curators, with 0 problems")
-    expect filed() == ["„Spaß“/ https://a.example/ by Ann | Bob | Cy"]
+    expect sites_shown() == ["„Spaß“/ https://a.example/ by Ann | Bob | Cy"]
   })
 }
 
@@ -969,10 +949,10 @@ test "an emoji that's escaped as two halves is the same folder, and the same sit
       ("Cy", folder("💻 Tech", site) + links(["https://b.example/😀"])),
     ])
     expect run_command("saved out") == success("wrote 4 sites from 3 curators, with 0 problems")
-    expect filed().sorted() == [
-      " https://b.example/%F0%9F%8E%B5 by Ann",
-      " https://b.example/%F0%9F%92%BB by Ann | Bob",
-      " https://b.example/%F0%9F%98%80 by Ann | Cy",
+    expect sites_shown().sorted() == [
+      "https://b.example/%F0%9F%8E%B5 by Ann",
+      "https://b.example/%F0%9F%92%BB by Ann | Bob",
+      "https://b.example/%F0%9F%98%80 by Ann | Cy",
       "💻 Tech/ https://a.example/ by Ann | Bob | Cy",
     ]
   })
@@ -983,6 +963,6 @@ test "half of an emoji makes an address bad, but only marks a title" with scenar
   with_empty_disk(() => {
     save_lists([("Ann", links(["https://a.example/&#55357;"]) + titled)])
     expect_problems("wrote 1 site from 1 curator, with 1 problem")
-    expect titles_written() == ["Blog \u{fffd}: https://b.example/"]
+    expect sites_shown() == ["Blog \u{fffd}: https://b.example/ by Ann"]
   })
 }

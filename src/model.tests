@@ -69,6 +69,9 @@ pub data World {
 // A line of the directory. `feed` is empty if there's none.
 pub data Site is Ordered { folder: Text, address: Text, feed: Text, credits: Text }
 
+// The model has no say in a site's title, so that's kept beside it.
+pub data TitledSite { title: Text, site: Site }
+
 data Listing { curator: Text, folder: Text, page: Spelling, feed: Feed? }
 
 pub fn busy_world(edit rng: Rng) -> World {
@@ -357,9 +360,10 @@ pub fn site_of(address: Str) -> Text {
 }
 
 // Reads the outline that the command wrote.
-pub fn read_outline(outline: Str) -> List<Site> {
-  var path = List<Text>(), sites = List<Site>(), folders = Set<Text>()
+pub fn read_outline(outline: Str) -> List<TitledSite> {
+  var path = List<Text>(), sites = List<TitledSite>(), folders = Set<Text>()
   for line in outline.lines() {
+    folder = path.join("")
     match line.trim().replace("&amp;", "&").split('"').list() {
       ["<outline text=", name, ">"] => {
         path.push("{name}/")
@@ -367,15 +371,15 @@ pub fn read_outline(outline: Str) -> List<Site> {
         folders.add(path.join(""))
       }
       ["</outline>"] => expect path.pop() is not none
-      [_, _, _, "link", " url=", address, _, credits, "/>"] =>
-        sites.push(Site { folder: path.join(""), address, feed: "", credits })
-      [_, _, _, "rss", " htmlUrl=", address, " xmlUrl=", feed, _, credits, "/>"] =>
-        sites.push(Site { folder: path.join(""), address, feed, credits })
+      [_, title, _, "link", " url=", address, _, credits, "/>"] =>
+        sites.push(TitledSite { title, site: Site { folder, address, feed: "", credits } })
+      [_, title, _, "rss", " htmlUrl=", address, " xmlUrl=", feed, _, credits, "/>"] =>
+        sites.push(TitledSite { title, site: Site { folder, address, feed, credits } })
       else => expect not line.contains("outline")
     }
   }
 
   expect path.is_empty()
-  expect folders.all(folder => sites.any(site => site.folder.starts_with(folder)))
+  expect folders.all(folder => sites.any(each => each.site.folder.starts_with(folder)))
   sites
 }
