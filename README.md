@@ -144,9 +144,9 @@ compare a tag with its sound copy when it has paired quotes in a value, commas o
 between attributes, or an address with no closing quote. Other damage can lose or change a link with
 no report. Windows-1252 and escaped emoji are only tested too, against the same text in UTF-8.
 
-The whole command is compared with a plain model (src/model.tests) on generated lists, and run with
+The whole command is compared with a plain model (src/command/model.tests) on generated lists, and run with
 a failing disk. It's also run on 100,000 sites from 1,000 curators, which takes about a second and
-170 MB. Corrections are compared with a model of their own (src/corrections_model.tests), and a
+170 MB. Corrections are compared with a model of their own (src/command/corrections_model.tests), and a
 script checks that 50,000 of them don't double the time of a run on 500,000 entries. Both comparisons
 are repeated with `--feeds`, which is also run on 500,000 entries.
 

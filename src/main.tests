@@ -2,9 +2,11 @@
 import server/scenarios {
   CommandResult, check_concurrent, read_file, remove_file, run_command, write_file,
 }
-import random
-import ./corrections_model { Url, are_refused, draw_rule, draw_url, is_blocked, moved }
-import ./model { World }
+import ./command/helpers {
+  address_of_size, blog, expect_problems, feed_alone, folder, links, run_corrected, save_lists,
+  sites_shown, sites_written, success,
+}
+import ./command/model
 
 const saved_index = """
   https://ann.example/all.opml | ann.opml | Ann
@@ -25,7 +27,7 @@ const bob =
 const sky = `<opml><outline text="Moon" url="https://moon.example/?a=1&b=2"/></opml>`
 const all_seeds = "https://bits.example/\nhttps://moon.example/?a=1&b=2\n"
 
-fn with_empty_disk(scene: fn()) { scenarios.run(main, autostart: false, scene) }
+pub fn with_empty_disk(scene: fn()) { scenarios.run(main, autostart: false, scene) }
 
 fn with_sample_lists(scene: fn()) {
   files: List<(Str, [u8])> = [
@@ -178,36 +180,6 @@ test "whatever fails, each output is the old one or the new one" with scenarios 
   })
 }
 
-// Each list is a file's name and its outlines. Unless the lines of an `index` are given, a file has
-// its curator's name, and Ann's comes from https://ann.example/l.opml.
-fn save_lists(lists: [(Str, Text)], index: [Text] = []) {
-  for (file, outlines) in lists {
-    write_file("saved/{file}", "<opml version=\"2.0\"><body>{outlines}\n</body></opml>\n")
-  }
-
-  usual = lists.map(((name, _)) => "https://{name}.example/l.opml | {name} | {name}")
-  write_file("saved/index.txt", if index.is_empty() { usual.join("\n") } else { index.join("\n") })
-}
-
-fn titled_sites() -> List<model.TitledSite> {
-  model.read_outline(read_file("out/directory.opml") else panic("no outline"))
-}
-
-fn sites_written() -> List<model.Site> { titled_sites().map(each => each.site) }
-
-// Shows each site, in the outline's order, as in "Tech/ Blog: https://a.example/ by Ann | Bob". A
-// title that's only the site's address is left out.
-fn sites_shown() -> List<Text> {
-  titled_sites().map(each => {
-    site = each.site
-    title = if each.title == site.address { "" } else { " {each.title}:" }
-    copy "{site.folder}{title} {site.address} by {site.credits}".trim_start()
-  })
-}
-
-fn blog(page: Str, feed: Str) -> Text { "<outline type='rss' htmlUrl='{page}' xmlUrl='{feed}'/>" }
-fn feed_alone(feed: Str) -> Text { "<outline type='rss' xmlUrl='{feed}'/>" }
-
 test "a feed alone joins the page that most curators give beside it" with scenarios {
   with_sample_lists(() => {
     save_lists([
@@ -295,8 +267,6 @@ test "a link to a list is reported if the index has it only with another query" 
   })
 }
 
-fn address_of_size(size: Size) -> Text { "https://a.example/".pad_end(size, 'x') }
-
 test "an address of 8,000 bytes is kept, even with a fragment on top" with scenarios {
   with_empty_disk(() => {
     save_lists([("Ann", links(["{address_of_size(8000)}#top"]))])
@@ -325,19 +295,6 @@ test "a longer address stops the run in the index, and is skipped in a list" wit
     expect read_file("out/seeds.txt") == "https://b.example/\n"
   })
 }
-
-fn links(pages: [Str]) -> Text {
-  pages.map(page => "<outline type='link' url='{page}'/>").join("")
-}
-
-fn folder(name: Str, inside: Str) -> Text { "<outline text='{name}'>{inside}</outline>" }
-
-fn run_corrected(lines: [Text]) -> CommandResult {
-  write_file("fixes.txt", "# My corrections\n{lines.join("\n")}\n")
-  run_command("saved out --corrections fixes.txt")
-}
-
-fn success(summary: Str) -> CommandResult { CommandResult { stderr: "weave: {summary}\n" } }
 
 test "blocked sites leave both outputs, as does a folder that's left empty" with scenarios {
   junk = folder("Junk", links(["https://spam.example/", "http://x.spam.example:8080/a"]))
@@ -646,142 +603,6 @@ test "a feed that's a site too keeps that site's line, and adds none" with scena
   })
 }
 
-// Repeats the last run with --feeds, which has to add the model's lines and change nothing else.
-fn expect_feeds_added(command: Str, plain: CommandResult, site_of: fn(Str) -> Text) {
-  (outline, sites) = (read_file("out/directory.opml"), sites_written())
-  added = model.feed_lines(sites, site_of)
-  feeds = added.size.with_noun("feed", "feeds")
-  (start, some(rest)) = plain.stderr.cut_text(" from ") else panic("no summary")
-
-  expect run_command("{command} --feeds")
-    == CommandResult { ..plain, stderr: "{start} and {feeds} from {rest}" }
-  expect read_file("out/directory.opml") == outline
-  expect read_file("out/seeds.txt")
-    == (sites.map(site => site.address) + added).sorted().map(line => "{line}\n").join("")
-}
-
-fn expect_as_modeled(world: World) {
-  with_empty_disk(() => {
-    for (path, text) in world.files() { write_file(path, text) }
-    result = run_command("saved out --aliases aliases.txt")
-
-    sites = world.sites()
-    expect sites_written().sorted() == sites.sorted()
-    expect read_file("out/seeds.txt") == sites.map(site => "{site.address}\n").sorted().join("")
-
-    problems = world.problems()
-    lines = result.stderr.lines()
-    expect lines[..lines.size - 1].map(line => copy line).sorted() == problems.sorted()
-    expect result.exit_code == if problems.is_empty() { 0 } else { 1 }
-
-    expect_feeds_added("saved out --aliases aliases.txt", result, model.site_of)
-  })
-}
-
-test "the whole command agrees with a plain model" (world: World) with scenarios {
-  expect_as_modeled(world)
-}
-
-// Drawn worlds are mostly too small for one curator to outvote another.
-test "the whole command agrees with the model where many listings overlap" with scenarios {
-  var rng = random.new(each(0..100))
-  expect_as_modeled(model.busy_world(edit rng))
-}
-
-// Runs the command, and returns each site with its folder and credits.
-fn filings_in(world: World) -> List<(Text, Text, Text)> {
-  for (path, text) in world.files() { write_file(path, text) }
-  expect run_command("saved out").exit_code == if world.problems().is_empty() { 0 } else { 1 }
-  sites_written().map(site => (model.site_of(site.address), site.folder, site.credits)).sorted()
-}
-
-// Returns each site with its curators, in no order, since theirs follows the index.
-fn credits_in(world: World) -> List<(Text, Set<Text>)> {
-  filings_in(world).map(((site, _, credits)) => {
-    (site, Set.of(credits.split_text(" | ").map(name => copy name)))
-  })
-}
-
-test "neither repeating entries nor the order of curators changes a credit" with scenarios {
-  var rng = random.new(each(0..40))
-  world = model.busy_world(edit rng)
-  var changed = World { ..world, entries: world.entries + world.entries[..10] + world.entries[..5] }
-  rng.shuffle(edit changed.owners)
-  with_empty_disk(() => { expect credits_in(changed) == credits_in(world) })
-}
-
-test "naming a curator for a list that only they include changes no folder or credit"
-    with scenarios {
-  var rng = random.new(each(0..100))
-  var world = model.busy_world(edit rng)
-
-  // Includes only lead to lists that are declared later, so none is circular.
-  world.entries.retain(entry => {
-    :include(next, _, _) = entry.target else return true
-    Int(entry.list) < Int(next)
-  })
-
-  with_empty_disk(() => {
-    before = filings_in(world)
-    for named in world.with_a_curator_named_again() { expect filings_in(named) == before }
-  })
-}
-
-// Gives each curator 20 entries, which are pages, feeds or both. Each has its own title.
-fn save_entries(entries: [(Url, Url)]) {
-  outlines = List.filled_by(60, at => {
-    (page, feed) = ("htmlUrl='{entries[at].0.text()}'", "xmlUrl='{entries[at].1.text()}'")
-    addresses = [page, feed, "{page} {feed}"][at % 3]
-    folder("Folder {at % 7}", "<outline text='Site {at}' {addresses}/>")
-  })
-
-  save_lists([
-    ("Ann", outlines[..20].join("")),
-    ("Bob", outlines[20..40].join("")),
-    ("Cy", outlines[40..].join("")),
-  ])
-}
-
-test "corrections in any order act as if the lists and the outline were mended" with scenarios {
-  var rng = random.new(each(0..150))
-  entries = List.filled_by(60, _ => (draw_url(edit rng), draw_url(edit rng)))
-  var rules = List.filled_by(6, _ => draw_rule(edit rng))
-  with_empty_disk(() => {
-    save_entries(entries)
-    while are_refused(rules) {
-      expect run_corrected(rules.map(rule => rule.line())).exit_code == 2
-      expect read_file("out/directory.opml") is none and read_file("out/seeds.txt") is none
-      _ = rules.pop()
-    }
-
-    mended = entries.map(((page, feed)) => (moved(page, rules), moved(feed, rules)))
-    save_entries(mended)
-    expect run_command("saved out").exit_code == 0
-    merged = titled_sites()
-    urls = mended.map(entry => entry.0) + mended.map(entry => entry.1)
-    blocked = urls.filter(url => is_blocked(url, rules)).map(url => url.text())
-    var left = merged.filter(each => not blocked.has(each.site.address))
-    for edit titled in left {
-      if blocked.has(titled.site.feed) { titled.site.feed = "" }
-    }
-
-    save_entries(entries)
-    result = run_corrected(rules.map(rule => rule.line()))
-    expect result.exit_code == 0
-      and result.stderr.contains("blocked {merged.size - left.size} site")
-    expect titled_sites() == left
-    expect read_file("out/seeds.txt") == left.map(each => "{each.site.address}\n").sorted().join("")
-
-    outputs = (read_file("out/directory.opml"), read_file("out/seeds.txt"))
-    rng.shuffle(edit rules)
-    expect run_corrected(rules.map(rule => rule.line())) == result
-    expect (read_file("out/directory.opml"), read_file("out/seeds.txt")) == outputs
-
-    sites = Map.of(urls, url => (url.text(), url.site()))
-    expect_feeds_added("saved out --corrections fixes.txt", result, address => sites[address])
-  })
-}
-
 // Each row is FILE | CURATOR. The lists are side by side, so one includes another by its file's
 // name.
 fn index_of(rows: [Str]) -> List<Text> {
@@ -827,12 +648,6 @@ test "a curator's list counts after the one that includes it, but only for them"
       "Maps/ https://c.example/ by Ann | Bob | Cy",
     ]
   })
-}
-
-// Runs the command, and expects it to report problems and end with this summary.
-fn expect_problems(summary: Str) {
-  result = run_command("saved out")
-  expect result.exit_code == 1 and result.stderr.lines().last() == "weave: {summary}"
 }
 
 test "a circle of a curator's lists starts from the first of them in the index" with scenarios {

@@ -1,5 +1,5 @@
-// A slow, plain model of the rules, which main.tests compares with the whole command. It calls none
-// of the program's code.
+// A slow, plain model of the rules, which comparisons.tests holds the whole command to.
+// It calls none of the program's code.
 import random { Rng }
 
 pub type ListName = north | south | east | west | club

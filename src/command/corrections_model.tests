@@ -1,5 +1,5 @@
-// A slow, plain model of moves and blocks, which main.tests compares with the whole command. It
-// calls none of the program's code.
+// A slow, plain model of moves and blocks, which comparisons.tests holds the whole command to.
+// It calls none of the program's code.
 import random { Rng }
 import ./model { pick }
 
