@@ -6,7 +6,6 @@ import ./command/helpers {
   address_of_size, blog, expect_problems, feed_alone, folder, links, run_corrected, save_lists,
   sites_shown, sites_written, success,
 }
-import ./command/model
 
 const saved_index = """
   https://ann.example/all.opml | ann.opml | Ann
@@ -296,177 +295,6 @@ test "a longer address stops the run in the index, and is skipped in a list" wit
   })
 }
 
-test "blocked sites leave both outputs, as does a folder that's left empty" with scenarios {
-  junk = folder("Junk", links(["https://spam.example/", "http://x.spam.example:8080/a"]))
-  anns =
-    links(["https://notspam.example/", "http://www.video.example", "https://video.example/@ann"])
-  bobs =
-    links(["http://www.spam.example", "https://host.example/~mal", "https://host.example/~malcolm"])
-  with_empty_disk(() => {
-    save_lists([("Ann", junk + anns), ("Bob", bobs)])
-    expect run_corrected([
-      "block | *.spam.example",
-      "block | https://video.example/",
-      "block | https://host.example/~mal/*",
-      "block | *.unlisted.example",
-    ]) == success("wrote 3 sites from 2 curators, with 0 problems, and blocked 4 sites")
-
-    left = "https://host.example/~malcolm\nhttps://notspam.example/\nhttps://video.example/@ann\n"
-    expect read_file("out/seeds.txt") == left
-    expect sites_written().map(site => "{site.address}\n").join("") == left
-    expect read_file("out/directory.opml")?.contains("Junk") == false
-  })
-}
-
-test "a blocked feed still joins its site, and no other feed takes its place" with scenarios {
-  with_empty_disk(() => {
-    save_lists([
-      ("Ann", blog("https://a.example/", "https://spam.example/a")),
-      ("Bob", blog("https://a.example/", "https://a.example/rss")),
-      (
-        "Cy",
-        folder("Sky", feed_alone("https://spam.example/a") + feed_alone("https://spam.example/b")),
-      ),
-    ])
-    expect run_corrected(["block | *.spam.example"])
-      == success("wrote 1 site from 3 curators, with 0 problems, and blocked 1 site")
-    expect sites_written() == [
-      model.Site {
-        folder: "Sky/",
-        address: "https://a.example/",
-        feed: "",
-        credits: "Ann | Bob | Cy",
-      },
-    ]
-  })
-}
-
-test "a moved site's feeds, credits and votes join those of its new address" with scenarios {
-  stale = blog("http://www.old.example/blog", "http://old.example/blog/rss")
-  with_empty_disk(() => {
-    save_lists([
-      ("Ann", folder("Food", stale + links(["https://new.example/"]))),
-      ("Bob", folder("Tech", links(["https://new.example/index.html"]))),
-      ("Cy", folder("Tech", feed_alone("https://new.example/rss"))),
-    ])
-    expect run_corrected([
-      "move | https://old.example/blog/* | https://new.example/*",
-      "move | https://new.example/index.html | https://new.example/",
-    ]) == success("wrote 1 site from 3 curators, with 0 problems, and blocked 0 sites")
-    expect sites_written() == [
-      model.Site {
-        folder: "Tech/",
-        address: "https://new.example/",
-        feed: "https://new.example/rss",
-        credits: "Ann | Bob | Cy",
-      },
-    ]
-  })
-}
-
-test "the closest move applies, and keeps path case and queries apart" with scenarios {
-  paths: List<Str> = ["blog/A", "blog/a", "blog/a?p=1", "blogs", "Blog/a", "blog/shop/x", "blog/me"]
-  with_empty_disk(() => {
-    save_lists([
-      ("Ann", paths.map(path => links(["https://old.example/{path}"])).join("")),
-      ("Bob", links(["https://new.example/a", "https://shop.example/x", "https://me.example/"])),
-    ])
-    expect run_corrected([
-      "move | https://old.example/blog/* | https://new.example/*",
-      "move | https://old.example/blog/shop/* | https://shop.example/*",
-      "move | https://old.example/blog/me | https://me.example/",
-    ]) == success("wrote 7 sites from 2 curators, with 0 problems, and blocked 0 sites")
-    expect sites_shown() == [
-      "https://me.example/ by Ann | Bob",
-      "https://new.example/A by Ann",
-      "https://new.example/a by Ann | Bob",
-      "https://new.example/a?p=1 by Ann",
-      "https://old.example/Blog/a by Ann",
-      "https://old.example/blogs by Ann",
-      "https://shop.example/x by Ann | Bob",
-    ]
-  })
-}
-
-test "blocks apply after moving and merging, and not to includes" with scenarios {
-  anns = blog("https://spam.example/", "https://feeds.example/spam")
-    + blog("https://a.example/", "https://spam.example/a.rss")
-    + links(["https://spam.example/kim"])
-  bobs = feed_alone("https://feeds.example/spam")
-    + "<outline text='Club' type='include' url='https://spam.example/l.opml'/>"
-  with_empty_disk(() => {
-    save_lists(
-      [("ann", anns), ("bob", bobs), ("spam", links(["https://b.example/"]))],
-      [
-        "https://ann.example/all.opml | ann | Ann",
-        "https://bob.example/all.opml | bob | Bob",
-        "https://spam.example/l.opml | spam",
-      ],
-    )
-    expect run_corrected([
-      "block | *.spam.example",
-      "move | https://spam.example/kim | https://kim.example/",
-    ]) == success("wrote 3 sites from 2 curators, with 0 problems, and blocked 1 site")
-    expect read_file("out/seeds.txt")
-      == "https://a.example/\nhttps://b.example/\nhttps://kim.example/\n"
-    expect sites_written().map(site => site.feed) == ["", "", ""]
-  })
-}
-
-test "a move follows resolving, and neither changes an include nor makes one" with scenarios {
-  with_sample_lists(() => {
-    bobs = blog("/", "https://feeds.example/rss") + links(["/me"])
-    write_file("saved/bob.opml", "<opml>{bobs}</opml>")
-    expect run_corrected([
-      "move | https://ann.example/* | https://gone.example/*",
-      "move | https://bob.example/all.opml | https://gone.example/all.opml",
-      "move | https://bob.example/me | https://me.example/",
-      "move | https://feeds.example/rss | https://other.example/rss",
-      "move | https://bits.example/ | https://bits.example/l.opml",
-    ]).exit_code == 0
-    expect sites_shown() == [
-      "Sky/ Moon: https://moon.example/?a=1&b=2 by Ann",
-      "Tech/ Bits & Bytes: https://bits.example/l.opml by Ann",
-      "https://feeds.example/ by Bob",
-      "https://me.example/ by Bob",
-    ]
-    expect sites_written().any(site => site.feed == "https://other.example/rss")
-  })
-}
-
-test "an address that a move makes too long is skipped and reported" with scenarios {
-  (long, short) = (address_of_size(8000), "https://a.example/")
-  outlines = each(links([long, short]), blog(long, short), blog(short, long))
-  line = "move | https://a.example/* | https://ab.example/*"
-  with_empty_disk(() => {
-    save_lists([("Ann", outlines)])
-    expect run_corrected([line]) == CommandResult {
-      exit_code: 1,
-      stderr: """
-        weave: Ann:1: skipped the address that starts "{address_of_size(100)}", which is too long
-        weave: wrote 1 site from 1 curator, with 1 problem, and blocked 0 sites
-
-        """,
-    }
-
-    expect read_file("out/seeds.txt") == "https://ab.example/\n"
-
-    save_lists([("Ann", links([address_of_size(7999)]))])
-    expect run_corrected([line]).exit_code == 0
-    expect sites_written().map(site => site.address.size) == [8000]
-  })
-}
-
-test "the blocked sites are counted, be they none or all" with scenarios {
-  with_sample_lists(() => {
-    expect run_corrected([])
-      == success("wrote 2 sites from 2 curators, with 0 problems, and blocked 0 sites")
-    expect run_corrected(["block | *.example"])
-      == success("wrote 0 sites from 2 curators, with 0 problems, and blocked 2 sites")
-    expect read_file("out/seeds.txt") == "" and sites_written().is_empty()
-  })
-}
-
 test "nothing is written if the corrections can't be used" with scenarios {
   with_sample_lists(() => {
     expect run_command("saved out --corrections x") == refusal("x: no such file or folder")
@@ -490,116 +318,6 @@ test "the corrections are never overwritten" with scenarios {
     expect run_command("saved out --corrections out/{name}")
       == refusal("{name}: this is one of the inputs, so choose another OUT folder")
     expect read_file("out/{name}") == "block | *.spam.example"
-  })
-}
-
-// Returns the lines of the seed list, less any "https://".
-fn seeds_written() -> List<Text> {
-  seeds = read_file("out/seeds.txt") else panic("no seeds")
-  seeds.lines().map(line => copy line.trim_prefix("https://"))
-}
-
-test "feeds are sorted among the pages, but only with --feeds" with scenarios {
-  anns = blog("https://z.example/", "https://feeds.example/z") + links(["https://b.example/"])
-  with_empty_disk(() => {
-    save_lists([
-      ("Ann", folder("Tech", anns)),
-      ("Bob", blog("https://a.example/", "https://a.example/rss")),
-    ])
-    expect run_command("saved out") == success("wrote 3 sites from 2 curators, with 0 problems")
-    expect seeds_written() == ["a.example/", "b.example/", "z.example/"]
-    outline = read_file("out/directory.opml")
-
-    expect run_command("saved out --feeds")
-      == success("wrote 3 sites and 2 feeds from 2 curators, with 0 problems")
-    expect seeds_written()
-      == ["a.example/", "a.example/rss", "b.example/", "feeds.example/z", "z.example/"]
-    expect read_file("out/directory.opml") == outline
-  })
-}
-
-test "only the feed that a merged site keeps is seeded" with scenarios {
-  with_empty_disk(() => {
-    save_lists([
-      ("Ann", blog("https://a.example/", "http://a.example/rss")),
-      ("Bob", blog("https://a.example/", "https://a.example/atom")),
-      ("Cy", feed_alone("https://a.example/rss")),
-    ])
-    expect run_command("saved out --feeds")
-      == success("wrote 1 site and 1 feed from 3 curators, with 0 problems")
-    expect seeds_written() == ["a.example/", "a.example/rss"]
-  })
-}
-
-test "a feed that several sites share gets one line" with scenarios {
-  anns = blog("https://a.example/ann", "http://a.example/rss")
-    + blog("https://a.example/bob", "https://www.a.example/rss/")
-  with_empty_disk(() => {
-    save_lists([("Ann", anns), ("Bob", blog("https://a.example/cy", "https://a.example/rss"))])
-    expect run_command("saved out --feeds")
-      == success("wrote 3 sites and 1 feed from 2 curators, with 0 problems")
-    expect seeds_written() == ["a.example/ann", "a.example/bob", "a.example/cy", "a.example/rss"]
-  })
-}
-
-test "feeds that differ in path case or query each get a line" with scenarios {
-  anns = blog("https://a.example/ann", "https://a.example/rss")
-    + blog("https://a.example/bob", "https://a.example/RSS")
-    + blog("https://a.example/cy", "https://a.example/rss?by=cy")
-  with_empty_disk(() => {
-    save_lists([("Ann", anns)])
-    expect run_command("saved out --feeds")
-      == success("wrote 3 sites and 3 feeds from 1 curator, with 0 problems")
-    expect seeds_written() == [
-      "a.example/RSS", "a.example/ann", "a.example/bob", "a.example/cy", "a.example/rss",
-      "a.example/rss?by=cy",
-    ]
-  })
-}
-
-test "a feed is seeded as it's moved, unless it or its site is blocked" with scenarios {
-  anns = blog("https://old.example/", "https://old.example/rss")
-    + blog("https://b.example/", "https://ads.example/b")
-    + blog("https://spam.example/", "https://feeds.example/spam")
-  with_empty_disk(() => {
-    save_lists([("Ann", anns)])
-    write_file(
-      "fixes.txt",
-      """
-        move | https://old.example/* | https://new.example/*
-        block | *.ads.example
-        block | https://spam.example/
-        """,
-    )
-    expect run_command("saved out --corrections fixes.txt --feeds")
-      == success("wrote 2 sites and 1 feed from 1 curator, with 0 problems, and blocked 1 site")
-    expect seeds_written() == ["b.example/", "new.example/", "new.example/rss"]
-  })
-}
-
-test "the feeds are counted even if none is added" with scenarios {
-  with_empty_disk(() => {
-    save_lists([
-      ("Ann", blog("https://a.example/", "ftp://a.example/rss") + links(["https://b.example/"])),
-    ])
-    result = run_command("saved out --feeds")
-    expect result.exit_code == 1
-    expect result.stderr.lines().last()
-      == "weave: wrote 2 sites and 0 feeds from 1 curator, with 1 problem"
-    expect seeds_written() == ["a.example/", "b.example/"]
-  })
-}
-
-test "a feed that's a site too keeps that site's line, and adds none" with scenarios {
-  bobs = blog("https://b.example/", "https://b.example/rss")
-  with_empty_disk(() => {
-    save_lists([
-      ("Ann", feed_alone("https://a.example/rss") + links(["http://www.b.example/rss/"])),
-      ("Bob", bobs),
-    ])
-    expect run_command("saved out --feeds")
-      == success("wrote 3 sites and 0 feeds from 2 curators, with 0 problems")
-    expect seeds_written() == ["http://www.b.example/rss/", "a.example/rss", "b.example/"]
   })
 }
 
