@@ -1,11 +1,9 @@
-// These tests run the real main on a simulated machine.
+// Runs the real main on a simulated machine, to test its files, messages and exit codes. The tests
+// in command/ run it too, and each of those files has one subject.
 import server/scenarios {
   CommandResult, check_concurrent, read_file, remove_file, run_command, write_file,
 }
-import ./command/helpers {
-  address_of_size, blog, expect_problems, feed_alone, folder, links, run_corrected, save_lists,
-  sites_shown, sites_written, success,
-}
+import ./command/helpers { address_of_size, links, run_corrected, save_lists }
 
 const saved_index = """
   https://ann.example/all.opml | ann.opml | Ann
@@ -94,15 +92,6 @@ test "a copy that isn't there doesn't stop a run from replacing earlier output" 
   })
 }
 
-test "including a curator's list by its old address doesn't take their credit" with scenarios {
-  with_sample_lists(() => {
-    write_file("saved/index.txt", "{saved_index}\nhttps://old.example/bob.opml | bob.opml")
-    write_file("saved/ann.opml", "<opml><outline url='https://old.example/bob.opml'/></opml>")
-    expect run_command("saved out").exit_code == 0
-    expect sites_written().map(site => site.credits) == ["Bob"]
-  })
-}
-
 test "a list can't send control characters to the terminal" with scenarios {
   with_sample_lists(() => {
     write_file("saved/bob.opml", "<opml><outline url='x:\u{1b}[2J\nweave: ok'/></opml>")
@@ -179,93 +168,6 @@ test "whatever fails, each output is the old one or the new one" with scenarios 
   })
 }
 
-test "a feed alone joins the page that most curators give beside it" with scenarios {
-  with_sample_lists(() => {
-    save_lists([
-      ("Mal", blog("https://spam.example/", "https://a.example/rss")),
-      ("Ann", blog("https://a.example/", "http://a.example/rss")),
-      ("Bob", blog("https://a.example/", "https://a.example/rss")),
-      ("Cy", feed_alone("https://a.example/rss")),
-    ])
-    expect run_command("saved out").exit_code == 0
-    expect sites_shown() == ["https://a.example/ by Ann | Bob | Cy", "https://spam.example/ by Mal"]
-    expect sites_written().all(site => site.feed == "https://a.example/rss")
-  })
-}
-
-test "a feed whose pages tie is a site of its own, however often one is given" with scenarios {
-  with_sample_lists(() => {
-    save_lists([
-      ("Mal", blog("https://spam.example/", "https://a.example/rss").repeat(3)),
-      ("Ann", blog("https://a.example/", "https://a.example/rss")),
-      ("Cy", feed_alone("https://a.example/rss")),
-    ])
-    expect run_command("saved out").exit_code == 0
-    expect sites_shown() == [
-      "https://a.example/ by Ann",
-      "https://a.example/rss by Cy",
-      "https://spam.example/ by Mal",
-    ]
-  })
-}
-
-test "blogs whose pages are relative to their feeds stay apart" with scenarios {
-  outlines = blog("/", "https://a.example/rss")
-    + blog("/", "https://b.example/rss")
-    + blog("./notes/", "./feeds/notes.xml")
-  with_sample_lists(() => {
-    save_lists([("Ann", outlines)])
-    expect run_command("saved out").exit_code == 0
-    expect sites_written().size == 3
-    expect read_file("out/seeds.txt")
-      == "https://a.example/\nhttps://ann.example/notes/\nhttps://b.example/\n"
-  })
-}
-
-test "a feed that's given as a url joins its site" with scenarios {
-  with_sample_lists(() => {
-    save_lists([
-      ("Ann", blog("https://a.example/", "https://a.example/rss")),
-      ("Bob", "<outline type='rss' url='https://a.example/rss'/>"),
-      ("Cy", "<outline type='atom' url='https://a.example/rss'/>"),
-    ])
-    expect run_command("saved out").exit_code == 0
-    expect sites_shown() == ["https://a.example/ by Ann | Bob | Cy"]
-  })
-}
-
-// The club's address has a query.
-const club_index: List<Text> = [
-  "https://ann.example/l.opml | ann | Ann",
-  "https://club.example/list.opml?raw=1 | club",
-]
-
-test "a link to a list is read though it has a query" with scenarios {
-  anns = links(["https://club.example/list.opml?raw=1", "https://view.example/?u=list.opml"])
-  clubs = links(["https://a.example/", "https://b.example/"])
-  with_empty_disk(() => {
-    save_lists([("ann", anns), ("club", clubs)], club_index)
-    expect run_command("saved out") == success("wrote 3 sites from 1 curator, with 0 problems")
-    expect read_file("out/seeds.txt")
-      == "https://a.example/\nhttps://b.example/\nhttps://view.example/?u=list.opml\n"
-  })
-}
-
-test "a link to a list is reported if the index has it only with another query" with scenarios {
-  anns = links(["https://club.example/list.opml?raw=2", "https://a.example/"])
-  with_empty_disk(() => {
-    save_lists([("ann", anns), ("club", links(["https://b.example/"]))], club_index)
-    expect run_command("saved out") == CommandResult {
-      exit_code: 1,
-      stderr: """
-        weave: ann:1: the included list https://club.example/list.opml?raw=2 isn't in the index
-        weave: wrote 1 site from 1 curator, with 1 problem
-
-        """,
-    }
-  })
-}
-
 test "an address of 8,000 bytes is kept, even with a fragment on top" with scenarios {
   with_empty_disk(() => {
     save_lists([("Ann", links(["{address_of_size(8000)}#top"]))])
@@ -318,184 +220,5 @@ test "the corrections are never overwritten" with scenarios {
     expect run_command("saved out --corrections out/{name}")
       == refusal("{name}: this is one of the inputs, so choose another OUT folder")
     expect read_file("out/{name}") == "block | *.spam.example"
-  })
-}
-
-// Each row is FILE | CURATOR. The lists are side by side, so one includes another by its file's
-// name.
-fn index_of(rows: [Str]) -> List<Text> {
-  rows.map(row => "https://lists.example/{row.cut(' ').0} | {row}")
-}
-
-fn include(name: Str, file: Str) -> Text { "<outline text='{name}' type='include' url='{file}'/>" }
-
-test "an include keeps its folder though its curator is named for both lists" with scenarios {
-  site = links(["https://a.example/"])
-  with_empty_disk(() => {
-    save_lists(
-      [
-        ("ann", include("Astronomy", "sky")),
-        ("sky", site),
-        ("bob", folder("Misc", site)),
-        ("cy", folder("Astronomy", site)),
-      ],
-      index_of(["ann | Ann", "sky | Ann", "bob | Bob", "cy | Cy"]),
-    )
-    expect run_command("saved out") == success("wrote 1 site from 3 curators, with 0 problems")
-    expect sites_shown() == ["Astronomy/ https://a.example/ by Ann | Bob | Cy"]
-  })
-}
-
-test "a curator's list counts after the one that includes it, but only for them" with scenarios {
-  with_empty_disk(() => {
-    save_lists(
-      [
-        ("ann", include("Astronomy", "sky") + folder("Food", links(["https://b.example/"]))),
-        (
-          "sky",
-          folder("Maps", links(["https://a.example/", "https://b.example/", "https://c.example/"])),
-        ),
-        ("cy", folder("Maps", links(["https://c.example/"]))),
-      ],
-      index_of(["sky | Ann", "ann | Ann", "sky | Bob", "cy | Cy"]),
-    )
-    expect run_command("saved out") == success("wrote 3 sites from 3 curators, with 0 problems")
-    expect sites_shown() == [
-      "Astronomy/Maps/ https://a.example/ by Ann | Bob",
-      "Food/ https://b.example/ by Ann | Bob",
-      "Maps/ https://c.example/ by Ann | Bob | Cy",
-    ]
-  })
-}
-
-test "a circle of a curator's lists starts from the first of them in the index" with scenarios {
-  with_empty_disk(() => {
-    save_lists(
-      [
-        ("ann", include("Astronomy", "sky") + links(["https://b.example/"])),
-        ("sky", links(["https://a.example/"]) + include("Home", "ann")),
-      ],
-      index_of(["ann | Ann", "sky | Ann"]),
-    )
-    expect_problems("wrote 2 sites from 1 curator, with 2 problems")
-    expect sites_shown() == ["Astronomy/ https://a.example/ by Ann", "https://b.example/ by Ann"]
-  })
-}
-
-test "an address that's quoted in a description is reported, and isn't the site" with scenarios {
-  player = `description="[player url="https://sound.example/1" width="300"]"`
-  with_empty_disk(() => {
-    save_lists([
-      ("Ann", "<outline text=\"Blog\" type=\"rss\" {player} xmlUrl=\"https://a.example/rss\"/>"),
-      ("Bob", feed_alone("https://a.example/rss")),
-      ("Cy", links(["https://sound.example/1"])),
-    ])
-    expect run_command("saved out") == CommandResult {
-      exit_code: 1,
-      stderr: """
-        weave: Ann:1: skipped this entry's url, as its tag is too damaged
-        weave: wrote 2 sites from 3 curators, with 1 problem
-
-        """,
-    }
-
-    expect sites_shown()
-      == ["Blog: https://a.example/rss by Ann | Bob", "https://sound.example/1 by Cy"]
-  })
-}
-
-test "a title is whole though a quote in it comes before a >" with scenarios {
-  with_empty_disk(() => {
-    save_lists([("Ann", `<outline text="say "a" > b" url="https://b.example/"/>`)])
-    expect run_command("saved out") == success("wrote 1 site from 1 curator, with 0 problems")
-    expect sites_shown() == ["say &quot;a&quot; &gt; b: https://b.example/ by Ann"]
-  })
-}
-
-test "no-break spaces or a comma before an attribute count as a space" with scenarios {
-  outlines = """
-    <outline ·text="Tech">
-    <outline text="Blog"·type="link"·url="https://a.example/"/>
-    <outline text="Blog",url="https://b.example/"/>
-    <outline type="rss" xmlUrl="https://c.example/rss" text="Blog"·htmlUrl="https://c.example/"/>
-    <outline text="Blog"
-    ··htmlUrl="https://d.example/"
-    ··xmlUrl="https://d.example/rss"/>
-    </outline>
-    """
-  with_empty_disk(() => {
-    save_lists([("Ann", outlines.replace("·", "\u{a0}"))])
-    expect run_command("saved out") == success("wrote 4 sites from 1 curator, with 0 problems")
-    expect sites_shown()
-      == ["a", "b", "c", "d"].map(name => "Tech/ Blog: https://{name}.example/ by Ann")
-  })
-}
-
-test "a missing or stray quote costs no link that's plain to see" with scenarios {
-  outlines = """
-    <outline text="Blog" url="https://a.example/ />
-    <outline text="say "a" > b" url="https://b.example/"/>
-    <outline text="Blog url="https://c.example/"/>
-    <outline text="Blog" type="link" url="https://d.example/"/>
-    """
-  with_empty_disk(() => {
-    save_lists([("Ann", outlines)])
-    expect run_command("saved out") == success("wrote 4 sites from 1 curator, with 0 problems")
-    expect sites_shown() == [
-      "Blog: https://a.example/ by Ann",
-      "Blog: https://c.example/ by Ann",
-      "Blog: https://d.example/ by Ann",
-      "say &quot;a&quot; &gt; b: https://b.example/ by Ann",
-    ]
-  })
-}
-
-test "a list that declares Windows-1252 doesn't split a vote" with scenarios {
-  site = links(["https://a.example/"])
-  start = `<?xml version="1.0" encoding="windows-1252"?><opml><body><outline text="`
-  with_empty_disk(() => {
-    save_lists([("Ann", folder("Sport", site)), ("Bob", ""), ("Cy", folder("„Spaß“", site))])
-    write_file("saved/Bob", concat([
-      start,
-      [0x84],
-      "Spa",
-      [0xdf, 0x93],
-      "\">{site}</outline></body></opml>",
-    ]))
-    expect run_command("saved out") == success("wrote 1 site from 3 curators, with 0 problems")
-    expect sites_shown() == ["„Spaß“/ https://a.example/ by Ann | Bob | Cy"]
-  })
-}
-
-test "an emoji that's escaped as two halves is the same folder, and the same site" with scenarios {
-  site = links(["https://a.example/"])
-  anns = links([
-    "https://b.example/&#55357;&#56832;",
-    "https://b.example/&#xD83D;&#xDCBB;",
-    "https://b.example/&#55356;&#57269;",
-  ])
-  bobs = links(["https://b.example/&amp;#55357;&amp;#56507;"])
-  with_empty_disk(() => {
-    save_lists([
-      ("Ann", folder("Misc", site) + anns),
-      ("Bob", folder("&#55357;&#56507; Tech", site) + bobs),
-      ("Cy", folder("💻 Tech", site) + links(["https://b.example/😀"])),
-    ])
-    expect run_command("saved out") == success("wrote 4 sites from 3 curators, with 0 problems")
-    expect sites_shown().sorted() == [
-      "https://b.example/%F0%9F%8E%B5 by Ann",
-      "https://b.example/%F0%9F%92%BB by Ann | Bob",
-      "https://b.example/%F0%9F%98%80 by Ann | Cy",
-      "💻 Tech/ https://a.example/ by Ann | Bob | Cy",
-    ]
-  })
-}
-
-test "half of an emoji makes an address bad, but only marks a title" with scenarios {
-  titled = `<outline text="Blog &#55357;" type="link" url="https://b.example/"/>`
-  with_empty_disk(() => {
-    save_lists([("Ann", links(["https://a.example/&#55357;"]) + titled)])
-    expect_problems("wrote 1 site from 1 curator, with 1 problem")
-    expect sites_shown() == ["Blog \u{fffd}: https://b.example/ by Ann"]
   })
 }
