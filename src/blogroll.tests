@@ -1,23 +1,4 @@
-fn path_of(blogroll: Blogroll, place: Place) -> Text {
-  folder = blogroll.folders[place else return ""]
-  "{path_of(blogroll, folder.parent)}{folder.name}/"
-}
-
-// Shows the sites, then the includes, and then the problems.
-fn contents(text: [u8]) -> List<Text> {
-  base = address.parse("https://ann.example/all.opml")
-  blogroll = read("ann.opml", base, text)
-  sites = blogroll.listings.map(listing => {
-    feed = if listing.link.feed is some(known) { " + {known.text()}" } else { "" }
-    "{path_of(blogroll, listing.place)}{listing.link.title}: {listing.link.page.text()}{feed}"
-  })
-
-  sites
-    + blogroll.includes.map(each => "{path_of(blogroll, each.place)} < {each.address.text()}")
-    + blogroll.problems.map(problem => problem.text())
-}
-
-fn body(outlines: Str) -> List<Text> { contents("<opml><body>{outlines}</body></opml>") }
+import ./reading/helpers { Piece, body, contents, joined, read_body, read_list }
 
 test "sites are read with their folders, titles and feeds" {
   expect body("""
@@ -114,15 +95,13 @@ const sample = """
   """
 
 test "a file that's cut short or has a wrong byte never causes a panic" {
-  base = address.parse("https://ann.example/")
-  expect read("ann.opml", base, sample).listings.size == 1
+  expect read_list(sample).listings.size == 1
   for at in 0..sample.size {
-    expect not read("ann.opml", base, sample.bytes[..at]).problems.is_empty()
-      or at == sample.size - 1
+    expect not read_list(sample.bytes[..at]).problems.is_empty() or at == sample.size - 1
     for byte in "\"'<>/=&%: é".bytes {
       var damaged = copy sample.bytes
       damaged[at] = byte
-      expect read("ann.opml", base, damaged).listings.size <= 2
+      expect read_list(damaged).listings.size <= 2
     }
   }
 }
@@ -130,8 +109,7 @@ test "a file that's cut short or has a wrong byte never causes a panic" {
 // Returns the page and the feed that are read from a well-formed list with this address for both.
 fn read_back(given: Str) -> (Address, Address?) {
   escaped = given.replace("&", "&amp;").replace("<", "&lt;").replace(`"`, "&quot;")
-  base = address.parse("https://ann.example/")
-  blogroll = read("a", base, "<opml><outline htmlUrl=\"{escaped}\" xmlUrl=\"{escaped}\"/></opml>")
+  blogroll = read_body("<outline htmlUrl=\"{escaped}\" xmlUrl=\"{escaped}\"/>")
   expect blogroll.problems == [] and blogroll.listings.size == 1
   (blogroll.listings[0].link.page, blogroll.listings[0].link.feed)
 }
@@ -211,21 +189,6 @@ test "a link that's in doubt is reported, and makes no seed" {
   }
 }
 
-table TitlePiece | text: Str {
-  quote          | `"`
-  apostrophe     | "'"
-  less           | "<"
-  greater        | ">"
-  slash          | "/"
-  equals         | "="
-  space          | " "
-  letter         | "a"
-  ampersand      | "&"
-  html_tag       | "<a"
-  html_attribute | " b="
-  tag_end        | "/>"
-}
-
 // The attributes that make a link, with | between them.
 table LinkKind | attributes: Str {
   page         | `url="https://a.example/"`
@@ -243,8 +206,7 @@ fn tag_for(kind: LinkKind, title: Str, is_title_first: Bool, quote: Str) -> Text
 
 // Returns the addresses in a list with this one tag, or none if a problem is reported.
 fn unreported_links(tag: Str) -> (List<(Address, Address?)>, List<Address>)? {
-  base = address.parse("https://ann.example/")
-  blogroll = read("a", base, "<opml><body>{tag}</body></opml>")
+  blogroll = read_body(tag)
   if not blogroll.problems.is_empty() { return none }
   (
     blogroll.listings.map(listing => (listing.link.page, listing.link.feed)),
@@ -257,20 +219,17 @@ fn is_kept_or_reported(damaged: Str, kind: LinkKind) -> Bool {
   (unreported_links(damaged) else meant) == meant
 }
 
-test "whatever a title holds, its link is kept right or reported" (title: List<TitlePiece>) {
+test "whatever a title holds, its link is kept right or reported" (title: List<Piece>) {
   for kind in LinkKind.all {
     for (is_title_first, quote) in [(true, `"`), (true, "'"), (false, `"`), (false, "'")] {
-      tag = tag_for(kind, title.map(piece => piece.text).join(""), is_title_first, quote)
+      tag = tag_for(kind, joined(title), is_title_first, quote)
       expect is_kept_or_reported(tag, kind)
     }
   }
 }
 
-test "a title with no quote in it costs its link nothing" (
-  title: List<TitlePiece>,
-  kind: LinkKind,
-) {
-  text = title.filter(piece => piece != :quote).map(piece => piece.text).join("")
+test "a title with no quote in it costs its link nothing" (title: List<Piece>, kind: LinkKind) {
+  text = joined(title.filter(piece => piece != :quote))
   expect unreported_links(tag_for(kind, text, true, `"`))
     == unreported_links(tag_for(kind, "a", true, `"`))
 }
@@ -352,8 +311,8 @@ test "however a comment or CDATA ends, the site after it is kept or a problem is
 }
 
 fn page_of(attributes: Str) -> Text {
-  base = address.parse("https://ann.example/lists/all.opml")
-  [listing] = read("a", base, "<opml><outline {attributes}/></opml>").listings else panic("no site")
+  list = read_body("<outline {attributes}/>", saved_from: "https://ann.example/lists/all.opml")
+  [listing] = list.listings else panic("no site")
   listing.link.page.text()
 }
 

@@ -1,3 +1,5 @@
+import ./reading/helpers { Piece, joined }
+
 // Shows each outline tag as its attributes and its ending.
 fn outlines(text: Str) -> Text {
   var shown = List<Text>()
@@ -47,21 +49,6 @@ test "each tag has its line" {
       Located { line: 5, tag: :opml_end },
     ]
 }
-
-table Piece  | text: Str {
-  quote      | `"`
-  apostrophe | "'"
-  less       | "<"
-  greater    | ">"
-  slash      | "/"
-  equals     | "="
-  space      | " "
-  letter     | "a"
-  accent     | "é"
-  ampersand  | "&"
-}
-
-fn joined(pieces: [Piece]) -> Text { pieces.map(piece => piece.text).join("") }
 
 test "any properly escaped value is read exactly" (pieces: List<Piece>) {
   value = joined(pieces)
