@@ -1,4 +1,7 @@
-import ./reading/helpers { body, contents, read_body }
+// What the entries of a sound list mean. Damage and encodings are tested in reading/.
+import ./reading/helpers { body, read_body }
+
+// Kinds of entry
 
 test "sites are read with their folders, titles and feeds" {
   expect body("""
@@ -15,6 +18,33 @@ test "sites are read with their folders, titles and feeds" {
       "D: http://d.example/",
     ]
 }
+
+test "an outline that's commented out is skipped with its children" {
+  expect body("""
+    <outline isComment="true" url="a.example"><outline url="b.example"/></outline>
+    <outline isComment="false" text="C" url="c.example"/>
+    """)
+    == ["C: http://c.example/"]
+}
+
+test "a folder needs no address, even if it's empty or has a link's type" {
+  expect body(
+    "<outline text='E' xmlUrl=''/><outline type='rss' text='F'><outline url='a.example'/></outline>"
+  ) == ["F/: http://a.example/"]
+}
+
+test "a link with no address is reported" {
+  expect body(`<outline type="link" text="A" href="https://a.example/"/>`)
+    == ["ann.opml:1: skipped this entry, as it has no url, htmlUrl or xmlUrl"]
+}
+
+test "whatever has a link's type is a site, holds one, or is reported" {
+  (kind, name) = (each("link", "RSS", "atom"), each("url", "xmlUrl", "href", "htmUrl"))
+  ending = each("/>", ">\n</outline>", "><outline url='b.example'/></outline>")
+  expect body("<outline type='{kind}' text='A' {name}='{each("a.example", " ")}'{ending}") != []
+}
+
+// Includes
 
 test "an include's text is the folder for what it includes" {
   expect body("""
@@ -35,111 +65,43 @@ test "a link means what its normal form does" {
   expect body("<outline url='{written}'/>") == body("<outline url='{normal.text()}'/>")
 }
 
-test "an outline that's commented out is skipped with its children" {
-  expect body("""
-    <outline isComment="true" url="a.example"><outline url="b.example"/></outline>
-    <outline isComment="false" text="C" url="c.example"/>
-    """)
-    == ["C: http://c.example/"]
-}
-
-test "a bad address is reported, and the entry's other address is used" {
-  expect body("""
-    <outline text="A" url="mailto:a@a.example"/>
-    <outline text="B" htmlUrl="http://" xmlUrl="http://b.example/rss"/>
-    <outline type="include"/>
-    """)
-    == [
-      "B: http://b.example/rss + http://b.example/rss",
-      `ann.opml:1: skipped "mailto:a@a.example", which isn't a web address`,
-      `ann.opml:2: skipped "http://", which isn't a web address`,
-      `ann.opml:3: skipped "", which isn't a web address`,
-    ]
-}
-
-test "an encoding that can't be read is reported, if it matters" {
-  for (encoding, title, expected) in [
-    ("KOI8-R", u8(0xe1), 1),
-    ("KOI8-R", 'a', 0),
-    ("ISO-8859-1", 0xe1, 0),
-  ] {
-    found =
-      contents(concat(["<?xml version='1.0' encoding = '{encoding}'?><opml>", [title], "</opml>"]))
-    expect found == List.filled(
-      expected,
-      "ann.opml: its KOI8-R was read as Windows-1252, so convert it to UTF-8",
-    )
+test "a link's path alone makes it an include, and its query is kept" (pieces: List<QueryPiece>) {
+  drawn = pieces.map(piece => piece.normal).join("")
+  for query in ["", "?{drawn}", "?{drawn}.opml"] {
+    for (path, is_list) in [
+      ("a.opml", true),
+      ("b/A.OPML", true),
+      ("", false),
+      ("opml", false),
+      ("a.opml/b", false),
+    ] {
+      link = "https://a.example/{path}{query}"
+      expect body("<outline url=\"{link.replace("&", "&amp;")}\"/>")
+        == [if is_list { " < {link}" } else { ": {link}" }]
+    }
   }
 }
 
-// Returns the page and the feed that are read from a well-formed list with this address for both.
-fn read_back(given: Str) -> (Address, Address?) {
-  escaped = given.replace("&", "&amp;").replace("<", "&lt;").replace(`"`, "&quot;")
-  blogroll = read_body("<outline htmlUrl=\"{escaped}\" xmlUrl=\"{escaped}\"/>")
-  expect blogroll.problems == [] and blogroll.listings.size == 1
-  (blogroll.listings[0].link.page, blogroll.listings[0].link.feed)
+// Pages and feeds
+
+test "a url is a page beside an xmlUrl, or for any other type" {
+  for kind in ["", "link", "url", "rss2"] {
+    expect body("<outline type='{kind}' url='a.example'/>") == [": http://a.example/"]
+  }
+
+  for kind in ["", "link", "rss", "atom"] {
+    expect body("<outline type='{kind}' url='a.example' xmlUrl='b.example'/>")
+      == [": http://a.example/ + http://b.example/"]
+  }
 }
 
-test "a query that looks like a reference isn't taken for one" {
-  expect body("""
-    <outline text="A" url="https://a.example/?a=1&amp;copy;=2"/>
-    <outline text="&amp;copy;" url="https://a.example/?a=1©=2"/>
-    <outline type="include" url="list?a=1&amp;copy;=2"/>
-    """)
-    == [
-      "A: https://a.example/?a=1&copy;=2",
-      "©: https://a.example/?a=1%C2%A9=2",
-      " < https://ann.example/list?a=1&copy;=2",
-    ]
-}
-
-// `normal` is what stands for `given` in a seed.
-table QueryPiece | given: Str | normal: Str {
-  ampersand      | "&"        | "&"
-  copyright_name | "copy;"    | "copy;"
-  less_name      | "&lt;"     | "&lt;"
-  copyright      | "©"        | "%C2%A9"
-  less           | "<"        | "%3C"
-  quote          | `"`        | "%22"
-  apostrophe     | "'"        | "'"
-  small          | "a"        | "a"
-  capital        | "A"        | "A"
-  escape         | "%61"      | "%61"
-  equals         | "="        | "="
-  plus           | "+"        | "+"
-  question       | "?"        | "?"
-  slash          | "/"        | "/"
-  up             | "/../"     | "/../"
-  other_site     | "http://B" | "http://B"
-}
-
-// address.stet proves that sites with different paths or queries stay apart from here on.
-test "a site has the path case and the query that its list gives" (
-  capitals: List<Bool>,
-  query: List<QueryPiece>,
-) {
-  path = "/" + capitals.map(is_capital => if is_capital { "A" } else { "a" }).join("")
-  (page, feed) = read_back("https://a.example{path}?{query.map(piece => piece.given).join("")}")
-  expect page.path == path
-  expect page.query == query.map(piece => piece.normal).join("")
-  expect feed == page
-}
-
-test "a link with no address is reported" {
-  expect body(`<outline type="link" text="A" href="https://a.example/"/>`)
-    == ["ann.opml:1: skipped this entry, as it has no url, htmlUrl or xmlUrl"]
-}
-
-test "whatever has a link's type is a site, holds one, or is reported" {
-  (kind, name) = (each("link", "RSS", "atom"), each("url", "xmlUrl", "href", "htmUrl"))
-  ending = each("/>", ">\n</outline>", "><outline url='b.example'/></outline>")
-  expect body("<outline type='{kind}' text='A' {name}='{each("a.example", " ")}'{ending}") != []
-}
-
-test "a folder needs no address, even if it's empty or has a link's type" {
-  expect body(
-    "<outline text='E' xmlUrl=''/><outline type='rss' text='F'><outline url='a.example'/></outline>"
-  ) == ["F/: http://a.example/"]
+test "the url of a feed's entry is read just as an xmlUrl, if it has none" {
+  kind = each("rss", "atom", "RSS", " Atom ")
+  start = "<outline type='{kind}' {each("", "htmlUrl='b.example'", "htmlUrl='/'", "htmlUrl='N/A'")}"
+  feed = each("https://a.example/rss", "/rss", "a.example/all.opml", "mailto:a@a.example", " ")
+  for blank in ["", "xmlUrl=' '"] {
+    expect body("{start} url='{feed}' {blank}/>") == body("{start} xmlUrl='{feed}'/>")
+  }
 }
 
 fn page_of(attributes: Str) -> Text {
@@ -186,41 +148,75 @@ test "a feed has no bearing on a url, or on an htmlUrl that names its host" {
   expect page_of("{page} xmlUrl='https://a.example/rss'") == page_of(page)
 }
 
-test "the url of a feed's entry is read just as an xmlUrl, if it has none" {
-  kind = each("rss", "atom", "RSS", " Atom ")
-  start = "<outline type='{kind}' {each("", "htmlUrl='b.example'", "htmlUrl='/'", "htmlUrl='N/A'")}"
-  feed = each("https://a.example/rss", "/rss", "a.example/all.opml", "mailto:a@a.example", " ")
-  for blank in ["", "xmlUrl=' '"] {
-    expect body("{start} url='{feed}' {blank}/>") == body("{start} xmlUrl='{feed}'/>")
-  }
+// Paths and queries
+
+test "a query that looks like a reference isn't taken for one" {
+  expect body("""
+    <outline text="A" url="https://a.example/?a=1&amp;copy;=2"/>
+    <outline text="&amp;copy;" url="https://a.example/?a=1©=2"/>
+    <outline type="include" url="list?a=1&amp;copy;=2"/>
+    """)
+    == [
+      "A: https://a.example/?a=1&copy;=2",
+      "©: https://a.example/?a=1%C2%A9=2",
+      " < https://ann.example/list?a=1&copy;=2",
+    ]
 }
 
-test "a url is a page beside an xmlUrl, or for any other type" {
-  for kind in ["", "link", "url", "rss2"] {
-    expect body("<outline type='{kind}' url='a.example'/>") == [": http://a.example/"]
-  }
-
-  for kind in ["", "link", "rss", "atom"] {
-    expect body("<outline type='{kind}' url='a.example' xmlUrl='b.example'/>")
-      == [": http://a.example/ + http://b.example/"]
-  }
+// `normal` is what stands for `given` in a seed.
+table QueryPiece | given: Str | normal: Str {
+  ampersand      | "&"        | "&"
+  copyright_name | "copy;"    | "copy;"
+  less_name      | "&lt;"     | "&lt;"
+  copyright      | "©"        | "%C2%A9"
+  less           | "<"        | "%3C"
+  quote          | `"`        | "%22"
+  apostrophe     | "'"        | "'"
+  small          | "a"        | "a"
+  capital        | "A"        | "A"
+  escape         | "%61"      | "%61"
+  equals         | "="        | "="
+  plus           | "+"        | "+"
+  question       | "?"        | "?"
+  slash          | "/"        | "/"
+  up             | "/../"     | "/../"
+  other_site     | "http://B" | "http://B"
 }
 
-test "a link's path alone makes it an include, and its query is kept" (pieces: List<QueryPiece>) {
-  drawn = pieces.map(piece => piece.normal).join("")
-  for query in ["", "?{drawn}", "?{drawn}.opml"] {
-    for (path, is_list) in [
-      ("a.opml", true),
-      ("b/A.OPML", true),
-      ("", false),
-      ("opml", false),
-      ("a.opml/b", false),
-    ] {
-      link = "https://a.example/{path}{query}"
-      expect body("<outline url=\"{link.replace("&", "&amp;")}\"/>")
-        == [if is_list { " < {link}" } else { ": {link}" }]
-    }
-  }
+// Returns the page and the feed that are read from a well-formed list with this address for both.
+fn read_back(given: Str) -> (Address, Address?) {
+  escaped = given.replace("&", "&amp;").replace("<", "&lt;").replace(`"`, "&quot;")
+  blogroll = read_body("<outline htmlUrl=\"{escaped}\" xmlUrl=\"{escaped}\"/>")
+  expect blogroll.problems == [] and blogroll.listings.size == 1
+  (blogroll.listings[0].link.page, blogroll.listings[0].link.feed)
+}
+
+// address.stet proves that sites with different paths or queries stay apart from here on.
+test "a site has the path case and the query that its list gives" (
+  capitals: List<Bool>,
+  query: List<QueryPiece>,
+) {
+  path = "/" + capitals.map(is_capital => if is_capital { "A" } else { "a" }).join("")
+  (page, feed) = read_back("https://a.example{path}?{query.map(piece => piece.given).join("")}")
+  expect page.path == path
+  expect page.query == query.map(piece => piece.normal).join("")
+  expect feed == page
+}
+
+// Addresses that are bad or too long
+
+test "a bad address is reported, and the entry's other address is used" {
+  expect body("""
+    <outline text="A" url="mailto:a@a.example"/>
+    <outline text="B" htmlUrl="http://" xmlUrl="http://b.example/rss"/>
+    <outline type="include"/>
+    """)
+    == [
+      "B: http://b.example/rss + http://b.example/rss",
+      `ann.opml:1: skipped "mailto:a@a.example", which isn't a web address`,
+      `ann.opml:2: skipped "http://", which isn't a web address`,
+      `ann.opml:3: skipped "", which isn't a web address`,
+    ]
 }
 
 // Each row starts an address, and is `normal` once it's read.
@@ -262,125 +258,4 @@ test "an address that's too long costs its entry what any bad one does" {
     == body(outline.replace("*", "x:"))
   expect found.last()
     == "ann.opml:1: skipped the address that starts \"{long.first_chars(100)}\", which is too long"
-}
-
-// Characters of Windows-1252 whose bytes would start, continue or break a character of UTF-8.
-table Windows | text: Str | byte: u8 {
-  letter      | "a"       | 'a'
-  euro        | "€"       | 0x80
-  low_quote   | "„"       | 0x84
-  high_quote  | "“"       | 0x93
-  no_break    | "\u{a0}"  | 0xa0
-  copyright   | "©"       | 0xa9
-  guillemet   | "»"       | 0xbb
-  a_tilde     | "Ã"       | 0xc3
-  sharp_s     | "ß"       | 0xdf
-  e_acute     | "é"       | 0xe9
-  eth         | "ð"       | 0xf0
-}
-
-// Returns a list that has `name` as a folder, as a title and in an address.
-fn list_with(start: Str, name: [u8]) -> List<u8> {
-  concat([
-    "{start}<opml><outline text='",
-    name,
-    "'><outline text='",
-    name,
-    "' url='https://a.example/",
-    name,
-    "'/></outline></opml>",
-  ])
-}
-
-test "a list that declares Windows-1252 reads as its UTF-8 copy, unless it's UTF-8 too" (
-  name: List<Windows>,
-) {
-  (bytes, text) = (name.map(each => each.byte), name.map(each => each.text).join(""))
-  for start in [
-    `<?xml version="1.0" encoding="windows-1252"?>`,
-    "<?xml version='1.0' encoding='Windows-1252' standalone='yes'?>",
-    "<?xml version='1.0'\nencoding\n=\t'ISO-8859-1'?>",
-    "\n<?xml encoding='latin1'?>",
-    "\u{feff}<?xml encoding='windows-1252'?>",
-  ] {
-    expect contents(list_with(start, bytes)) == contents(list_with("", bytes.utf8() else text))
-    expect contents(list_with(start, text)) == contents(list_with("", text))
-  }
-}
-
-test "any other list may mix UTF-8 with Windows-1252" {
-  start =
-    each("", "<?xml version='1.0'?>", "<?xml encoding='UTF-8'?>", "<!-- encoding='latin1' -->")
-  expect contents(list_with(start, concat(["é ", [0xe9]]))) == contents(list_with("", "é é"))
-}
-
-// The ways to write a character's number.
-table Escape | start: Str | radix: Int | end: Str {
-  decimal    | "&#"       | 10         | ";"
-  padded     | "&#00"     | 10         | ";"
-  hex        | "&#x"      | 16         | ";"
-  capital    | "&#X"      | 16         | ";"
-  unended    | "&#"       | 10         | ""
-  twice      | "&amp;#"   | 10         | ";"
-  twice_hex  | "&#38;#x"  | 16         | ";"
-}
-
-fn Escape.of(self, code: Int) -> Text { "{@start}{code.to_radix(@radix, 0)}{@end}" }
-
-// Each emoji is a pair of these.
-type HighHalf = Int where 0xd800 <= it <= 0xdbff
-type LowHalf = Int where 0xdc00 <= it <= 0xdfff
-
-test "a character reads the same whether it's escaped whole, as two halves, or not at all" (
-  characters: List<(HighHalf, Escape, LowHalf, Escape)>,
-) {
-  var plain = "", whole = "", halves = ""
-  for (high, first, low, second) in characters {
-    code = 0x10000 + (high - 0xd800) * 0x400 + (low - 0xdc00)
-    plain.push_char(Char.of(u32(code)) else panic("not a character"))
-    whole.add(first.of(code))
-    halves.add(first.of(high) + second.of(low))
-  }
-
-  expect contents(list_with("", whole)) == contents(list_with("", plain))
-  expect contents(list_with("", halves)) == contents(list_with("", plain))
-}
-
-test "a lone half is a mark in a name, and costs an address what any bad one does" (
-  high: HighHalf,
-  low: LowHalf,
-  escape: Escape,
-) {
-  (first, second) = (escape.of(high), escape.of(low))
-  for (written, name) in [
-    (first, "?"),
-    (second, "?"),
-    (second + first, "??"),
-    ("{first}-{second}", "?-?"),
-    ("{first}&#45;{second}", "?-?"),
-    ("{first}&#55357;&#56507;{second}", "?💻?"),
-  ] {
-    expect body("<outline text='{written}' url='a.example'/>")
-      == ["{name.replace("?", "\u{fffd}")}: http://a.example/"]
-
-    for entry in [
-      "url='*'",
-      "url='*#top'",
-      "url='*.opml'",
-      "type='include' url='*'",
-      "htmlUrl='*' xmlUrl='a.example'",
-      "htmlUrl='/' xmlUrl='*'",
-    ] {
-      outline = "<outline text='A' {entry}><outline url='b.example'/></outline>"
-      found = body(outline.replace("*", "https://a.example/{written}"))
-      bad = body(outline.replace("*", "x:"))
-      expect found.size == bad.size and found[..found.size - 1] == bad[..bad.size - 1]
-      expect found[found.size - 1].starts_with(`ann.opml:1: skipped "https://a.example/`)
-    }
-  }
-}
-
-test "an address may hold the replacement character itself" {
-  expect body("<outline url='a.example/{each("\u{fffd}", "&#xFFFD;", "%EF%BF%BD")}'/>")
-    == [": http://a.example/%EF%BF%BD"]
 }
