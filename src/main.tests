@@ -111,6 +111,9 @@ test "nothing is written if the index or the alias list can't be used" with scen
     write_file("aliases.txt", "Tech |")
     expect run_command("saved out --aliases aliases.txt")
       == refusal("aliases.txt:1: a folder's name is missing")
+    write_file("aliases.txt", "Food | Baking\n\nCraft | baking\n")
+    expect run_command("saved out --aliases aliases.txt")
+      == refusal(`aliases.txt:3: "baking" is already in the row for "Food"`)
     write_file("saved/index.txt", "ann | ann.opml | Ann")
     expect run_command("saved out") == refusal(`index.txt:1: "ann" isn't an http or https address`)
     expect run_command("saved").exit_code == 2
@@ -123,6 +126,7 @@ test "output that can't be written is exit code 3" with scenarios {
     write_file("out/directory.opml/in the way", "")
     stderr = "weave: can't write the output: out/directory.opml: it's a folder\n"
     expect run_command("saved out") == CommandResult { exit_code: 3, stderr }
+    expect read_file("out/seeds.txt") is none
   })
 }
 

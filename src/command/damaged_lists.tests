@@ -1,7 +1,18 @@
 // The whole command on lists with damaged tags, old encodings or odd escapes.
-import server/scenarios { CommandResult, run_command, write_file }
+import server/scenarios { CommandResult, read_file, remove_file, run_command, write_file }
 import ../main { with_empty_disk }
 import ./helpers { expect_problems, feed_alone, folder, links, save_lists, sites_shown, success }
+
+test "a cut list, a missing one and an entry with no address cost no other link" with scenarios {
+  cys = "<outline text='Blog' type='RSS'/>" + links(["https://c.example/"])
+  with_empty_disk(() => {
+    save_lists([("Ann", ""), ("Bob", ""), ("Cy", cys)])
+    write_file("saved/Ann", "<opml><body>{links(["https://a.example/"])}")
+    remove_file("saved/Bob")
+    expect_problems("wrote 2 sites from 3 curators, with 3 problems")
+    expect sites_shown() == ["https://a.example/ by Ann", "https://c.example/ by Cy"]
+  })
+}
 
 test "an address that's quoted in a description is reported, and isn't the site" with scenarios {
   player = `description="[player url="https://sound.example/1" width="300"]"`
@@ -71,6 +82,25 @@ test "a missing or stray quote costs no link that's plain to see" with scenarios
   })
 }
 
+test "values with no quotes, or with quotes inside them, are read whole" with scenarios {
+  outlines = """
+    <outline text=Old Web>
+    <outline text=A, b url=https://a.example/w=1,h=2 />
+    <outline text='Ann's blog' url='https://b.example/'/>
+    <outline text="The "Best" Blog" description="<a href="/x">y</a>" url="https://c.example/"/>
+    </outline>
+    """
+  with_empty_disk(() => {
+    save_lists([("Ann", outlines)])
+    expect run_command("saved out") == success("wrote 3 sites from 1 curator, with 0 problems")
+    expect sites_shown() == [
+      "Old Web/ A, b: https://a.example/w=1,h=2 by Ann",
+      "Old Web/ Ann's blog: https://b.example/ by Ann",
+      "Old Web/ The &quot;Best&quot; Blog: https://c.example/ by Ann",
+    ]
+  })
+}
+
 test "a list that declares Windows-1252 doesn't split a vote" with scenarios {
   site = links(["https://a.example/"])
   start = `<?xml version="1.0" encoding="windows-1252"?><opml><body><outline text="`
@@ -118,5 +148,29 @@ test "half of an emoji makes an address bad, but only marks a title" with scenar
     save_lists([("Ann", links(["https://a.example/&#55357;"]) + titled)])
     expect_problems("wrote 1 site from 1 curator, with 1 problem")
     expect sites_shown() == ["Blog \u{fffd}: https://b.example/ by Ann"]
+  })
+}
+
+test "a report shows half of an emoji as a reference, wherever an address has it" with scenarios {
+  outlines = """
+    <outline text="Blog" type="link" url="https://a.example/#&#55357;"/>
+    <outline type="rss" htmlUrl="https://b.example/&amp;#xDCBB;" xmlUrl="https://b.example/rss"/>
+    <outline text="Blog" type="link" url="https://c.example/&#xFFFD;"/>
+    <outline text="More" type="include" url="&#55357;.opml"/>
+    """
+  with_empty_disk(() => {
+    save_lists([("Ann", outlines)])
+    expect run_command("saved out") == CommandResult {
+      exit_code: 1,
+      stderr: """
+        weave: Ann:1: skipped "https://a.example/#&#55357;", which isn't a web address
+        weave: Ann:2: skipped "https://b.example/&#56507;", which isn't a web address
+        weave: Ann:4: skipped "&#55357;.opml", which isn't a web address
+        weave: wrote 2 sites from 1 curator, with 3 problems
+
+        """,
+    }
+
+    expect read_file("out/seeds.txt") == "https://b.example/rss\nhttps://c.example/%EF%BF%BD\n"
   })
 }

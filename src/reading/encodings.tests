@@ -136,6 +136,12 @@ test "a lone half is a mark in a name, and costs an address what any bad one doe
   }
 }
 
+test "an address is bad too if decoding it leaves a reference to a half" {
+  written = each("&amp;&#x23;55357&#x3b;", "&&num;55357;", "&amp;#55357&semi;")
+  expect body("<outline url='a.example/{written}'/>")
+    == [`ann.opml:1: skipped "a.example/&#55357;", which isn't a web address`]
+}
+
 test "an address may hold the replacement character itself" {
   expect body("<outline url='a.example/{each("\u{fffd}", "&#xFFFD;", "%EF%BF%BD")}'/>")
     == [": http://a.example/%EF%BF%BD"]
