@@ -38,6 +38,12 @@ fn with_sample_lists(scene: fn()) {
   scenarios.run(main, autostart: false, files: files, scene)
 }
 
+fn refusal(message: Str) -> CommandResult {
+  CommandResult { exit_code: 2, stderr: "weave: {message}\n" }
+}
+
+// What a run writes and reports
+
 test "the lists are woven into an outline and seeds" with scenarios {
   with_sample_lists(() => {
     expect run_command("saved out --aliases aliases.txt")
@@ -100,9 +106,7 @@ test "a list can't send control characters to the terminal" with scenarios {
   })
 }
 
-fn refusal(message: Str) -> CommandResult {
-  CommandResult { exit_code: 2, stderr: "weave: {message}\n" }
-}
+// Inputs that can't be used
 
 test "nothing is written if the index or the alias list can't be used" with scenarios {
   with_sample_lists(() => {
@@ -121,56 +125,23 @@ test "nothing is written if the index or the alias list can't be used" with scen
   })
 }
 
-test "output that can't be written is exit code 3" with scenarios {
+test "nothing is written if the corrections can't be used" with scenarios {
   with_sample_lists(() => {
-    write_file("out/directory.opml/in the way", "")
-    stderr = "weave: can't write the output: out/directory.opml: it's a folder\n"
-    expect run_command("saved out") == CommandResult { exit_code: 3, stderr }
-    expect read_file("out/seeds.txt") is none
+    expect run_command("saved out --corrections x") == refusal("x: no such file or folder")
+    expect run_corrected(["block | *.a/b"]) == refusal(`fixes.txt:2: "a/b" isn't a host`)
+    expect run_corrected([
+      "block | *.spam.example",
+      "move | https://a.example/* | https://b.example/",
+    ]) == refusal("fixes.txt:3: a move needs /* on both sides, or on neither")
+    expect run_corrected([
+      "move | https://a.example/ | https://b.example/ann",
+      "move | http://www.b.example/* | https://c.example/*",
+    ]) == refusal("fixes.txt:2: line 3 would move this new address again, but moves don't chain")
+    expect read_file("out/directory.opml") is none and read_file("out/seeds.txt") is none
   })
 }
 
-test "an input is never overwritten" with scenarios {
-  with_sample_lists(() => {
-    write_file("out/seeds.txt", "Sky | Space")
-    expect run_command("saved out --aliases ./out/seeds.txt")
-      == refusal("seeds.txt: this is one of the inputs, so choose another OUT folder")
-    expect read_file("out/seeds.txt") == "Sky | Space"
-
-    // This copy is in the index, though nothing includes it.
-    write_file("saved/index.txt", "{saved_index}\nhttps://cy.example/ | more/directory.opml")
-    write_file("saved/more/directory.opml", sky)
-    expect run_command("saved saved/more")
-      == refusal("directory.opml: this is one of the inputs, so choose another OUT folder")
-    expect read_file("saved/more/directory.opml") == sky
-
-    // Writing beside the inputs is fine, and so is replacing earlier output.
-    for _ in 0..2 { expect run_command("saved saved").exit_code == 0 }
-  })
-}
-
-test "two runs at once leave both files from one of them" with scenarios {
-  with_sample_lists(() => {
-    write_file("other/index.txt", "https://cy.example/ | cy.opml | Cy")
-    write_file("other/cy.opml", sky)
-    check_concurrent("saved out", "other out")
-  })
-}
-
-test "whatever fails, each output is the old one or the new one" with scenarios {
-  with_sample_lists(() => {
-    expect run_command("saved whole").exit_code == 0
-    write_file("out/directory.opml", "old")
-    write_file("out/seeds.txt", "old")
-
-    exit_code = simulate(() => run_command("saved out")).exit_code
-    for name in ["directory.opml", "seeds.txt"] {
-      written = read_file("out/{name}")
-      is_new = written == read_file("whole/{name}")
-      if exit_code == 0 { expect is_new } else { expect is_new or written == "old" }
-    }
-  })
-}
+// The longest address
 
 test "an address of 8,000 bytes is kept, even with a fragment on top" with scenarios {
   with_empty_disk(() => {
@@ -201,19 +172,24 @@ test "a longer address stops the run in the index, and is skipped in a list" wit
   })
 }
 
-test "nothing is written if the corrections can't be used" with scenarios {
+// Keeping the inputs safe
+
+test "an input is never overwritten" with scenarios {
   with_sample_lists(() => {
-    expect run_command("saved out --corrections x") == refusal("x: no such file or folder")
-    expect run_corrected(["block | *.a/b"]) == refusal(`fixes.txt:2: "a/b" isn't a host`)
-    expect run_corrected([
-      "block | *.spam.example",
-      "move | https://a.example/* | https://b.example/",
-    ]) == refusal("fixes.txt:3: a move needs /* on both sides, or on neither")
-    expect run_corrected([
-      "move | https://a.example/ | https://b.example/ann",
-      "move | http://www.b.example/* | https://c.example/*",
-    ]) == refusal("fixes.txt:2: line 3 would move this new address again, but moves don't chain")
-    expect read_file("out/directory.opml") is none and read_file("out/seeds.txt") is none
+    write_file("out/seeds.txt", "Sky | Space")
+    expect run_command("saved out --aliases ./out/seeds.txt")
+      == refusal("seeds.txt: this is one of the inputs, so choose another OUT folder")
+    expect read_file("out/seeds.txt") == "Sky | Space"
+
+    // This copy is in the index, though nothing includes it.
+    write_file("saved/index.txt", "{saved_index}\nhttps://cy.example/ | more/directory.opml")
+    write_file("saved/more/directory.opml", sky)
+    expect run_command("saved saved/more")
+      == refusal("directory.opml: this is one of the inputs, so choose another OUT folder")
+    expect read_file("saved/more/directory.opml") == sky
+
+    // Writing beside the inputs is fine, and so is replacing earlier output.
+    for _ in 0..2 { expect run_command("saved saved").exit_code == 0 }
   })
 }
 
@@ -224,5 +200,39 @@ test "the corrections are never overwritten" with scenarios {
     expect run_command("saved out --corrections out/{name}")
       == refusal("{name}: this is one of the inputs, so choose another OUT folder")
     expect read_file("out/{name}") == "block | *.spam.example"
+  })
+}
+
+// Trouble in writing
+
+test "output that can't be written is exit code 3" with scenarios {
+  with_sample_lists(() => {
+    write_file("out/directory.opml/in the way", "")
+    stderr = "weave: can't write the output: out/directory.opml: it's a folder\n"
+    expect run_command("saved out") == CommandResult { exit_code: 3, stderr }
+    expect read_file("out/seeds.txt") is none
+  })
+}
+
+test "two runs at once leave both files from one of them" with scenarios {
+  with_sample_lists(() => {
+    write_file("other/index.txt", "https://cy.example/ | cy.opml | Cy")
+    write_file("other/cy.opml", sky)
+    check_concurrent("saved out", "other out")
+  })
+}
+
+test "whatever fails, each output is the old one or the new one" with scenarios {
+  with_sample_lists(() => {
+    expect run_command("saved whole").exit_code == 0
+    write_file("out/directory.opml", "old")
+    write_file("out/seeds.txt", "old")
+
+    exit_code = simulate(() => run_command("saved out")).exit_code
+    for name in ["directory.opml", "seeds.txt"] {
+      written = read_file("out/{name}")
+      is_new = written == read_file("whole/{name}")
+      if exit_code == 0 { expect is_new } else { expect is_new or written == "old" }
+    }
   })
 }
