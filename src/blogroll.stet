@@ -4,7 +4,9 @@ import ./decoding
 import ./moves { Moves }
 import ./names
 import ./problem { Problem }
-import ./tags { Attributes }
+import ./tags
+import ./tags/attributes { Attributes }
+import ./tags/syntax { Ending }
 
 // A position in a Blogroll's `folders`, or none for its top level.
 pub type Place = Size?
@@ -82,7 +84,7 @@ fn Reader.start_outline(
   edit self,
   line: Int,
   attributes: Attributes,
-  ending: tags.Ending,
+  ending: Ending,
   is_empty: Bool,
 ) {
   if ending is :broken {
