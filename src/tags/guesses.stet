@@ -79,10 +79,7 @@ pub fn paired_values(source: Str) -> Map<Size, Size> {
 
 // Whether a quote between these looks like the start of an attribute's value or of quoted words.
 fn opens_quotation(before: Str, after: Str) -> Bool {
-  if before.strip_suffix("=") is some(named) {
-    start = named.trim_end_chars(name_part)
-    return start.size < named.size and may_precede_quotation(start)
-  }
+  if trailing_name(before) is some((before_name, _)) { return may_precede_quotation(before_name) }
 
   may_precede_quotation(before)
     and after.get(0) is some(next)
@@ -100,8 +97,7 @@ fn may_precede_quotation(text: Str) -> Bool {
 pub fn addresses_quoted(value: Str, quote: u8) -> List<Text> {
   (before_last, some(_)) = value.cut_last(quote) else return []
   before_last.split(quote).filter_map(piece => {
-    named = (try piece.trim_end().strip_suffix("=")).trim_end()
-    name = named[named.trim_end_chars(name_part).size..].lower_ascii()
+    name = (try trailing_name(piece, allows_spaces: true)).1.lower_ascii()
     if address_names.has(name) { name } else { none }
   })
 }
@@ -146,10 +142,9 @@ fn split_quoted(source: Str, quote: u8) -> (Str, Str)? {
 
 // If `value` ends like the start of another attribute, as `Ann url=` does, returns where that is.
 fn last_attribute_start(value: Str) -> Size? {
-  before_equals = try value.strip_suffix("=")
-  before_name = before_equals.trim_end_chars(name_part)
+  (before_name, _) = try trailing_name(value)
   start = before_gap(before_name).size
-  if start < before_name.size < before_equals.size { start } else { none }
+  if start < before_name.size { start } else { none }
 }
 
 // Addresses often hold commas, so one only ends a word if a space or another attribute plainly
@@ -183,4 +178,17 @@ fn can_follow_value(rest: Str) -> Bool {
   is_quoted = value.get(0) is some('"' | '\'')
   is_name = not name.is_empty() and name.bytes.all(byte => name_part.has(byte))
   is_name and (is_quoted or trimmed.size < rest.size)
+}
+
+// If `text` ends with a name and an =, returns what comes before that name, and the name.
+// `allows_spaces` lets spaces stand on either side of the =.
+fn trailing_name(text: Str, allows_spaces: Bool = false) -> (Str, Str)? {
+  named = if allows_spaces {
+    (try text.trim_end().strip_suffix("=")).trim_end()
+  } else {
+    try text.strip_suffix("=")
+  }
+
+  before = named.trim_end_chars(name_part)
+  if before.size < named.size { (before, named[before.size..]) } else { none }
 }
