@@ -1,6 +1,6 @@
 // Reads the attributes of one outline tag: exactly if the tag is sound, and otherwise by guessing.
 import ../decoding
-import ./guesses { addresses_quoted, is_whole, paired_values, split_value }
+import ./guesses { Guesser }
 import ./syntax {
   Ending, address_names, after_equals, known_names, link_names, names_given, skip_gap, split_name,
   tag_ending, title_names,
@@ -43,7 +43,7 @@ fn read_sound(source: Str) -> Outline? {
 
 fn read_damaged(source: Str, edit lost: Set<Text>) -> Outline {
   var rest = source, attributes = Attributes()
-  ending = read_attributes(edit rest, edit attributes, edit lost)
+  ending = guess_attributes(edit rest, edit attributes, edit lost)
   size = source.size - rest.size
 
   // One value may have swallowed another. A tag that never ends is reported for that.
@@ -59,8 +59,8 @@ fn read_damaged(source: Str, edit lost: Set<Text>) -> Outline {
 }
 
 // Moves `source` past what it reads. Of two attributes with one name, the first counts.
-fn read_attributes(edit source: Str, edit attributes: Attributes, edit lost: Set<Text>) -> Ending {
-  paired = paired_values(source)
+fn guess_attributes(edit source: Str, edit attributes: Attributes, edit lost: Set<Text>) -> Ending {
+  guesser = Guesser(source)
   loop {
     source = skip_gap(source)
     if tag_ending(source) is some((ending, rest)) {
@@ -69,28 +69,24 @@ fn read_attributes(edit source: Str, edit attributes: Attributes, edit lost: Set
     }
 
     (name, after_name) = split_name(source)
-    if after_equals(after_name) is some(written) {
-      key = name.lower_ascii()
-      (value, rest) = if paired.get(written.size) is some(size) and not link_names.has(key) {
-        lost.extend(addresses_quoted(written[1..size + 1], written[0]))
-        (written[1..size + 1], written[size + 2..])
-      } else {
-        split_value(written, key) else return :broken
-      }
-
-      meaning = decoded(key, value)
-      is_doubtful =
-        not is_whole(written, value, rest) or (attributes.get(key) else meaning) != meaning
-      if is_doubtful and link_names.has(key) {
-        lost.add(key)
-      } else {
-        _ = attributes.get_or_insert(key, meaning)
-      }
-
-      source = rest
-    } else {
+    written = after_equals(after_name) else {
       source = source[max(name.size, 1)..]  // This is a stray word, quote or slash.
+      continue
     }
+
+    key = name.lower_ascii()
+    guess = guesser.guess(key, written) else return :broken
+    lost.extend(guess.quoted_addresses)
+
+    meaning = decoded(key, guess.value)
+    has_rival = attributes.get(key) is some(earlier) and earlier != meaning
+    if link_names.has(key) and (has_rival or not guess.is_whole()) {
+      lost.add(key)
+    } else {
+      _ = attributes.get_or_insert(key, meaning)
+    }
+
+    source = guess.rest
   }
 }
 

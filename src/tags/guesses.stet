@@ -5,7 +5,6 @@ import ./syntax {
   split_name, tag_ending, title_names,
 }
 
-const quotes = ascii_set(`"'`)
 const name_part = ascii_set_where(c => c is 'a'..='z' | 'A'..='Z' | '0'..='9' | ':' | '-' | '_')
 const markup = ascii_set(" \t\r\n<>\"")
 const before_quotation = ascii_set("([\{>:\"'")
@@ -14,45 +13,109 @@ const after_quotation = ascii_set(")]}<>/.\"'")
 // An address that ends in one of these has a wrong closing quote, and not a missing one.
 const false_quotes: List<Text> = ["“", "”", "‘", "’", "»", "\u{2033}", "&quot;"]
 
-// Returns the value at the start of `source` and what follows it, or none if it never ends.
-pub fn split_value(source: Str, name: Str) -> (Str, Str)? {
-  from source
-
-  first = try source.get(0)
-  if first is '"' | '\'' {
-    if link_names.has(name) and split_unclosed(source[1..], first) is some(split) { return split }
-    return split_quoted(source[1..], first)
-  }
-
-  // Without quotes a value is one word, but a title runs on until the rest of the tag can follow.
-  var end = try word_end(source)
-  while title_names.has(name) and not can_follow_value(source[end..]) {
-    next = skip_gap(source[end..])
-    end = source.size - next.size + (try word_end(next))
-  }
-
-  value = if source[end] == '>' { source[..end].trim_suffix("/") } else { source[..end] }
-  (value.trim_suffix(`"`).trim_suffix("'"), source[value.size..])  // It may lack its first quote.
+// Where a value seems to end, and how. `rest` is what follows the value and any closing quote.
+pub data Guess {
+  value: Str,
+  rest: Str,
+  closing_quote: u8? = none,
+  // the names of any addresses that were taken to be part of the value, and so aren't links
+  quoted_addresses: List<Text> = [],
 }
 
-// Whether the `value` that was split from `written` is surely all of the value, and no more. Unless
-// it's simply in quotes, it has to be one word, with nothing stray after it.
-pub fn is_whole(written: Str, value: Str, rest: Str) -> Bool {
-  quote = written[0]
-  if quotes.has(quote) and written.size - rest.size == value.size + 2 and not value.has(quote) {
-    return true
+// What's worked out once for a tag, so that guessing at all of its values takes linear time.
+pub type Guesser { paired_sizes: Map<Size, Size> }
+
+pub fn Guesser.new(source: Str) -> Guesser { Guesser { paired_sizes: paired_values(source) } }
+
+// Chooses among the ways to end a value. `written` is what's left of the tag's source where the
+// value of `name` starts. Returns none if the value never ends.
+pub fn Guesser.guess(self, name: Str, written: Str) -> Guess? {
+  from written
+
+  first = try written.get(0)
+  if first is not '"' | '\'' { return unquoted(written, may_run_on: title_names.has(name)) }
+
+  surer = if link_names.has(name) {
+    // A link's attribute holds no markup, so the end of the tag ends it too. Looking for a quote
+    // first would run past that, into whatever follows the tag.
+    up_to_tag_end(written[1..], first)
+  } else {
+    // Free text may hold markup, or quote an attribute, as in "[player url="…"]". The first likely
+    // end would be just before that url, which would then become the site.
+    @up_to_unpaired_quote(written)
   }
 
-  word = value.trim()
+  surer else up_to_likely_end(written[1..], first)
+}
+
+// Whether this is surely all of the value, and no more. Unless it's simply in quotes, it has to be
+// one word, with nothing stray after it.
+pub fn Guess.is_whole(self) -> Bool {
+  if @closing_quote is some(quote) and not @value.has(quote) { return true }
+
+  word = @value.trim()
   word.find_in(markup) is none
     and word.split('\'').all(part => not part.is_empty())
-    and can_follow_value(rest)
+    and can_follow_value(@rest)
+}
+
+// Without quotes a value is one word, but a title runs on until the rest of the tag can follow.
+fn unquoted(source: Str, may_run_on: Bool) -> Guess? {
+  var rest = try after_word(source)
+  while may_run_on and not can_follow_value(rest) { rest = try after_word(skip_gap(rest)) }
+
+  words = source[..source.size - rest.size]
+  in_tag = if rest.starts_with(">") { words.trim_suffix("/") } else { words }
+  value = in_tag.trim_suffix(`"`).trim_suffix("'")  // It may only lack its first quote.
+  Guess { value, rest: source[in_tag.size..] }
+}
+
+// Addresses often hold commas, so one only ends a word if a space or another attribute plainly
+// follows.
+fn after_word(source: Str) -> Str? {
+  var rest = source
+  loop {
+    rest = unicode.split_prefix_where(rest, c => not is_gap(c) and c != '>').1
+    if rest.is_empty() { return none }
+
+    after_commas = rest.trim_start_chars(",")
+    (name, after_name) = split_name(after_commas)
+    is_attribute = after_equals(after_name) is some(value)
+      and (value.get(0) is some('"' | '\'') or known_names.has(name.lower_ascii()))
+    if rest[0] != ',' or is_attribute or skip_gap(after_commas).size < after_commas.size {
+      return rest
+    }
+
+    rest = after_commas
+  }
+}
+
+// Finds a value that has no closing quote, if its tag plainly ends right after it.
+fn up_to_tag_end(source: Str, quote: u8) -> Guess? {
+  (unquoted, after_quote) = source.cut(quote)
+  (in_tag, some(_)) = unquoted.cut('>') else return none
+  next = source[in_tag.size + 1..].trim_start()
+  if not (next.is_empty() or next.starts_with("<")) { return none }
+  if after_quote is some(rest) and can_follow_value(rest) { return none }
+
+  value = in_tag.trim_suffix("/").trim_end()
+  if false_quotes.any(mark => value.ends_with(mark)) { return none }
+  Guess { value, rest: source[value.size..] }
+}
+
+// Finds a value whose own quotes pair up. `written` starts with its opening quote.
+fn Guesser.up_to_unpaired_quote(self, written: Str) -> Guess? {
+  from written
+
+  size = try @paired_sizes.get(written.size)
+  (quote, value, rest) = (written[0], written[1..size + 1], written[size + 2..])
+  Guess { value, rest, closing_quote: quote, quoted_addresses: addresses_quoted(value, quote) }
 }
 
 // Finds the values in which quotes pair up, as brackets do. Such a value ends at the first quote
 // that's left over and that the rest of the tag can follow. Returns each one's size, by how much of
 // `source` is left at its opening quote. Going backward finds them all in one pass.
-pub fn paired_values(source: Str) -> Map<Size, Size> {
+fn paired_values(source: Str) -> Map<Size, Size> {
   var sizes = Map<Size, Size>()
   for quote in `"'`.bytes {
     // For each closing quote that has no partner yet, where a value that gets that far would end.
@@ -94,7 +157,7 @@ fn may_precede_quotation(text: Str) -> Bool {
 }
 
 // Returns the names of the addresses that a value gives between quotes like its own.
-pub fn addresses_quoted(value: Str, quote: u8) -> List<Text> {
+fn addresses_quoted(value: Str, quote: u8) -> List<Text> {
   (before_last, some(_)) = value.cut_last(quote) else return []
   before_last.split(quote).filter_map(piece => {
     name = (try trailing_name(piece, allows_spaces: true)).1.lower_ascii()
@@ -102,22 +165,9 @@ pub fn addresses_quoted(value: Str, quote: u8) -> List<Text> {
   })
 }
 
-// Splits off a value that has no closing quote, if its tag plainly ends right after it.
-fn split_unclosed(source: Str, quote: u8) -> (Str, Str)? {
-  (unquoted, after_quote) = source.cut(quote)
-  (in_tag, some(_)) = unquoted.cut('>') else return none
-  next = source[in_tag.size + 1..].trim_start()
-  if not (next.is_empty() or next.starts_with("<")) { return none }
-  if after_quote is some(rest) and can_follow_value(rest) { return none }
-
-  value = in_tag.trim_suffix("/").trim_end()
-  if false_quotes.any(mark => value.ends_with(mark)) { return none }
-  (value, source[value.size..])
-}
-
 // A quote only ends a value if the rest of the tag can follow it, so quotes that should have been
 // escaped are kept.
-fn split_quoted(source: Str, quote: u8) -> (Str, Str)? {
+fn up_to_likely_end(source: Str, quote: u8) -> Guess? {
   var is_in_html_tag = false, is_in_html_value = false
   for at, byte in source.bytes {
     if byte == '<' {
@@ -131,9 +181,9 @@ fn split_quoted(source: Str, quote: u8) -> (Str, Str)? {
     if is_in_html_value or (is_in_html_tag and value.ends_with("=")) {
       is_in_html_value = not is_in_html_value  // As in description="<a href="…">".
     } else if can_follow_value(rest) {
-      return (value, rest)
+      return Guess { value, rest, closing_quote: quote }
     } else if last_attribute_start(value) is some(start) {
-      return (source[..start], source[start..])  // The closing quote was left out.
+      return Guess { value: source[..start], rest: source[start..] }  // It lacks its closing quote.
     }
   }
 
@@ -145,26 +195,6 @@ fn last_attribute_start(value: Str) -> Size? {
   (before_name, _) = try trailing_name(value)
   start = before_gap(before_name).size
   if start < before_name.size { start } else { none }
-}
-
-// Addresses often hold commas, so one only ends a word if a space or another attribute plainly
-// follows.
-fn word_end(source: Str) -> Size? {
-  var rest = source
-  loop {
-    rest = unicode.split_prefix_where(rest, c => not is_gap(c) and c != '>').1
-    if rest.is_empty() { return none }
-
-    after_commas = rest.trim_start_chars(",")
-    (name, after_name) = split_name(after_commas)
-    is_attribute = after_equals(after_name) is some(value)
-      and (value.get(0) is some('"' | '\'') or known_names.has(name.lower_ascii()))
-    if rest[0] != ',' or is_attribute or skip_gap(after_commas).size < after_commas.size {
-      return source.size - rest.size
-    }
-
-    rest = after_commas
-  }
 }
 
 fn can_follow_value(rest: Str) -> Bool {
