@@ -144,14 +144,10 @@ pub fn resolve_site(base: Address, written: Str) -> Address {
   resolved
 }
 
-// Whether `resolve` takes anything from its base, if only the scheme.
-pub fn is_relative(written: Str) -> Bool {
-  reference = cleaned(written)
-  not has_scheme(reference) and not starts_with_host(reference)
-}
-
+// Whether `resolve` takes nothing from its base, except perhaps the scheme.
 pub fn names_host(written: Str) -> Bool {
-  not is_relative(written) or cleaned(written).starts_with("//")
+  reference = cleaned(written)
+  has_scheme(reference) or starts_with_host(reference) or reference.starts_with("//")
 }
 
 fn has_scheme(reference: Str) -> Bool { reference.cut_in(authority_end).0.has(':') }

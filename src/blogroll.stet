@@ -1,8 +1,8 @@
 // Reads one saved OPML file into its folders, sites and includes.
 import ./address { Address }
 import ./decoding
+import ./entries { Kind, kind_of, title_of }
 import ./moves { Moves }
-import ./names
 import ./problem { Problem }
 import ./tags
 import ./tags/attributes { Attributes }
@@ -92,46 +92,38 @@ fn Reader.start_outline(
   }
 
   parent = @open.last() else OpenOutline { line, place: none, is_comment: false }
-  is_comment =
-    parent.is_comment or (value_of(attributes, ["iscomment"]) else "").equals_no_case_ascii("true")
-  if is_empty and not is_comment and lacks_address(attributes) {
+  kind = if parent.is_comment { Kind.comment } else { kind_of(attributes, @base) }
+  if is_empty and kind is :link_without_address {
     @report(line, "skipped this entry, as it has no url, htmlUrl or xmlUrl")
   }
 
-  place = if is_comment { parent.place } else { @add_entry(line, parent.place, attributes) }
-  if ending is :open { @open.push(OpenOutline { line, place, is_comment }) }
+  place = @add_entry(line, parent.place, kind, attributes)
+  if ending is :open {
+    @open.push(OpenOutline { line, place, is_comment: kind is :comment })
+  }
 }
 
 // Returns the place for the entry's children. A site isn't a folder, so its children go beside it.
-fn Reader.add_entry(edit self, line: Int, place: Place, attributes: Attributes) -> Place {
-  title = names.tidy(value_of(attributes, ["text", "title"]) else "")
-  if @is_include(attributes) {
-    inside = @add_folder(place, title)
-    written = value_of(attributes, ["url", "xmlurl", "htmlurl"]) else ""
-    list = address.resolve(@base, written) catch refusal {
-      @report_skipped(line, written, refusal)
-      return inside
+fn Reader.add_entry(
+  edit self,
+  line: Int,
+  place: Place,
+  kind: Kind,
+  attributes: Attributes,
+) -> Place {
+  match kind {
+    :comment => place
+    :folder | :link_without_address => @add_folder(place, title_of(attributes))
+    :include(written) => {
+      inside = @add_folder(place, title_of(attributes))
+      @add_include(line, inside, written else "")
+      inside
     }
-
-    @blogroll.includes.push(Include { place: inside, line, address: list })
-    return inside
+    :site(site) => {
+      @add_site(line, place, title_of(attributes), site)
+      place
+    }
   }
-
-  (written_page, written_feed) = page_and_feed(attributes)
-  if written_page is none and written_feed is none { return @add_folder(place, title) }
-
-  page = if written_page is some(written) {
-    @resolve_site(line, written, @feed_as_base(attributes))
-  } else {
-    none
-  }
-
-  feed = if written_feed is some(written) { @resolve_site(line, written) } else { none }
-  if (page else feed) is some(site) {
-    @blogroll.listings.push(Listing { place, link: Link { title, page: site, feed } })
-  }
-
-  place
 }
 
 // An outline with no name adds no level.
@@ -141,20 +133,31 @@ fn Reader.add_folder(edit self, parent: Place, name: Str) -> Place {
   @blogroll.folders.size - 1
 }
 
-// Returns the entry's feed, if its page starts from there and not from the list's address.
-fn Reader.feed_as_base(self, attributes: Attributes) -> Address? {
-  page = try value_of(attributes, ["htmlurl"])
-  feed = try page_and_feed(attributes).1
-  if not address.is_relative(page) or not address.names_host(feed) { return none }
-  address.resolve_site(@base, feed) catch _ { return none }
+fn Reader.add_include(edit self, line: Int, place: Place, written: Str) {
+  list = address.resolve(@base, written) catch refusal {
+    @report_skipped(line, written, refusal)
+    return
+  }
+
+  @blogroll.includes.push(Include { place, line, address: list })
 }
 
-// Only pages and feeds come this way, so an include is never moved.
-fn Reader.resolve_site(edit self, line: Int, written: Str, base: Address? = none) -> Address? {
-  @moves.apply(address.resolve_site(base else @base, written)) catch refusal {
-    @report_skipped(line, written, refusal)
-    return none
+// The feed is resolved first, as the page may start from it. Only then is either one moved.
+fn Reader.add_site(edit self, line: Int, place: Place, take title: Text, site: entries.Site) {
+  given_feed = resolve_site(@base, site.feed)
+  given_page = match given_feed {
+    :good(_, base) if site.starts_from_feed => resolve_site(base, site.page)
+    else => resolve_site(@base, site.page)
   }
+
+  moved_page = given_page.moved(@moves)
+  moved_feed = given_feed.moved(@moves)
+  if moved_page is :bad(written, refusal) { @report_skipped(line, written, refusal) }
+  if moved_feed is :bad(written, refusal) { @report_skipped(line, written, refusal) }
+
+  feed = moved_feed.if_good()
+  page = moved_page.if_good() else feed else return
+  @blogroll.listings.push(Listing { place, link: Link { title, page, feed } })
 }
 
 fn Reader.report_skipped(edit self, line: Int, written: Str, refusal: address.Refusal) {
@@ -164,36 +167,29 @@ fn Reader.report_skipped(edit self, line: Int, written: Str, refusal: address.Re
   }
 }
 
-// As in OPML 2.0, a link to an .opml file is an include too. Its query has no say in that.
-fn Reader.is_include(self, attributes: Attributes) -> Bool {
-  match (value_of(attributes, ["type"]) else "link").lower_ascii() {
-    "include" => true
-    "link" => value_of(attributes, ["url"]) is some(written)
-      and (address.resolve(@base, written).path.lower_ascii().ends_with(".opml") catch _ { false })
-    else => false
+// What came of resolving a site's page or feed. The text is as it's written, for a report.
+type Resolved = absent | good(Str, Address) | bad(Str, address.Refusal)
+
+fn resolve_site(base: Address, given: Str?) -> Resolved {
+  from given
+
+  written = given else return :absent
+  resolved = address.resolve_site(base, written) catch refusal { return :bad(written, refusal) }
+  :good(written, resolved)
+}
+
+// Only pages and feeds come this way, so an include is never moved.
+fn Resolved.moved(take self, moves: Moves) -> Resolved {
+  match take self {
+    :good(written, given) => {
+      moved = moves.apply(given) catch refusal { return :bad(written, refusal) }
+      :good(written, moved)
+    }
+    other => other
   }
 }
 
-// Returns them as they're written. The url of a feed's entry stands in for a missing xmlUrl.
-fn page_and_feed(attributes: Attributes) -> (Str?, Str?) {
-  feed = value_of(attributes, ["xmlurl"])
-  if feed is none and (value_of(attributes, ["type"]) else "").lower_ascii() is "rss" | "atom" {
-    (value_of(attributes, ["htmlurl"]), value_of(attributes, ["url"]))
-  } else {
-    (value_of(attributes, ["htmlurl", "url"]), feed)
-  }
-}
-
-fn lacks_address(attributes: Attributes) -> Bool {
-  (value_of(attributes, ["type"]) else "").lower_ascii() is "link" | "rss" | "atom"
-    and value_of(attributes, ["url", "htmlurl", "xmlurl"]) is none
-}
-
-// Returns the first of these attributes that isn't missing or blank.
-fn value_of(attributes: Attributes, choices: [Str]) -> Str? {
-  for name in choices {
-    if attributes.get(name) is some(value) and not value.is_blank() { return value.trim() }
-  }
-
-  none
+fn Resolved.if_good(take self) -> Address? {
+  :good(_, found) = take self else return none
+  found
 }
