@@ -1,5 +1,5 @@
 // Reads the attributes of one outline tag: exactly if the tag is sound, and otherwise by guessing.
-import ../decoding
+import ../escapes
 import ./guesses { Guesser }
 import ./syntax {
   Ending, address_names, after_equals, known_names, link_names, names_given, skip_gap, split_name,
@@ -91,5 +91,5 @@ fn guess_attributes(edit source: Str, edit attributes: Attributes, edit lost: Se
 }
 
 fn decoded(name: Str, value: Str) -> Text {
-  if address_names.has(name) { decoding.unescape_address(value) } else { decoding.unescape(value) }
+  escapes.unescape(value, if address_names.has(name) { :address } else { :words })
 }
