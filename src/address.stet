@@ -3,7 +3,6 @@ part proofs/address
 
 import unicode
 import url
-import ./escapes
 import ./punycode
 
 // An http or https address in normal form. It has no user name, password or fragment.
@@ -117,7 +116,7 @@ pub fn by_its_start(written: Str) -> Text {
 // example.com/blog, is taken as its author meant it.
 pub fn resolve(base: Address, written: Str) -> Address {
   reference = cleaned(written)
-  if reference.is_empty() or escapes.has_lone_half(written) { fail Refusal.not_web }
+  if reference.is_empty() { fail Refusal.not_web }
   if starts_with_host(reference) { return parse("http://{reference}") }
   if has_scheme(reference) { return parse(reference) }
   if reference.starts_with("//") { return parse("{base.scheme()}:{reference}") }

@@ -1,7 +1,7 @@
 // Reads one saved OPML file into its folders, sites and includes.
 import ./address { Address }
 import ./decoding
-import ./entries { Kind, kind_of, title_of }
+import ./entries { Kind, Written, kind_of, title_of }
 import ./moves { Moves }
 import ./problem { Problem }
 import ./tags
@@ -116,7 +116,7 @@ fn Reader.add_entry(
     :folder | :link_without_address => @add_folder(place, title_of(attributes))
     :include(written) => {
       inside = @add_folder(place, title_of(attributes))
-      @add_include(line, inside, written else "")
+      @add_include(line, inside, written)
       inside
     }
     :site(site) => {
@@ -133,9 +133,9 @@ fn Reader.add_folder(edit self, parent: Place, name: Str) -> Place {
   @blogroll.folders.size - 1
 }
 
-fn Reader.add_include(edit self, line: Int, place: Place, written: Str) {
-  list = address.resolve(@base, written) catch refusal {
-    @report_skipped(line, written, refusal)
+fn Reader.add_include(edit self, line: Int, place: Place, written: Written) {
+  list = address.resolve(@base, written.as_address()) catch refusal {
+    @report_skipped(line, written.text, refusal)
     return
   }
 
@@ -170,12 +170,15 @@ fn Reader.report_skipped(edit self, line: Int, written: Str, refusal: address.Re
 // What came of resolving a site's page or feed. The text is as it's written, for a report.
 type Resolved = absent | good(Str, Address) | bad(Str, address.Refusal)
 
-fn resolve_site(base: Address, given: Str?) -> Resolved {
+fn resolve_site(base: Address, given: Written?) -> Resolved {
   from given
 
   written = given else return :absent
-  resolved = address.resolve_site(base, written) catch refusal { return :bad(written, refusal) }
-  :good(written, resolved)
+  resolved = address.resolve_site(base, written.as_address()) catch refusal {
+    return :bad(written.text, refusal)
+  }
+
+  :good(written.text, resolved)
 }
 
 // Only pages and feeds come this way, so an include is never moved.

@@ -8,8 +8,8 @@ fn kind_for(written: Str) -> Text {
     :comment => "comment"
     :folder => "folder"
     :link_without_address => "no address"
-    :include(list) => "include {list else "-"}"
-    :site(site) => "page {site.page else "-"}, feed {site.feed else "-"}"
+    :include(list) => "include {list.text}"
+    :site(site) => "page {site.page?.text else "-"}, feed {site.feed?.text else "-"}"
   }
 }
 

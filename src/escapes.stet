@@ -5,6 +5,10 @@ import ./decoding
 // What a value is for, which decides how boldly it's decoded.
 pub type Usage = words | address
 
+// A lone half is half of an emoji, with no partner. It's shown as U+FFFD in words, and by its
+// number in an address, so that a report can point to it.
+pub data Unescaped { text: Text, has_lone_half: Bool = false }
+
 // What a reference stands for. An emoji is often written as the two halves of a UTF-16 pair.
 type Meaning = characters(Text) | half(u16)
 
@@ -13,46 +17,47 @@ const decimal_digits = ascii_set("0123456789")
 const hex_digits = ascii_set("0123456789abcdefABCDEF")
 
 // An ampersand that starts no reference stands for itself.
-pub fn unescape(value: Str, usage: Usage) -> Text {
-  (start, some(escaped)) = value.cut('&') else return value
-  var text: Text = start, halves = List<u16>()
+pub fn unescape(value: Str, usage: Usage) -> Unescaped {
+  (start, some(escaped)) = value.cut('&') else return Unescaped { text: value }
+  var unescaped = Unescaped { text: start }, halves = List<u16>()
   for piece in escaped.split('&') {
     (meaning, rest) = innermost_reference(piece, usage)
     match meaning {
       :half(half) => {
         halves.push(half)
-        if not rest.is_empty() { add_halves(edit text, edit halves, usage) }
+        if not rest.is_empty() { unescaped.add_halves(edit halves, usage) }
       }
       :characters(characters) => {
-        add_halves(edit text, edit halves, usage)
-        text.add(characters)
+        unescaped.add_halves(edit halves, usage)
+        unescaped.text.add(characters)
       }
     }
 
-    text.add(rest)
+    unescaped.text.add(rest)
   }
 
-  add_halves(edit text, edit halves, usage)
-  text
+  unescaped.add_halves(edit halves, usage)
+  if usage is :address and has_undecoded_half(unescaped.text) { unescaped.has_lone_half = true }
+  unescaped
 }
 
-// Adds halves that were side by side, and empties their list. In words, a lone half is U+FFFD. That
-// would make an address another site's, so there it stays a reference.
-fn add_halves(edit text: Text, edit halves: List<u16>, usage: Usage) {
+// Adds halves that were side by side, and empties their list.
+fn Unescaped.add_halves(edit self, edit halves: List<u16>, usage: Usage) {
   if halves.is_empty() { return }
 
-  joined = Text.from_utf16(halves)
-  if usage is :address and joined.contains("\u{fffd}") {
-    for half in halves { text.add("&#{half};") }
-  } else {
-    text.add(joined)
+  var shown = Text.from_utf16(halves)
+  if shown.contains("\u{fffd}") {
+    @has_lone_half = true
+    if usage is :address { shown = halves.map(half => "&#{half};").join("") }
   }
 
+  @text.add(shown)
   halves.clear()
 }
 
-// Whether an unescaped address has half of a character in it.
-pub fn has_lone_half(text: Str) -> Bool {
+// If the marks of a half's reference were escaped one by one, as in &amp;&#35;55357;, decoding only
+// gets as far as that reference, so the half is never joined to a partner.
+fn has_undecoded_half(text: Str) -> Bool {
   escaped = text.cut('&').1 else return false
   escaped.split('&')
     .any(piece => leading_number(piece, needs_semicolon: true) is some((:half(_), _)))
@@ -85,9 +90,8 @@ fn leading_number(text: Str, needs_semicolon: Bool) -> (Meaning, Str)? {
   after = digits.trim_start_chars(if is_hex { hex_digits } else { decimal_digits })
   if after.size == digits.size or (needs_semicolon and not after.starts_with(";")) { return none }
 
-  meaning: Meaning = match digits[..digits.size - after.size].parse_digits(
-    if is_hex { 16 } else { 10 }
-  ) {
+  code_point = digits[..digits.size - after.size].parse_digits(if is_hex { 16 } else { 10 })
+  meaning: Meaning = match code_point {
     some(code) if code is 0xd800..=0xdfff => :half(u16(code))
     some(code) if code is 1..=0xff => :characters("{decoding.windows_character(u8(code))}")
     some(code) if code is 0x100..=0x10ffff => :characters("{Char(u32(code))}")

@@ -1,5 +1,5 @@
-fn in_words(value: Str) -> Text { unescape(value, :words) }
-fn in_address(value: Str) -> Text { unescape(value, :address) }
+fn in_words(value: Str) -> Text { unescape(value, :words).text }
+fn in_address(value: Str) -> Text { unescape(value, :address).text }
 
 test in_words {
   "&lt;a&gt; &quot;b&quot; &apos;c&apos; &amp; d" => `<a> "b" 'c' & d`
@@ -39,4 +39,14 @@ test "in words, a number means what it does in HTML" {
       expect in_words("&#{code};") == html.parse_reference("#{code};", true)?.0
     }
   }
+}
+
+fn has_lone_half(value: Str) -> Bool { unescape(value, :address).has_lone_half }
+
+test has_lone_half {
+  "/&#55357;"          => true
+  "/&#56507;&#55357;"  => true
+  "/&#55357;-&#56507;" => true
+  "/&#55357;&#56507;"  => false
+  "/&#xFFFD;"          => false
 }

@@ -5,7 +5,7 @@ fn outlines(text: Str) -> Text {
   var shown = List<Text>()
   for found in find_all(text) {
     if found.tag is :outline(attributes, ending) {
-      shown.push(attributes.map((name, value) => "{name}=[{value}] ").join("") + ending.name)
+      shown.push(attributes.map((name, value) => "{name}=[{value.text}] ").join("") + ending.name)
     }
   }
 

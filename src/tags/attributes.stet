@@ -1,5 +1,5 @@
 // Reads the attributes of one outline tag: exactly if the tag is sound, and otherwise by guessing.
-import ../escapes
+import ../escapes { Unescaped }
 import ./guesses { Guesser }
 import ./syntax {
   Ending, address_names, after_equals, known_names, link_names, names_given, skip_gap, split_name,
@@ -7,7 +7,7 @@ import ./syntax {
 }
 
 // An outline's attributes, by their names in lower case, with their references decoded.
-pub type Attributes = Map<Text, Text>
+pub type Attributes = Map<Text, Unescaped>
 
 // `size` is how much of the source the tag takes up.
 pub data Outline { attributes: Attributes, ending: Ending, size: Size }
@@ -79,7 +79,7 @@ fn guess_attributes(edit source: Str, edit attributes: Attributes, edit lost: Se
     lost.extend(guess.quoted_addresses)
 
     meaning = decoded(key, guess.value)
-    has_rival = attributes.get(key) is some(earlier) and earlier != meaning
+    has_rival = attributes.get(key) is some(earlier) and earlier.text != meaning.text
     if link_names.has(key) and (has_rival or not guess.is_whole()) {
       lost.add(key)
     } else {
@@ -90,6 +90,6 @@ fn guess_attributes(edit source: Str, edit attributes: Attributes, edit lost: Se
   }
 }
 
-fn decoded(name: Str, value: Str) -> Text {
+fn decoded(name: Str, value: Str) -> Unescaped {
   escapes.unescape(value, if address_names.has(name) { :address } else { :words })
 }
