@@ -4,7 +4,7 @@ import ./blocks { Block, Blocks }
 import ./moves { Moves, equal_moves_agree }
 import ./patterns { Pattern }
 import ./problem { Problem }
-import ./rows
+import ./rows { Mistake }
 
 const not_in_hosts = ascii_set(`#/:?@\`)
 
@@ -13,18 +13,14 @@ pub data Corrections { moves: Moves, blocks: Blocks }
 type Correction = move(Pattern, Address) | block(Block)
 
 data Line { number: Int, correction: Correction }
-data Mistake { message: Text }
 
 pub fn empty() -> Corrections { Corrections { moves: Moves.new(), blocks: Blocks.new() } }
 
 // Each row is move | OLD | NEW, or block | ADDRESS.
 pub fn read(file: Str, bytes: [u8]) -> Corrections {
-  lines = rows.read(bytes).map(row => {
-    correction = parse(row.fields) catch mistake {
-      fail Problem { file, line: row.line, message: mistake.message }
-    }
-
-    Line { number: row.line, correction }
+  var lines = List<Line>()
+  rows.for_each(file, bytes, row => {
+    lines.push(Line { number: row.line, correction: parse(row.fields) })
   })
 
   Corrections { moves: moves_in(file, lines), blocks: blocks_in(lines) }

@@ -3,7 +3,7 @@ import unicode
 import ./address { Address, Identity }
 import ./names
 import ./problem { Problem }
-import ./rows { Row }
+import ./rows { Mistake, Row }
 
 // A position in the index's `curators`.
 pub type CuratorId = Size
@@ -26,12 +26,7 @@ pub type Index {
 // Each row is ADDRESS | FILE, or ADDRESS | FILE | CURATOR. Fails with the first mistake.
 pub fn read(file: Str, bytes: [u8]) -> Index {
   var index = Index {}
-  for row in rows.read(bytes) {
-    index.add(row) catch mistake {
-      fail Problem { file, line: row.line, message: mistake.message }
-    }
-  }
-
+  rows.for_each(file, bytes, row => index.add(row))
   if index.curators.is_empty() {
     fail Problem { file, message: "no line names a curator, so there's no list to start from" }
   }
@@ -40,8 +35,6 @@ pub fn read(file: Str, bytes: [u8]) -> Index {
 }
 
 pub fn Index.find(self, wanted: Address) -> ListId? { @list_ids.get(wanted.identity()) }
-
-data Mistake { message: Text }
 
 fn Index.add(edit self, row: Row) {
   if row.fields.size is not 2..=3 or row.fields[1].is_empty() {
