@@ -10,6 +10,7 @@ import ./index
 import ./library
 import ./output
 import ./problem { Problem }
+import ./summary { Summary }
 import ./weave
 
 const index_name = "index.txt"
@@ -68,7 +69,7 @@ fn run(
       and identical(moves, given.moves)
       and identical(blocks, given.blocks)
       and outline == output.outline(kept, known.curators)
-      and seeds == output.seeds(kept.directory, with_feeds)
+      and seeds == output.seeds(kept.directory, with_feeds).text
   }
 
   // A run only counts as clean if it wrote, and no list had a problem.
@@ -103,21 +104,22 @@ fn run(
   merged_count = merged.directory.sites.size
   woven = merged.without(fixes.blocks)
   outline = output.outline(woven, lists.curators)
-  seed_list = output.seeds(woven.directory, with_feeds)
-  write(out, outline, seed_list) catch cause { fail WriteFailed { cause } }
+  seeds = output.seeds(woven.directory, with_feeds)
+  write(out, outline, seeds.text) catch cause { fail WriteFailed { cause } }
 
-  site_count = woven.directory.sites.size
-  var written = site_count.with_noun("site", "sites")
-  if with_feeds {
-    feeds = (seed_list.count("\n") - site_count).with_noun("feed", "feeds")
-    written.add(" and {feeds}")
+  summary = Summary {
+    sites: woven.directory.sites.size,
+    feeds: if with_feeds { seeds.feed_count } else { none },
+    curators: lists.curators.size,
+    problems: loaded.problems.size,
+    blocked: if corrections_file is none {
+      none
+    } else {
+      merged_count - woven.directory.sites.size
+    },
   }
 
-  curators = lists.curators.size.with_noun("curator", "curators")
-  problems = loaded.problems.size.with_noun("problem", "problems")
-  blocked = (merged_count - site_count).with_noun("site", "sites")
-  ending = if corrections_file is none { "" } else { ", and blocked {blocked}" }
-  print_message("wrote {written} from {curators}, with {problems}{ending}")
+  print_message(summary.message())
   loaded.problems.is_empty()
 }
 

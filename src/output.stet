@@ -24,34 +24,41 @@ const head = """
 
 const tail = "  </body>\n</opml>\n"
 
-// Returns one address on each line, in alphabetical order.
-pub fn seeds(directory: Directory, with_feeds: Bool) -> Text {
+// `feed_count` is how many of the lines are for a feed that isn't a site too.
+pub data Seeds { text: Text, feed_count: Size }
+
+// Puts one address on each line, in alphabetical order.
+pub fn seeds(directory: Directory, with_feeds: Bool) -> Seeds {
   // Each site's address is on exactly one line, with feeds or without.
   claim every _, site in directory.sites {
-    result.parts('\n').count_of(site.link.page.spelled()) == 1
+    result.text.parts('\n').count_of(site.link.page.spelled()) == 1
   }
 
   // With feeds, so is each extra one. There's no other line.
   claim every _, feed in directory.extra_feeds() {
-    if with_feeds { result.parts('\n').count_of(feed.spelled()) == 1 }
+    if with_feeds { result.text.parts('\n').count_of(feed.spelled()) == 1 }
   }
 
-  claim result.parts('\n').size
+  claim result.text.parts('\n').size
       == directory.sites.size + (if with_feeds { directory.extra_feeds().size } else { 0 }) + 1
-    and result.parts('\n').last() == ""
+    and result.text.parts('\n').last() == ""
+
+  claim result.feed_count == if with_feeds { directory.extra_feeds().size } else { 0 }
 
   // No feed is missing, and nothing is seeded in two spellings.
   claim every _, site in directory.sites {
     if with_feeds and site.link.feed is some(feed) {
       any seed: Address {
-        has_line(result, seed) and seed.identity() == feed.identity()
+        has_line(result.text, seed) and seed.identity() == feed.identity()
       }
     }
   }
 
   claim every a: Address {
     every b: Address {
-      if has_line(result, a) and has_line(result, b) and a.identity() == b.identity() { a == b }
+      if has_line(result.text, a) and has_line(result.text, b) and a.identity() == b.identity() {
+        a == b
+      }
     }
   }
 
@@ -86,7 +93,7 @@ pub fn seeds(directory: Directory, with_feeds: Bool) -> Text {
     is_only_line(seeded, unsorted, lines, seed)
   }
 
-  text
+  Seeds { text, feed_count: feeds.size }
 }
 
 spec fn has_line(seeds: [u8], seed: Address) -> Bool { seeds.parts('\n').has(seed.spelled()) }

@@ -53,7 +53,7 @@ test "the outline is sorted, escaped and credited, and has no empty folder" {
 }
 
 test "the seeds are each site's address, once" {
-  expect seeds(sample().directory, with_feeds: false) == """
+  expect seeds(sample().directory, with_feeds: false).text == """
     http://a.example/
     http://art.example/
     http://top.example/
@@ -61,5 +61,5 @@ test "the seeds are each site's address, once" {
     http://z.example/?a&b
 
     """
-  expect seeds(Directory.new(), with_feeds: each(false, true)) == ""
+  expect seeds(Directory.new(), with_feeds: each(false, true)) == Seeds { text: "", feed_count: 0 }
 }
