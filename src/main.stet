@@ -4,9 +4,9 @@
 import cli
 import io
 import system
-import ./aliases
-import ./corrections
-import ./index
+import ./aliases { Aliases }
+import ./corrections { Corrections }
+import ./index { Index }
 import ./library
 import ./output
 import ./problem { Problem }
@@ -32,99 +32,91 @@ Options is cli.Cli {
   saved as "SAVED", out as "OUT", aliases as "--aliases FILE", corrections as "--corrections FILE"
 }
 
+// The files that the user writes. A mistake in one stops the run, unlike one in a saved copy.
+data Inputs { index: Index, aliases: Aliases, corrections: Corrections }
+
 data WriteFailed { cause: io.Error }
 
 // Only `run` changes any file, and only by way of `write`.
 claim never uses files except [files.read, write]
 claim never uses write except [run]
 
-// Returns whether every list was read without a problem.
-fn run(
-  saved: Path,
-  out: Path,
-  alias_file: cli.File?,
-  corrections_file: cli.File?,
-  with_feeds: Bool,
-) -> Bool {
+fn run(options: Options) -> Summary {
   // Nothing is written until every input has been checked against the outputs.
-  claim before write(into, _, _) {
-    into == out
-      and refuse_to_overwrite(index_path(saved), out) returned _
-      and (if alias_file is some(file) { refuse_to_overwrite(file.path(), out) returned _ })
-      and (if corrections_file is some(file) { refuse_to_overwrite(file.path(), out) returned _ })
-      and any index.read(_, _) returned known {
-        every list in known.lists { refuse_to_overwrite_copy(saved, list.file, out) returned _ }
-      }
+  claim before write(out, _, _) {
+    out == options.out.path()
+      and last read_inputs(options) returned inputs
+      and were_all_checked(options, inputs.index)
   }
 
   // What's written is the outline and the seeds of the lists that were loaded, less what's blocked.
   claim before write(_, outline, seeds) {
-    last library.load(known, moves, _) returned loaded
-      and last weave.weave(used, copies, _) returned woven
-      and last weave.Woven.without(whole, blocks) returned kept
-      and identical(used, known)
-      and identical(copies, loaded.copies)
-      and identical(whole, woven)
-      and last read_corrections(corrections_file) returned given
-      and identical(moves, given.moves)
-      and identical(blocks, given.blocks)
-      and outline == output.outline(kept, known.curators)
-      and seeds == output.seeds(kept.directory, with_feeds).text
+    last read_inputs(options) returned inputs
+      and last library.load(inputs.index, moves, _) returned loaded
+      and identical(moves, inputs.corrections.moves)
+      and last weave.Woven.without(merged, blocks) returned kept
+      and identical(merged, weave.weave(inputs.index, loaded.copies, inputs.aliases))
+      and identical(blocks, inputs.corrections.blocks)
+      and outline == output.outline(kept, inputs.index.curators)
+      and seeds == output.seeds(kept.directory, options.feeds).text
   }
 
-  // A run only counts as clean if it wrote, and no list had a problem.
+  // A run only succeeds if it wrote, and then it counts every problem that the lists had.
   claim if succeeds {
-    write returned _ and last library.load returned loaded and result == loaded.problems.is_empty()
+    write returned _
+      and last library.load returned loaded
+      and result.problems == loaded.problems.size
   }
 
-  lists = index.read(index_name, io.read(index_path(saved)))
-  known_aliases = if alias_file is some(file) {
-    aliases.read(file.text(), io.read(file.path()))
-  } else {
-    aliases.empty()
-  }
+  inputs = read_inputs(options)
+  refuse_to_overwrite_inputs(options, inputs.index)
 
-  fixes = read_corrections(corrections_file)
-
-  refuse_to_overwrite(index_path(saved), out)
-  if alias_file is some(file) { refuse_to_overwrite(file.path(), out) }
-  if corrections_file is some(file) { refuse_to_overwrite(file.path(), out) }
-  for at, list in lists.lists {
-    invariant every earlier in lists.lists[..at] {
-      refuse_to_overwrite_copy(saved, earlier.file, out) returned _
-    }
-
-    refuse_to_overwrite_copy(saved, list.file, out)
-  }
-
-  loaded = library.load(lists, fixes.moves, file => io.read(copy_path(saved, file)))
+  saved = options.saved.path()
+  moves = inputs.corrections.moves
+  loaded = library.load(inputs.index, moves, file => io.read(copy_path(saved, file)))
   for problem in loaded.problems { print_message(problem.text()) }
 
-  merged = weave.weave(lists, loaded.copies, known_aliases)
+  merged = weave.weave(inputs.index, loaded.copies, inputs.aliases)
   merged_count = merged.directory.sites.size
-  woven = merged.without(fixes.blocks)
-  outline = output.outline(woven, lists.curators)
-  seeds = output.seeds(woven.directory, with_feeds)
-  write(out, outline, seeds.text) catch cause { fail WriteFailed { cause } }
+  blocks = inputs.corrections.blocks
+  kept = merged.without(blocks)
+  kept_count = kept.directory.sites.size
 
-  summary = Summary {
-    sites: woven.directory.sites.size,
-    feeds: if with_feeds { seeds.feed_count } else { none },
-    curators: lists.curators.size,
+  outline = output.outline(kept, inputs.index.curators)
+  seeds = output.seeds(kept.directory, options.feeds)
+  write(options.out.path(), outline, seeds.text) catch cause { fail WriteFailed { cause } }
+
+  Summary {
+    sites: kept_count,
+    feeds: if options.feeds { seeds.feed_count } else { none },
+    curators: inputs.index.curators.size,
     problems: loaded.problems.size,
-    blocked: if corrections_file is none {
-      none
-    } else {
-      merged_count - woven.directory.sites.size
-    },
+    blocked: if options.corrections is none { none } else { merged_count - kept_count },
   }
-
-  print_message(summary.message())
-  loaded.problems.is_empty()
 }
 
-fn read_corrections(given: cli.File?) -> corrections.Corrections {
-  file = given else return corrections.empty()
+fn read_inputs(options: Options) -> Inputs {
+  claim if succeeds {
+    last index.read returned given_index
+      and identical(result.index, given_index)
+      and last read_corrections(options) returned given_corrections
+      and identical(result.corrections, given_corrections)
+  }
+
+  Inputs {
+    index: index.read(index_name, io.read(index_path(options.saved.path()))),
+    aliases: read_aliases(options),
+    corrections: read_corrections(options),
+  }
+}
+
+fn read_aliases(options: Options) -> Aliases {
+  file = options.aliases else return aliases.empty()
+  aliases.read(file.text(), io.read(file.path()))
+}
+
+fn read_corrections(options: Options) -> Corrections {
+  file = options.corrections else return corrections.empty()
   corrections.read(file.text(), io.read(file.path()))
 }
 
@@ -133,6 +125,32 @@ fn output_path(out: Path, name: Str) -> Path { "{out}/{name}" }
 
 fn copy_path(saved: Path, file: Str) -> Path {
   saved.inside(file) else fail io.error(saved, :invalid)
+}
+
+fn refuse_to_overwrite_inputs(options: Options, index: Index) {
+  claim if succeeds { were_all_checked(options, index) }
+
+  (saved, out) = (options.saved.path(), options.out.path())
+  refuse_to_overwrite(index_path(saved), out)
+  if options.aliases is some(file) { refuse_to_overwrite(file.path(), out) }
+  if options.corrections is some(file) { refuse_to_overwrite(file.path(), out) }
+  for at, list in index.lists {
+    invariant every earlier in index.lists[..at] {
+      refuse_to_overwrite_copy(saved, earlier.file, out) returned _
+    }
+
+    refuse_to_overwrite_copy(saved, list.file, out)
+  }
+}
+
+// Whether the index, the alias list, the corrections and each saved copy have passed their checks.
+spec fn were_all_checked(options: Options, index: Index) -> Bool {
+  saved = options.saved.path()
+  out = options.out.path()
+  refuse_to_overwrite(index_path(saved), out) returned _
+    and (if options.aliases is some(file) { refuse_to_overwrite(file.path(), out) returned _ })
+    and (if options.corrections is some(file) { refuse_to_overwrite(file.path(), out) returned _ })
+    and every list in index.lists { refuse_to_overwrite_copy(saved, list.file, out) returned _ }
 }
 
 fn refuse_to_overwrite(input: Path, out: Path) {
@@ -191,9 +209,11 @@ fn write(out: Path, outline: Str, seeds: Str) {
 fn print_message(message: Str) { Log.line("weave: {system.unquoted_line(message)}") }
 
 fn main() -> u8 {
+  // A run only counts as clean if no list had a problem.
+  claim every run(_) returned summary { (result == 0) == (summary.problems == 0) }
+
   options = cli.read<Options>("weave") catch e { return cli.report(e) }
-  (saved, out) = (options.saved.path(), options.out.path())
-  is_clean = run(saved, out, options.aliases, options.corrections, options.feeds) catch failure {
+  summary = run(options) catch failure {
     (exit_code, message): (u8, Text) = match failure {
       Problem(problem) => (2, problem.text())
       io.Error(cause) => (2, cause.unquoted())
@@ -204,5 +224,6 @@ fn main() -> u8 {
     return exit_code
   }
 
-  if is_clean { 0 } else { 1 }
+  print_message(summary.message())
+  if summary.problems == 0 { 0 } else { 1 }
 }
