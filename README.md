@@ -1,75 +1,59 @@
 # Blogroll Outline Weaver
 
-`weave` combines saved OPML blogrolls, and the lists that they include, into one directory. Each
-site appears once, in the folder where most curators filed it, with the names of those who
-recommended it. It never uses the network.
+A blogroll is a list of favorite sites, which its curator publishes as an OPML outline. `weave`
+combines your saved copies of blogrolls, and the lists that they include, into one directory and one
+list of addresses with which to seed a small search engine. Each site appears once, in the folder
+where most curators filed it, with the names of those who recommended it. The program never uses
+the network.
 
-    stet release -o out/weave
-    out/weave example/saved tmp/woven --aliases example/aliases.txt
+## Try it
+Run these from the top of the project, to build the program and weave three curators' lists:
 
-That writes `directory.opml`, and `seeds.txt` with an address on each line, in tmp/woven. They
-should match [example/expected](example/expected), where a site looks like this:
+    stet build -o tmp/weave
+    tmp/weave example/saved tmp/woven --aliases example/aliases.txt
+
+The second command prints this:
+
+    weave: wrote 4 sites from 3 curators, with 0 problems
+
+It writes two files in tmp/woven, which match those in [example/expected](example/expected).
+`seeds.txt` has an address on each line. `directory.opml` has the folders, where a site looks like
+this:
 
     <outline text="Moon Maps" type="link" url="https://sky.example/Moon/" recommendedBy="Ann | Cy"/>
 
-## What it reads
-The first argument is the folder of saved copies. Its `index.txt` says where each came from. A list
-with a curator is always read, and one without is read if another includes it.
+## Weaving your own lists
+
+    weave SAVED OUT [--aliases FILE] [--corrections FILE] [--feeds]
+
+Put your copies in the folder SAVED, with an `index.txt` that gives each one's address, file and
+curator. A list with a curator is always read, and one without is read if another includes it. A line
+that starts with `#` is a comment.
 
     https://ann.example/blogroll.opml     | ann.opml   | Ann
     https://club.example/astronomy.opml   | club.opml
 
-The alias list is optional. Each line has the name to use, and then the names that mean the same.
-Names after `-` aren't folders at all, so their contents move up a level.
+The lists may have bare `&` and `<`, stray or missing quotes, no-break spaces or commas between
+attributes, HTML entities and double escaping. A list or a link that can't be read is reported, and
+the rest are still written. An address is bad if it isn't a web address, or has more than 8,000 bytes
+once it's normalized. It's skipped and reported in a list, and stops the run in the index.
 
-    Technology | Tech | Computers
-    - | Subscriptions | Blogroll
-
-In both files, a line that starts with `#` is a comment. The lists themselves may have bare `&` and
-`<`, stray or missing quotes, no-break spaces or commas between attributes, HTML entities and double
-escaping. [NOTES.md](NOTES.md) has the finer rules, such as how ties are settled.
-
-Quotes inside a title or a description are paired off like brackets, and the value runs to the first
-one that's left over and that the rest of the tag can follow. An address that's quoted there is
-skipped and reported, as in `description="[player url="https://sound.example/1"]"`. If no quote is
-left over, the value is taken to lack its last one, so `text="Blog url="https://a.example/"` keeps
-its link.
-
-This has a limit: quotes that don't pair up can mislead it. If a description quotes an address, and
-also lacks its own last quote or has an odd one, that address may become the site with no report.
-And if a tag lacks a quote and has a spare one further on, a link between the two is skipped and
-reported.
-
-A list that declares Windows-1252 or ISO-8859-1 is read wholly as Windows-1252. This has a limit: if
-the whole file is valid UTF-8, it's read as that. So if its only characters beyond ASCII are the last
-two of `Spaß“`, they're misread as one. In any other list, only the bytes that aren't UTF-8 are read
-as Windows-1252, unless a byte-order mark says that it's UTF-16.
-
-An address of more than 8,000 bytes, once it's normalized, is too long. Like any bad address, it's
-skipped and reported in a list, and stops the run in the index.
-
-## Feeds
 A feed that's given alone, or as its own page, joins the page that most curators give beside it. An
 entry counts for the curators who are credited for it, and each counts once for a page. If pages tie
 for most, the feed stays a site of its own, and that isn't reported.
 
-This has a limit: an entry that gives another page keeps it. So a wrong page is still in the
-directory, with that feed, credited to those who gave it. And if nobody gives a different page, one
-list is enough to draw the feed to its own.
+[NOTES.md](NOTES.md) has the finer rules, such as those for tied votes, quotes and encodings. Read
+the first few [limits](#limits) before you rely on the output.
 
-## Seeding feeds
-With `--feeds`, seeds.txt also gets the feed that the outline shows for each site, after merging and
-corrections. Pages and feeds are sorted together, and the outline is the same as without the flag.
+### Merging folders
+`--aliases FILE` says which folder names mean the same. Each line has the name to use, and then the
+others. Names after `-` aren't folders at all, so their contents move up a level. Comments are as in
+the index.
 
-A feed that several sites share gets one line. Of their spellings, https wins, and then the first in
-alphabetical order. A feed that's also a site in the outline, such as a lone feed that joined no page,
-already has that site's line. It gets no other, and that line keeps its spelling, even if it's http.
+    Technology | Tech | Computers
+    - | Subscriptions | Blogroll
 
-The last message counts the lines that the flag added:
-
-    weave: wrote 3 sites and 1 feed from 2 curators, with 0 problems
-
-## Corrections
+### Moving and blocking sites
 `--corrections FILE` mends moved sites and leaves out unwanted ones. Comments, blank lines and
 spacing are as in the alias list, and the order of the lines doesn't matter.
 
@@ -88,10 +72,6 @@ and the index are never moved or blocked.
 written the new address. With `/*`, the rest of the path replaces NEW's `*`, and the query is kept.
 An exact OLD wins, and otherwise the one with the longest path.
 
-This has a limit: an address moves only once. Above, `https://old.example/blog/me` becomes
-`https://new.example/me`, and stays there even if another line moves that address. To send it
-further, give `https://old.example/blog/me` a line of its own.
-
 **`block | ADDRESS`** applies last, to the merged sites. A blocked site leaves both outputs, with
 any lone feed that joined it and any folder that's left empty. A site whose feed alone is blocked
 stays, as a link with no feed. The last message counts the sites left out, which aren't problems.
@@ -102,7 +82,19 @@ These stop the run, with their file and line:
 - two moves with the same OLD, however it's spelled (`/a` and `/a/*` differ)
 - a NEW, less its `*`, that any OLD matches, even its own. So a move can't just turn http into https.
 
-## Exit codes
+### Seeding feeds
+With `--feeds`, seeds.txt also gets the feed that the outline shows for each site, after merging and
+corrections. Pages and feeds are sorted together, and the outline is the same as without the flag.
+
+A feed that several sites share gets one line. Of their spellings, https wins, and then the first in
+alphabetical order. A feed that's also a site in the outline, such as a lone feed that joined no page,
+already has that site's line. It gets no other, and that line keeps its spelling, even if it's http.
+
+The last message counts the lines that the flag added:
+
+    weave: wrote 3 sites and 1 feed from 2 curators, with 0 problems
+
+### Exit codes
 | Code | Meaning |
 |-|-|
 | 0 | Both files were written. |
@@ -110,13 +102,58 @@ These stop the run, with their file and line:
 | 2 | Nothing was written: the arguments, index, alias list or corrections are wrong, an output would or might replace an input, or reading failed. |
 | 3 | Writing failed. Each file is whole, but one may be from an earlier run. |
 
+## Limits
+The first four can cost you most. A case isn't reported unless this list says so.
+
+1. **A move can undo a block.** Blocks apply after moves, so once `https://old.example/*` has moved,
+   a block of `https://old.example/~mal/*` matches nothing. Block the new address.
+2. **A second `--corrections` replaces the first.** Keep all of your corrections in one file.
+3. **A missing bar in the index drops a curator.** `https://bob.example/ | bob.opml Bob` names a list
+   with no curator, so nothing reads it.
+4. **A run that reads no list empties both outputs.** It reports the lists, but exits with 1, just as
+   it does for one bad link.
+5. **A correction or an alias can miss.** An address moves only once, so give the old address a line
+   of its own to send it further. A block matches nothing if it's copied from the outline with its
+   `&amp;`, or has two addresses, and `/@mal/*` lets `/%40mal` through. A note at the end of a line
+   is taken for data, even after a `#` in the alias list.
+6. **One curator can misdirect a feed.** If nobody gives another page for a feed, one list can draw
+   it to a spam page, and blocking that page then removes the feed too. A wrong page that's outvoted
+   stays, with that feed. The first curator to give a site a feed chooses it, and if that feed is
+   blocked, no other takes its place.
+7. **An odd address can make a wrong site.**
+   - A file with a rare ending, such as `rss.ashx`, is taken for a host, and so is the second scheme
+     of `http://feed://bob.example/`. Some stray punctuation, such as `、` or `—`, stays in a host.
+   - A relative feed lands on its list's host, even beside a page on another.
+   - `/#!/ann` and `/#!/bob` are one site, as are blogs with `htmlUrl="/"` whose feeds share a host.
+   - `/A_(b)` and `/A_%28b%29` are two sites, as are `?q=é` and `?q=%c3%a9`. A zero-width space stays
+     in a path.
+8. **An odd entry can lose its link or its folder.** A bad `htmlUrl` is reported, but a good `url`
+   beside it isn't used. An entry with no `type` is taken for a folder if its address is in `href` or
+   `text`. A folder with an `htmlUrl` is taken for a site, so its sites lose that vote.
+9. **A damaged tag can lose or change a link that's plain to see.**
+   - A curly closing quote can become part of an address.
+   - If a description quotes an address, and also lacks its last quote or has an odd one, that
+     address may become the site.
+   - A link is skipped and reported if it lies between a missing quote and a spare one, if only a bare
+     word such as `selected` follows it, or if a value before it holds `<outline>`. That last also
+     misplaces later folders, and a bare word after a name becomes part of the name.
+10. **Folders that look alike can split a vote.** Turkish names such as `Yazılım` and `YAZILIM` don't
+    match across case. Nor do names that differ by a zero-width space, a curly apostrophe or an
+    emoji's variation selector.
+11. **Some files are misread.** ISO-2022-JP is garbled. A Windows-1252 list that's also valid UTF-8 is
+    read as that, as when its only characters beyond ASCII are the last two of `Spaß“`. A file that's
+    cut short may pass for whole if a whole document comes before the cut. A list with CR line ends
+    has its problems reported on line 1.
+12. **Two kinds of run are refused needlessly,** with a message. A missing copy whose name is too long
+    for the disk stops the run once an output exists. An OUT that ends in `/.` can't be written.
+
 ## What's proved, and what's tested
 The proofs cover the middle of a run, from the lists as they were read to the contents of the
 outputs. They don't rule out a crash. Both ends are only tested:
 
 - **Reading.** That's the flags, the index, the aliases, the corrections and the lists, down to each
   address, and finding the list that an include means. A link that's misread or missed here is wrong
-  or missing in spite of every proof below. [REVIEWS.md](REVIEWS.md) has known cases.
+  or missing in spite of every proof below. The [limits](#limits) give the known cases.
 - **The outline's text.** Which sites and folders it has, and how they nest, is proved. Writing them
   as well-formed XML, with the right names, addresses and credits, is only tested.
 
@@ -144,12 +181,26 @@ compare a tag with its sound copy when it has paired quotes in a value, commas o
 between attributes, or an address with no closing quote. Other damage can lose or change a link with
 no report. Windows-1252 and escaped emoji are only tested too, against the same text in UTF-8.
 
-The whole command is compared with a plain model (src/command/model.tests) on generated lists, and run with
-a failing disk. It's also run on 100,000 sites from 1,000 curators, which takes about a second and
-170 MB. Corrections are compared with a model of their own (src/command/corrections_model.tests), and a
-script checks that 50,000 of them don't double the time of a run on 500,000 entries. Both comparisons
-are repeated with `--feeds`, which is also run on 500,000 entries.
+The whole command is compared with a plain model on generated lists, and run with a failing disk.
+It's also run on 100,000 sites from 1,000 curators, which takes about a second and 170 MB.
+Corrections are compared with a model of their own, and a script checks that 50,000 of them don't
+double the time of a run on 500,000 entries. Both comparisons are repeated with `--feeds`, which is
+also run on 500,000 entries.
 
-Checked at run time: it reads only the saved folder, the alias list and the corrections, and writes
-only in the output folder. Each address is checked, as it's parsed or moved, to hold no line break
-and no delimiter out of place, which the proof about seeds relies on.
+Two rules are checked as the program runs. It reads only the saved folder, the alias list and the
+corrections, and writes only in the output folder. And each address, as it's parsed or moved, must
+hold no line break and no delimiter out of place, which the proof about seeds relies on.
+
+## Finding your way in the code
+Start with `run` in [src/main.stet](src/main.stet), which takes these steps in order.
+
+| Step | Modules in src/ |
+|-|-|
+| Read the files that you write. | `index`, `aliases` and `corrections` each read theirs through `rows`. |
+| Read the saved lists. | `library` follows includes, and `blogroll` reads one list. For that, `tags` finds the tags, `tags/guesses` ends damaged values, and `entries` says what each outline is. |
+| Merge the sites. | `weave` files them in a `directory`, with `reach` for credits, `feeds` for lone feeds and `ballot` for votes. |
+| Write the results. | `layout` orders the outline, `output` words both files, and `summary` words the last message. |
+
+A module's tests are beside it. src/reading/ tests damaged and oddly encoded lists, and src/command/
+tests the whole command by subject and holds both models. The scripts in test/ run the built program.
+To check a change, run `stet prove --thorough` and then `stet test --thorough --scripts`.
