@@ -134,13 +134,7 @@ fn refuse_to_overwrite_inputs(options: Options, index: Index) {
   refuse_to_overwrite(index_path(saved), out)
   if options.aliases is some(file) { refuse_to_overwrite(file.path(), out) }
   if options.corrections is some(file) { refuse_to_overwrite(file.path(), out) }
-  for at, list in index.lists {
-    invariant every earlier in index.lists[..at] {
-      refuse_to_overwrite_copy(saved, earlier.file, out) returned _
-    }
-
-    refuse_to_overwrite_copy(saved, list.file, out)
-  }
+  for list in index.lists { refuse_to_overwrite_copy(saved, list.file, out) }
 }
 
 // Whether the index, the alias list, the corrections and each saved copy have passed their checks.
